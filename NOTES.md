@@ -1,0 +1,23 @@
+# Notes
+
+## Open questions about the spec
+
+- **Does a seam need the trimming allowance too?** The spec doesn't say. Here it does: every piece
+  has the allowance on every side. So a 400 cm roll with 5 cm of trim covers at most 390 cm.
+- **What about a wall that's thinner than two allowances?** One piece may run through a doorway and
+  lie on both sides of a wall. The two sides then share the carpet that the wall takes out, so each
+  has half of the wall's thickness to trim, and not the full allowance.
+- **Are "unwelcome" areas and "forbidden" areas the same?** Here they are. No seam may enter one,
+  run along its edge or touch it. A doorway is such an area, and seams also prefer to stay well
+  away from it.
+- **Does "exact" mean the shortest possible order?** Here it means that the order ends exactly where
+  the last piece ends. The planner searches for a short order, but a shorter one may exist.
+
+## Rules that must always hold
+
+1. No bit of my floor is left bare, and none gets two pieces.
+2. Every piece is cut with my trimming allowance all round it.
+3. The pile runs the same way in every piece. None is turned or mirrored.
+4. No seam touches a doorway or an area that I forbade.
+5. Every piece can really be cut: it lies within the roll, and shares no carpet with another.
+6. The length that I order is exactly what the pieces take, to the centimeter.
