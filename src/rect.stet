@@ -1,0 +1,59 @@
+// Points and upright rectangles, in whole centimeters. x grows to the right and y grows downward.
+
+pub data Point { x: Int, y: Int }
+
+// A Rect with no width or no height is a line, such as a seam.
+pub data Rect { left: Int, top: Int, right: Int, bottom: Int } where left <= right and top <= bottom
+
+// Returns the Rect that has these opposite corners.
+pub fn Rect.between(a: Point, b: Point) -> Rect {
+  Rect { left: min(a.x, b.x), top: min(a.y, b.y), right: max(a.x, b.x), bottom: max(a.y, b.y) }
+}
+
+pub fn Rect.new(left: Int, top: Int, right: Int, bottom: Int) -> Rect {
+  Rect { left, top, right, bottom }
+}
+
+pub fn Rect.width(self) -> Int { @right - @left }
+pub fn Rect.height(self) -> Int { @bottom - @top }
+pub fn Rect.area(self) -> Int { @width() * @height() }
+pub fn Rect.is_point(self) -> Bool { @left == @right and @top == @bottom }
+
+// Returns whether the two share some area. Sharing only an edge doesn't count.
+pub fn Rect.overlaps(self, other: Rect) -> Bool {
+  max(@left, other.left) < min(@right, other.right)
+    and max(@top, other.top) < min(@bottom, other.bottom)
+}
+
+// Returns whether the two share anything, even one corner.
+pub fn Rect.touches(self, other: Rect) -> Bool {
+  @left <= other.right and other.left <= @right and @top <= other.bottom and other.top <= @bottom
+}
+
+pub fn Rect.contains(self, other: Rect) -> Bool {
+  @left <= other.left and other.right <= @right and @top <= other.top and other.bottom <= @bottom
+}
+
+// Returns the area or the edge that the two share, or none if that's no more than a corner.
+pub fn Rect.contact(self, other: Rect) -> Rect? {
+  if not @touches(other) { return none }
+
+  shared_part = Rect {
+    left: max(@left, other.left),
+    top: max(@top, other.top),
+    right: min(@right, other.right),
+    bottom: min(@bottom, other.bottom),
+  }
+
+  if shared_part.is_point() { none } else { shared_part }
+}
+
+// Returns the smallest Rect that holds both.
+pub fn Rect.hull(self, other: Rect) -> Rect {
+  Rect {
+    left: min(@left, other.left),
+    top: min(@top, other.top),
+    right: max(@right, other.right),
+    bottom: max(@bottom, other.bottom),
+  }
+}
