@@ -1,0 +1,151 @@
+// Reads a job from its text. README.md describes the format.
+import ./job { Area, AreaKind, Job, max_coordinate, max_roll_width, max_trim }
+import ./outline
+import ./pile { Pile }
+import ./rect { Point, Rect }
+import ./region { Region }
+
+// `line` is none if the problem is with the file as a whole.
+pub data InvalidJob { line: Int?, message: Text }
+
+type InvalidLine { message: Text }
+
+// What the lines so far have said.
+type Draft {
+  room_floor: List<Rect> = [],
+  areas: List<(Int, Area)> = [],  // each with the number of its line
+  settings_given: Set<Text> = Set(),
+  roll_width: Int? = none,
+  trim: Int? = none,
+  pile: Pile? = none,
+}
+
+pub fn parse(text: Str) -> Job {
+  var draft = Draft {}
+  for index, line in text.trim_prefix("\u{feff}").lines() {
+    words = line.cut('#').0.words().list()
+    if words.is_empty() { continue }
+
+    draft.read_line(index + 1, words[0], words[1..]) catch e {
+      fail InvalidJob { line: index + 1, message: e.message }
+    }
+  }
+
+  draft.finish()
+}
+
+fn Draft.read_line(edit self, line: Int, keyword: Str, values: [Str]) {
+  if keyword == "room" {
+    @room_floor.extend(read_room(values))
+  } else if AreaKind.from_name(keyword) is some(kind) {
+    @areas.push((line, read_area(kind, values)))
+  } else {
+    @read_setting(keyword, values)
+  }
+}
+
+fn Draft.read_setting(edit self, keyword: Str, values: [Str]) {
+  if @settings_given.has(keyword) { fail InvalidLine { message: "{keyword} is given twice" } }
+
+  @settings_given.add(keyword)
+  match keyword {
+    "roll" => @roll_width = read_number(keyword, values, 1, max_roll_width)
+    "trim" => @trim = read_number(keyword, values, 0, max_trim)
+    "pile" => @pile = read_pile(values)
+    else => fail InvalidLine { message: "unknown keyword '{keyword}'" }
+  }
+}
+
+fn Draft.finish(self) -> Job {
+  roll_width = @roll_width else fail invalid_file("there's no roll width, such as 'roll 400'")
+  trim = @trim else fail invalid_file("there's no trimming allowance, such as 'trim 5'")
+  if 2 * trim >= roll_width {
+    fail invalid_file("the trim takes up the roll's whole width")
+  }
+
+  if @room_floor.is_empty() { fail invalid_file("there are no rooms") }
+
+  areas = @areas.map(((_, area)) => area)
+  doorways = areas.filter(area => area.kind == :doorway).map(area => area.rect)
+
+  // A stray area is most likely a slip, which would leave the intended place open to seams.
+  for (line, area) in @areas {
+    nearby = if area.kind == :doorway { @room_floor } else { @room_floor + doorways }
+    if not nearby.any(rect => rect.contact(area.rect) is not none) {
+      fail InvalidJob { line, message: "{area.name} isn't in or next to any room" }
+    }
+  }
+
+  Job { floor: Region(@room_floor + doorways), areas, roll_width, trim, pile: @pile }
+}
+
+fn invalid_file(message: Str) -> InvalidJob { InvalidJob { line: none, message } }
+
+fn read_number(keyword: Str, values: [Str], low: Int, high: Int) -> Int {
+  if values is [word] and word.to_int() is some(number) and low <= number <= high { return number }
+
+  fail InvalidLine { message: "{keyword} takes one whole number from {low} to {high}" }
+}
+
+fn read_pile(values: [Str]) -> Pile? {
+  if values is ["any"] { return none }
+  if values is [word] and Pile.from_name(word) is some(pile) { return pile }
+
+  fail InvalidLine { message: "pile takes one of up, down, left, right and any" }
+}
+
+fn read_room(values: [Str]) -> List<Rect> {
+  (name, corners) = read_name_and_corners(values)
+  if corners is [a, b] { return [read_rectangle(name, a, b)] }
+
+  floor = outline.enclosed_by(corners) catch e {
+    fail InvalidLine { message: "{name} {describe(e)}" }
+  }
+
+  floor.rects
+}
+
+fn describe(error: outline.OutlineError) -> Text {
+  match error {
+    :too_few_corners => "needs two opposite corners, or an outline of four or more"
+    :repeated_corner(at) => "repeats the corner {at.x},{at.y}"
+    :slanted_wall(from, to) => "has a slanted wall from {from.x},{from.y} to {to.x},{to.y}"
+    :walls_meet(at) => "has walls that cross or touch at {at.x},{at.y}"
+  }
+}
+
+fn read_area(kind: AreaKind, values: [Str]) -> Area {
+  (name, corners) = read_name_and_corners(values)
+  [a, b] = corners else fail InvalidLine { message: "{name} needs two opposite corners" }
+  Area { kind, name, rect: read_rectangle(name, a, b) }
+}
+
+fn read_rectangle(name: Str, a: Point, b: Point) -> Rect {
+  if a.x == b.x or a.y == b.y {
+    fail InvalidLine { message: "{name} has no width or no depth" }
+  }
+
+  Rect.between(a, b)
+}
+
+fn read_name_and_corners(values: [Str]) -> (Text, List<Point>) {
+  // Without this, a forgotten name would silently swallow the first corner.
+  if values.is_empty() or values[0].has(',') {
+    fail InvalidLine { message: "expected a name, and then the corners" }
+  }
+
+  (values[0], values[1..].map(word => read_corner(word)))
+}
+
+fn read_corner(word: Str) -> Point {
+  (before, after) = word.cut(',')
+  (some(x), some(y)) = (before.to_int(), after?.to_int()) else fail InvalidLine {
+    message: "expected a corner in whole cm, such as 350,0, but found '{word}'",
+  }
+
+  if [x, y].any(number => not (-max_coordinate <= number <= max_coordinate)) {
+    fail InvalidLine { message: "the corner {word} is more than {max_coordinate} cm from 0,0" }
+  }
+
+  Point { x, y }
+}

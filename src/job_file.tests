@@ -1,0 +1,97 @@
+const two_rooms = """
+  # A comment, and a blank line.
+
+  roll 400
+  trim 5   # all round
+  pile left
+  room lounge 0,0 500,0 500,200 300,200 300,400 0,400
+  room hall 300,500 0,410
+  doorway door 100,400 180,410
+  forbid hearth -10,100 60,200
+  """
+
+test "reads rooms, areas and settings" {
+  expect parse(two_rooms) == Job {
+    floor: Region([
+      Rect(0, 0, 500, 200),
+      Rect(0, 200, 300, 400),
+      Rect(100, 400, 180, 410),
+      Rect(0, 410, 300, 500),
+    ]),
+    areas: [
+      Area { kind: :doorway, name: "door", rect: Rect(100, 400, 180, 410) },
+      Area { kind: :forbid, name: "hearth", rect: Rect(-10, 100, 60, 200) },
+    ],
+    roll_width: 400,
+    trim: 5,
+    pile: :left,
+  }
+}
+
+test "reads a file that was saved on Windows" {
+  expect parse("\u{feff}" + two_rooms.replace("\n", "\r\n")) == parse(two_rooms)
+}
+
+expect parse("roll 400\ntrim 0\nroom a 0,0 1,1").pile is none
+expect parse("roll 400\ntrim 0\npile any\nroom a 0,0 1,1").pile is none
+
+// Returns the message that the line gets when it follows a valid room.
+fn problem_with(line: Str) -> Text {
+  _ = parse("room first 0,0 100,100\n{line}\nroll 400\ntrim 5") catch e {
+    return if e.line == 2 { e.message } else { "another line" }
+  }
+
+  "accepted"
+}
+
+test "says what's wrong with a line" {
+  expect problem_with("rol 400") == "unknown keyword 'rol'"
+  expect problem_with(each("roll", "roll 4000", "roll 0", "roll 4.5", "roll 400 500"))
+    == "roll takes one whole number from 1 to 1000"
+  expect problem_with("trim -1") == "trim takes one whole number from 0 to 100"
+  expect problem_with("pile north") == "pile takes one of up, down, left, right and any"
+  expect problem_with("room 0,0 5,0 5,5 0,5 0,0") == "expected a name, and then the corners"
+  expect problem_with("room a 0,0 5")
+    == "expected a corner in whole cm, such as 350,0, but found '5'"
+  expect problem_with("room a 0,0 5,-100001")
+    == "the corner 5,-100001 is more than 100000 cm from 0,0"
+  expect problem_with("room a 0,0 0,5") == "a has no width or no depth"
+  expect problem_with("room a 0,0 5,0 5,5")
+    == "a needs two opposite corners, or an outline of four or more"
+  expect problem_with("room a 0,0 5,0 5,5 1,5") == "a has a slanted wall from 1,5 to 0,0"
+  expect problem_with("forbid a 0,0 5,0 5,5 0,5") == "a needs two opposite corners"
+  expect problem_with(each("forbid a 200,0 300,5", "doorway a 100,100 180,110"))
+    == "a isn't in or next to any room"
+}
+
+test "says what's wrong with the file as a whole" {
+  expect parse("") fails InvalidJob {
+    line: none,
+    message: "there's no roll width, such as 'roll 400'",
+  }
+
+  expect parse("roll 400") fails InvalidJob {
+    message: "there's no trimming allowance, such as 'trim 5'",
+    ..,
+  }
+
+  expect parse("roll 10\ntrim 5") fails InvalidJob {
+    message: "the trim takes up the roll's whole width",
+    ..,
+  }
+
+  expect parse("roll 400\ntrim 5") fails InvalidJob { message: "there are no rooms", .. }
+  expect parse("trim 5\ntrim 5") fails InvalidJob { line: 2, message: "trim is given twice" }
+}
+
+test "a damaged file is read or refused, and never crashes" (position: u16, new_byte: u8?) {
+  var input = copy two_rooms.bytes
+  index = Int(position) % input.size
+  if new_byte is some(byte) { input[index] = byte } else { input.truncate(index) }
+  job = parse(input.utf8_lossy()) catch e {
+    expect not e.message.is_empty()
+    return
+  }
+
+  expect job.floor.area() > 0
+}
