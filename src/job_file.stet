@@ -67,16 +67,17 @@ fn Draft.finish(self) -> Job {
 
   areas = @areas.map(((_, area)) => area)
   doorways = areas.filter(area => area.kind == :doorway).map(area => area.rect)
+  floor = Region(@room_floor + doorways)
 
   // A stray area is most likely a slip, which would leave the intended place open to seams.
   for (line, area) in @areas {
-    nearby = if area.kind == :doorway { @room_floor } else { @room_floor + doorways }
+    nearby = if area.kind == :doorway { @room_floor[..] } else { floor.rects[..] }
     if not nearby.any(rect => rect.contact(area.rect) is not none) {
       fail InvalidJob { line, message: "{area.name} isn't in or next to any room" }
     }
   }
 
-  Job { floor: Region(@room_floor + doorways), areas, roll_width, trim, pile: @pile }
+  Job { floor, areas, roll_width, trim, pile: @pile }
 }
 
 fn invalid_file(message: Str) -> InvalidJob { InvalidJob { line: none, message } }

@@ -57,3 +57,13 @@ pub fn Rect.hull(self, other: Rect) -> Rect {
     bottom: max(@bottom, other.bottom),
   }
 }
+
+pub fn Rect.grown(self, margin: Int) -> Rect {
+  require margin >= 0
+
+  Rect(@left - margin, @top - margin, @right + margin, @bottom + margin)
+}
+
+pub fn Rect.moved(self, shift: Point) -> Rect {
+  Rect(@left + shift.x, @top + shift.y, @right + shift.x, @bottom + shift.y)
+}

@@ -1,0 +1,166 @@
+// Checks a finished plan against the rules. It works on rectangles, so it's quick enough for every
+// run, and its claims say that what it accepts keeps the rules for every cell.
+import ./job { Job }
+import ./pile { Pile }
+import ./plan { Piece, Plan }
+import ./rect { Rect }
+import ./rules { covers, has_cell }
+
+pub type Fault =
+  | bare_floor
+  | double_layer
+  | short_allowance
+  | forbidden_seam
+  | off_the_roll
+  | overlapping_cuts
+  | inexact_order
+
+pub fn find_fault(job: Job, plan: Plan) -> Fault? {
+  claim if result is none { rules.keeps_every_rule(job, plan) }
+
+  pieces = plan.pieces
+  if not floor_is_covered(job, pieces) { return :bare_floor }
+  if not floors_are_apart(pieces) { return :double_layer }
+  if not pieces.all(piece => has_allowance(piece, plan.pile, job.trim)) { return :short_allowance }
+  if not seams_keep_out(job, pieces) { return :forbidden_seam }
+  if not cuts_are_on_roll(job, plan) { return :off_the_roll }
+  if not cuts_are_apart(pieces) { return :overlapping_cuts }
+  if not (uses_row(pieces, 0) and uses_row(pieces, plan.length - 1)) { return :inexact_order }
+
+  none
+}
+
+fn floor_is_covered(job: Job, pieces: [Piece]) -> Bool {
+  claim if result { rules.floor_is_covered(job, pieces) }
+
+  floor = job.floor.rects
+  var bare = copy floor
+  for at, piece in pieces {
+    invariant every x: Int, y: Int {
+      if covers(floor, x, y) {
+        covers(bare, x, y) or any i in 0..at { covers(pieces[i].floor, x, y) }
+      }
+    }
+
+    bare = without_all(bare, piece.floor)
+  }
+
+  bare.is_empty()
+}
+
+fn has_allowance(piece: Piece, pile: Pile, trim: Int) -> Bool {
+  require trim >= 0
+  claim if result { rules.has_allowance(piece, pile, trim) }
+
+  piece.floor.all(part => {
+    needed = pile.to_roll(part.grown(trim)).moved(piece.shift)
+    without_all([needed], piece.cut).is_empty()
+  })
+}
+
+fn without_all(rects: [Rect], holes: [Rect]) -> List<Rect> {
+  claim every x: Int, y: Int {
+    if covers(rects, x, y) { covers(result, x, y) or covers(holes, x, y) }
+  }
+
+  var rest = copy rects
+  for at, hole in holes {
+    invariant every x: Int, y: Int {
+      if covers(rects, x, y) { covers(rest, x, y) or covers(holes[..at], x, y) }
+    }
+
+    rest = without(rest, hole)
+  }
+
+  rest
+}
+
+fn without(rects: [Rect], hole: Rect) -> List<Rect> {
+  claim every x: Int, y: Int {
+    if covers(rects, x, y) { covers(result, x, y) or has_cell(hole, x, y) }
+  }
+
+  var rest = List<Rect>()
+  for at, rect in rects {
+    invariant every x: Int, y: Int {
+      if covers(rects[..at], x, y) { covers(rest, x, y) or has_cell(hole, x, y) }
+    }
+
+    if rect.overlaps(hole) { rest.append(frame_around(rect, hole)) } else { rest.push(rect) }
+  }
+
+  rest
+}
+
+fn frame_around(rect: Rect, hole: Rect) -> List<Rect> {
+  require rect.overlaps(hole)
+  claim every x: Int, y: Int {
+    if has_cell(rect, x, y) { covers(result, x, y) or has_cell(hole, x, y) }
+  }
+
+  (top, bottom) = (max(rect.top, hole.top), min(rect.bottom, hole.bottom))
+  var sides = List<Rect>()
+  if rect.top < top { sides.push(Rect { ..rect, bottom: top }) }
+  if rect.left < hole.left { sides.push(Rect(rect.left, top, hole.left, bottom)) }
+  if hole.right < rect.right { sides.push(Rect(hole.right, top, rect.right, bottom)) }
+  if bottom < rect.bottom { sides.push(Rect { ..rect, top: bottom }) }
+  sides
+}
+
+fn floors_are_apart(pieces: [Piece]) -> Bool {
+  claim if result { rules.floors_are_apart(pieces) }
+
+  every i in 0..pieces.size {
+    every j in 0..i { are_apart(pieces[i].floor, pieces[j].floor) }
+  }
+}
+
+fn cuts_are_on_roll(job: Job, plan: Plan) -> Bool {
+  claim if result { rules.cuts_are_on_roll(job, plan) }
+
+  plan.length > 0 and plan.pieces.all(piece => {
+    piece.cut.all(part => Rect(0, 0, job.roll_width, plan.length).contains(part))
+  })
+}
+
+fn cuts_are_apart(pieces: [Piece]) -> Bool {
+  claim if result { rules.cuts_are_apart(pieces) }
+
+  every i in 0..pieces.size {
+    every j in 0..i { are_apart(pieces[i].cut, pieces[j].cut) }
+  }
+}
+
+fn are_apart(first: [Rect], second: [Rect]) -> Bool {
+  claim if result { rules.share_no_cell(first, second) }
+
+  first.all(a => second.all(b => not a.overlaps(b)))
+}
+
+fn seams_keep_out(job: Job, pieces: [Piece]) -> Bool {
+  claim if result { rules.seams_keep_out(job, pieces) }
+
+  every i in 0..pieces.size {
+    every j in 0..i { join_keeps_out(job, pieces[i].floor, pieces[j].floor) }
+  }
+}
+
+fn join_keeps_out(job: Job, first: [Rect], second: [Rect]) -> Bool {
+  claim if result {
+    every area in job.areas {
+      rules.no_seam_touches(area.rect, first, second)
+        and rules.no_seam_touches(area.rect, second, first)
+    }
+  }
+
+  first.all(a => second.all(b => {
+    seam = a.contact(b) else return true
+    job.areas.all(area => not seam.touches(area.rect))
+  }))
+}
+
+fn uses_row(pieces: [Piece], y: Int) -> Bool {
+  claim result == rules.uses_row(pieces, y)
+
+  pieces.any(piece => piece.cut.any(part => part.left < part.right and part.top <= y < part.bottom))
+}

@@ -1,0 +1,48 @@
+import ./job { Area }
+import ./rect { Point }
+import ./region { Region }
+
+// A room of 500 by 300, with a seam at x = 390.
+fn room(forbidden: [Rect] = []) -> Job {
+  Job {
+    floor: Region([Rect(0, 0, 500, 300)]),
+    areas: forbidden.map(rect => Area { kind: :forbid, name: "area", rect }),
+    roll_width: 400,
+    trim: 5,
+    pile: none,
+  }
+}
+
+fn piece(floor: Rect, x: Int, y: Int) -> Piece {
+  shift = Point { x: x + 5 - floor.left, y: y + 5 - floor.top }
+  Piece { floor: [floor], cut: [floor.grown(5).moved(shift)], shift }
+}
+
+fn plan_with(second: Piece, length: Int = 620) -> Plan {
+  Plan { pile: :down, pieces: [piece(Rect(0, 0, 390, 300), 0, 0), second], length }
+}
+
+const fill = piece(Rect(390, 0, 500, 300), 0, 310)
+
+test "accepts a sound plan" {
+  expect find_fault(room(), plan_with(fill)) is none
+  expect find_fault(room([Rect(391, 0, 450, 50), Rect(300, -9, 450, -1)]), plan_with(fill)) is none
+}
+
+test "refuses a plan that's wrong by one centimeter" {
+  expect find_fault(room(), plan_with(piece(Rect(391, 0, 500, 300), 0, 310))) == :bare_floor
+  expect find_fault(room(), plan_with(piece(Rect(389, 0, 500, 300), 0, 310))) == :double_layer
+  expect find_fault(room(), plan_with(Piece { ..fill, cut: [Rect(0, 310, 119, 620)] }))
+    == :short_allowance
+  expect find_fault(room([Rect(390, 0, 450, 50)]), plan_with(fill)) == :forbidden_seam
+  expect find_fault(room([Rect(300, -9, 450, 0)]), plan_with(fill)) == :forbidden_seam
+  expect find_fault(room(), plan_with(piece(fill.floor[0], 281, 310))) == :off_the_roll
+  expect find_fault(room(), plan_with(fill, 619)) == :off_the_roll
+  expect find_fault(room(), plan_with(piece(fill.floor[0], 0, 309), 619)) == :overlapping_cuts
+  expect find_fault(room(), plan_with(fill, 621)) == :inexact_order
+}
+
+test "refuses a piece that's turned to save carpet" {
+  turned = Piece { ..fill, cut: [Rect(0, 310, 310, 430)] }
+  expect find_fault(room(), plan_with(turned, 430)) == :short_allowance
+}
