@@ -7,9 +7,15 @@ import ./region { Region }
 pub const max_coordinate = 100_000
 pub const max_roll_width = 1000
 pub const max_trim = 100
+pub const max_seam_cost = 1000
+
+pub const default_seam_cost = 10
 
 pub type RollWidth = Int where 1 <= it <= max_roll_width
 pub type Trim = Int where 0 <= it <= max_trim
+
+// The centimeters of roll that the fitter would pay to do without a meter of seam.
+pub type SeamCost = Int where 0 <= it <= max_seam_cost
 
 // No seam may touch either kind of area. A doorway is also part of the floor.
 pub type AreaKind = doorway | forbid
@@ -21,4 +27,8 @@ pub data Job {
   roll_width: RollWidth,
   trim: Trim,
   pile: Pile?,  // none lets the planner choose
+  seam_cost: SeamCost = default_seam_cost,
 } where 2 * trim < roll_width
+
+// Returns the most floor that one strip can cover from side to side.
+pub fn Job.strip_width(self) -> Int { @roll_width - 2 * @trim }

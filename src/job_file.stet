@@ -1,5 +1,7 @@
 // Reads a job from its text. README.md describes the format.
-import ./job { Area, AreaKind, Job, max_coordinate, max_roll_width, max_trim }
+import ./job {
+  Area, AreaKind, Job, default_seam_cost, max_coordinate, max_roll_width, max_seam_cost, max_trim,
+}
 import ./outline
 import ./pile { Pile }
 import ./rect { Point, Rect }
@@ -18,6 +20,7 @@ type Draft {
   roll_width: Int? = none,
   trim: Int? = none,
   pile: Pile? = none,
+  seam_cost: Int = default_seam_cost,
 }
 
 pub fn parse(text: Str) -> Job {
@@ -52,6 +55,7 @@ fn Draft.read_setting(edit self, keyword: Str, values: [Str]) {
     "roll" => @roll_width = read_number(keyword, values, 1, max_roll_width)
     "trim" => @trim = read_number(keyword, values, 0, max_trim)
     "pile" => @pile = read_pile(values)
+    "seam-cost" => @seam_cost = read_number(keyword, values, 0, max_seam_cost)
     else => fail InvalidLine { message: "unknown keyword '{keyword}'" }
   }
 }
@@ -77,7 +81,7 @@ fn Draft.finish(self) -> Job {
     }
   }
 
-  Job { floor, areas, roll_width, trim, pile: @pile }
+  Job { floor, areas, roll_width, trim, pile: @pile, seam_cost: @seam_cost }
 }
 
 fn invalid_file(message: Str) -> InvalidJob { InvalidJob { line: none, message } }

@@ -4,6 +4,7 @@ const two_rooms = """
   roll 400
   trim 5   # all round
   pile left
+  seam-cost 25
   room lounge 0,0 500,0 500,200 300,200 300,400 0,400
   room hall 300,500 0,410
   doorway door 100,400 180,410
@@ -25,6 +26,7 @@ test "reads rooms, areas and settings" {
     roll_width: 400,
     trim: 5,
     pile: :left,
+    seam_cost: 25,
   }
 }
 

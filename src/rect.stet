@@ -67,3 +67,10 @@ pub fn Rect.grown(self, margin: Int) -> Rect {
 pub fn Rect.moved(self, shift: Point) -> Rect {
   Rect(@left + shift.x, @top + shift.y, @right + shift.x, @bottom + shift.y)
 }
+
+// Returns the gap between the two, sideways or up and down, whichever is larger.
+pub fn Rect.distance(self, other: Rect) -> Int {
+  sideways = max(@left - other.right, other.left - @right)
+  up_or_down = max(@top - other.bottom, other.top - @bottom)
+  max(max(sideways, up_or_down), 0)
+}
