@@ -1,0 +1,96 @@
+import ./cells { Block }
+import ./job { Area, AreaKind }
+
+fn job_for(rooms: [Rect], areas: [(AreaKind, Rect)]) -> Job {
+  Job {
+    floor: Region(rooms),
+    areas: areas.map(((kind, rect)) => Area { kind, name: "area", rect }),
+    roll_width: 400,
+    trim: 5,
+    pile: none,
+  }
+}
+
+fn lines_for(width: Int, areas: [(AreaKind, Rect)], estimate: Estimate = :alone) -> List<Int>? {
+  job = job_for([Rect(0, 0, width, 500)], areas)
+  Survey(job, job.floor).best_strips(job, estimate)?.lines
+}
+
+test "a room that one strip covers has no seam" {
+  expect lines_for(390, [], each(Estimate.all)) == [0, 390]
+}
+
+test "a wider room gets a full strip and a fill piece, which isn't a sliver" {
+  expect lines_for(450, [], each(Estimate.all)) == [0, 60, 450]
+  expect lines_for(391, [], each(Estimate.all)) == [0, 20, 391]
+}
+
+test "the seam moves away from doorways" {
+  expect lines_for(450, [(:doorway, Rect(20, -10, 100, 0))]) == [0, 390, 450]
+  expect lines_for(500, [(:doorway, Rect(20, -10, 100, 0)), (:doorway, Rect(380, 500, 460, 510))])
+    == [0, 160, 500]
+}
+
+test "a forbidden area can force an extra seam, or leave no way at all" {
+  expect lines_for(780, [(:forbid, Rect(380, 0, 400, 50))])?.size == 4
+  expect lines_for(780, [(:forbid, Rect(201, 0, 589, 50))]) == [0, 200, 590, 780]
+  expect lines_for(780, [(:forbid, Rect(200, 0, 589, 50))]) is none
+}
+
+// Prices the lines from the pieces that they really give, or returns none if they aren't allowed.
+fn price(job: Job, estimate: Estimate, lines: [Int]) -> Int? {
+  var seams = 0, area = 0
+  for i in 1..lines.size {
+    if lines[i] - lines[i - 1] + 2 * job.trim > job.roll_width { return none }
+
+    seams += try weight.of_line(job.floor, job.areas, lines[i])
+    seams += weight.between_lines(job.floor, lines[i - 1], lines[i])
+  }
+
+  for piece in (Strips { lines, weight: 0 }).pieces(job.floor) {
+    cut = piece.bounds().grown(job.trim)
+    area += estimate.charged_width(cut.width(), job.roll_width) * cut.height()
+  }
+
+  100 * area + job.seam_cost * job.roll_width * seams
+}
+
+type SmallRoll = Int where 3 <= it <= 8
+
+test "no other choice of lines is cheaper" (
+  blocks: [Block; 4],
+  forbidden: Block?,
+  roll_width: SmallRoll,
+  estimate: Estimate,
+) {
+  // Halving the widths keeps the number of choices small.
+  narrow = blocks.map(
+    block => Rect(
+      block.x / 2,
+      block.y,
+      block.x / 2 + block.width.ceil_div(2),
+      block.y + block.height,
+    )
+  )
+  var areas = List<(AreaKind, Rect)>()
+  if forbidden is some(block) { areas.push((:forbid, block.rect())) }
+  job = Job { ..job_for(narrow, areas), roll_width, trim: 1 }
+  bounds = job.floor.bounds()
+
+  var prices = List<Int>()
+  for choice in 0..1 << (bounds.width() - 1) {
+    var lines: List<Int> = [bounds.left]
+    for at in 1..bounds.width() {
+      if ((choice >> (at - 1)) & 1) == 1 { lines.push(bounds.left + at) }
+    }
+
+    lines.push(bounds.right)
+    if price(job, estimate, lines) is some(cost) { prices.push(cost) }
+  }
+
+  if Survey(job, job.floor).best_strips(job, estimate) is some(found) {
+    expect not prices.is_empty() and price(job, estimate, found.lines) == prices.min()
+  } else {
+    expect prices.is_empty()
+  }
+}
