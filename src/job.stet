@@ -32,3 +32,13 @@ pub data Job {
 
 // Returns the most floor that one strip can cover from side to side.
 pub fn Job.strip_width(self) -> Int { @roll_width - 2 * @trim }
+
+// Returns the same job, rotated so that this pile runs down.
+pub fn Job.turned_to_roll(self, pile: Pile) -> Job {
+  Job {
+    ..self,
+    floor: Region(@floor.rects.map(rect => pile.to_roll(rect))),
+    areas: @areas.map(area => Area { ..area, rect: pile.to_roll(area.rect) }),
+    pile: :down,
+  }
+}

@@ -104,3 +104,6 @@ pub fn Region.parts(self) -> List<Region> {
 
   parts
 }
+
+// Returns the shape with a margin all round it.
+pub fn Region.grown(self, margin: Int) -> Region { Region(@rects.map(rect => rect.grown(margin))) }

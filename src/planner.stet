@@ -1,0 +1,69 @@
+// Tries each pile direction and each estimate of waste, and keeps the plan that really costs least.
+import ./check
+import ./cutting { Layout }
+import ./job { Job }
+import ./pile { Pile }
+import ./plan { Piece, Plan }
+import ./region { Region }
+import ./rules
+import ./strips { Estimate, Survey }
+import ./weight
+
+// The forbidden areas leave no room for the seams.
+pub data NoPlan {}
+
+type Candidate { plan: Plan, weight: Int }
+
+pub fn make_plan(job: Job) -> Plan {
+  claim if succeeds { rules.keeps_every_rule(job, result) }
+  claim if succeeds and job.pile is some(wanted) { result.pile == wanted }
+
+  var candidates = List<Candidate>()
+  for pile in Pile.all {
+    if job.pile is none or job.pile == pile { candidates.append(candidates_for(job, pile)) }
+  }
+
+  best = candidates.min_by(each => (weight.cost(job, each.plan.length, each.weight), each.weight))
+    else fail NoPlan {}
+  if check.find_fault(job, best.plan) is some(fault) { panic("the plan has a fault: {fault}") }
+
+  best.plan
+}
+
+fn candidates_for(job: Job, pile: Pile) -> List<Candidate> {
+  turned = job.turned_to_roll(pile)
+
+  // Floors that aren't joined have their own seam lines, and share the roll.
+  floors = turned.floor.parts()
+  surveys = floors.map(floor => Survey(turned, floor))
+  var candidates = List<Candidate>()
+  for estimate in Estimate.all {
+    var pieces = List<Region>(), seam_weight = 0
+    for i, survey in surveys {
+      strips = survey.best_strips(turned, estimate) else return []
+      pieces.append(strips.pieces(floors[i]))
+      seam_weight += strips.weight
+    }
+
+    layout = cutting.best_layout(turned, pieces)
+    candidates.push(Candidate { plan: to_plan(layout, pile, job.trim), weight: seam_weight })
+  }
+
+  candidates
+}
+
+// Turns the floor back, and puts the pieces in the order in which they come off the roll.
+fn to_plan(layout: Layout, pile: Pile, trim: Int) -> Plan {
+  in_order = layout.pieces.sorted_by(piece => {
+    place = piece.floor.bounds().moved(piece.shift)
+    (place.top, place.left)
+  })
+
+  pieces = in_order.map(piece => Piece {
+    floor: Region(piece.floor.rects.map(rect => pile.to_floor(rect))).rects,
+    cut: piece.floor.grown(trim).rects.map(rect => rect.moved(piece.shift)),
+    shift: piece.shift,
+  })
+
+  Plan { pile, pieces, length: layout.length }
+}

@@ -1,0 +1,121 @@
+import ./cells { Block, Cell, cells_of, is_connected }
+import ./job { Area, AreaKind }
+import ./job_file
+import ./rect { Rect }
+
+// Plans for a roll of 400 with a trim of 5.
+fn plan_for(lines: [Str]) -> Plan {
+  make_plan(job_file.parse("roll 400\ntrim 5\n" + lines.join("\n")))
+}
+
+test "one room takes its length and two allowances, the cheaper way round" {
+  expect plan_for(["room a 0,0 390,500"]).length == 510
+  expect plan_for(["room a 0,0 380,300"]) is Plan { pile: :down, length: 310, .. }
+  expect plan_for(["room a 0,0 300,380"]) is Plan { pile: :right, length: 310, .. }
+  expect plan_for(["room a 0,0 300,380", "pile up"]) is Plan { pile: :up, length: 390, .. }
+}
+
+test "separate rooms share the roll" {
+  expect plan_for(["room a 0,0 280,500", "room b 1000,0 1100,450"]).length == 510
+}
+
+test "a fill piece comes from the offcut of an L-shaped room" {
+  plan = plan_for(["pile down", "room a 0,0 500,0 500,200 200,200 200,600 0,600"])
+  expect plan.length == 610 and plan.pieces.size == 2
+}
+
+test "the pile turns if that's the only way past a forbidden area" {
+  lines = ["room a 0,0 700,700", "forbid bay 100,0 600,100"]
+  expect plan_for(lines).pile is :left | :right
+  expect plan_for(lines + ["pile down"]) fails NoPlan { .. }
+}
+
+test "no seam can avoid an area that's wider than the roll both ways" {
+  expect plan_for(["room a 0,0 700,700", "forbid rug 100,100 500,500"]) fails NoPlan { .. }
+}
+
+// Returns the cell of the roll that lies on a cell of the floor, by quarter turns of its middle.
+fn roll_cell(piece: Piece, pile: Pile, cell: Cell) -> Cell {
+  var middle = (2 * cell.0 + 1, 2 * cell.1 + 1)
+  turns = match pile {
+    :down => 0
+    :right => 1
+    :up => 2
+    :left => 3
+  }
+
+  for _ in 0..turns { middle = (-middle.1, middle.0) }
+  (middle.0.floor_div(2) + piece.shift.x, middle.1.floor_div(2) + piece.shift.y)
+}
+
+// Lays the carpet one cell at a time, as the spec describes it.
+fn expect_sound(job: Job, plan: Plan) {
+  var owners = Map<Cell, Int>(), used = Set<Cell>()
+  for index, piece in plan.pieces {
+    var needed = Set<Cell>()
+    for (x, y) in cells_of(piece.floor) {
+      expect not owners.has((x, y))
+      owners[(x, y)] = index
+      for near in cells_of([Rect(x - job.trim, y - job.trim, x + job.trim + 1, y + job.trim + 1)]) {
+        needed.add(roll_cell(piece, plan.pile, near))
+      }
+    }
+
+    expect is_connected(cells_of(piece.floor))
+    expect cells_of(piece.cut) == needed
+    expect not used.has_any(needed)
+    used.add_all(needed)
+  }
+
+  expect Set.of(owners.keys()) == cells_of(job.floor.rects)
+  expect used.all(((x, _)) => 0 <= x < job.roll_width)
+  expect Set.of(used.map(((_, y)) => y)) == Set.of(List.filled_by(plan.length, y => y))
+  for area in job.areas {
+    // The four cells around each point of the area meet at it.
+    for (x, y) in cells_of([
+      Rect { ..area.rect, right: area.rect.right + 1, bottom: area.rect.bottom + 1 },
+    ]) {
+      around =
+        [(x - 1, y - 1), (x, y - 1), (x, y), (x - 1, y)].map(cell => owners.get(cell) else -1)
+      for i in 0..4 {
+        (a, b) = (around[i], around[(i + 1) % 4])
+        expect a == b or a == -1 or b == -1
+      }
+    }
+  }
+}
+
+type StripWidth = Int where 1 <= it <= 14
+type SmallTrim = Int where 0 <= it <= 2
+
+data SmallJob {
+  first_room: Block,
+  more_rooms: [Block?; 4],
+  areas: [(AreaKind, Block)?; 3],
+  strip_width: StripWidth,
+  trim: SmallTrim,
+  pile: Pile?,
+}
+
+fn SmallJob.job(self) -> Job {
+  rooms = @more_rooms.filter_map(room => room) + [@first_room]
+  Job {
+    floor: Region(rooms.map(room => room.rect())),
+    areas: @areas
+      .filter_map(area => area)
+      .map(((kind, block)) => Area { kind, name: "area", rect: block.rect() }),
+    roll_width: @strip_width + 2 * @trim,
+    trim: @trim,
+    pile: @pile,
+  }
+}
+
+test "every plan can be laid" (small: SmallJob) {
+  job = small.job()
+  plan = make_plan(job) catch NoPlan(_) {
+    expect not job.areas.is_empty()
+    return
+  }
+
+  expect_sound(job, plan)
+}
