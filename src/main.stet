@@ -1,10 +1,12 @@
 // seams [JOB]
 //
-// Reads a job, and prints the area of its floor.
+// Reads a job, and prints its seam plan, its cuts and the length to order.
 import cli
 import io
 import system
 import ./job_file
+import ./planner
+import ./report
 
 // Plans the seams and cuts for carpeting adjoining rooms from one roll.
 data Options {
@@ -14,6 +16,7 @@ data Options {
 Options is cli.Cli { job as "JOB" }
 
 table Exit    | code: u8 {
+  no_plan     | 1
   bad_input   | 2
   output_lost | 3
 }
@@ -34,7 +37,11 @@ fn main() -> u8 {
     return stop(:bad_input, "{place}{e.message}")
   }
 
-  io.with_stdout(add => add("{job.floor.area()} cm²\n")) catch e {
+  plan = planner.make_plan(job) catch _ {
+    return stop(:no_plan, "found no way to keep the seams out of the forbidden areas")
+  }
+
+  io.with_stdout(add => add(report.write(job, plan))) catch e {
     return stop(:output_lost, "the output is incomplete: {e}")
   }
 

@@ -10,7 +10,8 @@ fn with_tool(scene: fn()) {
 test "reads a file or standard input" with scenarios {
   with_tool(() => {
     from_file = run_command("box.job")
-    expect from_file == CommandResult { stdout: "60000 cm²\n" }
+    expect from_file.exit_code == 0 and from_file.stderr == ""
+    expect from_file.stdout.contains("Order 210 cm of the 400 cm roll.")
     expect run_command("", input: box_room) == from_file
     expect run_command("-", input: box_room) == from_file
     expect run_command("--help").stdout.contains("usage")
@@ -32,6 +33,16 @@ test "a job that can't be read exits with 2" with scenarios {
     write_file("binary", [u8(0xff), 0xfe])
     expect run_command("binary")
       == CommandResult { exit_code: 2, stderr: "seams: the job isn't UTF-8 text\n" }
+  })
+}
+
+test "a job with no plan exits with 1, and prints no order" with scenarios {
+  with_tool(() => {
+    job = "roll 400\ntrim 5\nroom a 0,0 700,700\nforbid rug 100,100 500,500"
+    expect run_command("", input: job) == CommandResult {
+      exit_code: 1,
+      stderr: "seams: found no way to keep the seams out of the forbidden areas\n",
+    }
   })
 }
 

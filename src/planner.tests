@@ -85,6 +85,46 @@ fn expect_sound(job: Job, plan: Plan) {
   }
 }
 
+// The listed seams are just the edges between cells of different pieces.
+fn expect_seams_are_listed(plan: Plan) {
+  var owners = Map<Cell, Int>(), expected = Set<(Cell, Cell)>(), listed = List<(Cell, Cell)>()
+  for index, piece in plan.pieces {
+    for cell in cells_of(piece.floor) { owners[cell] = index }
+  }
+
+  for (x, y), owner in owners {
+    for before in [(x - 1, y), (x, y - 1)] {
+      if owners.get(before) is some(other) and other != owner { expected.add((before, (x, y))) }
+    }
+  }
+
+  for seam in plan.seams() {
+    for y in seam.line.top..seam.line.bottom {
+      listed.push(((seam.line.left - 1, y), (seam.line.left, y)))
+    }
+
+    for x in seam.line.left..seam.line.right {
+      listed.push(((x, seam.line.top - 1), (x, seam.line.top)))
+    }
+
+    (a, b) = listed[listed.size - 1]
+    expect Set.of([owners[a], owners[b]]) == Set.of([seam.first, seam.second])
+  }
+
+  expect listed.sorted() == expected.keys().sorted()
+}
+
+// A fitter who follows the list of blanks gets all of each piece, and needs no carpet twice.
+fn expect_blanks_can_be_cut(plan: Plan) {
+  var used = Set<Cell>()
+  for index, piece in plan.pieces {
+    given_up = cells_of(plan.cut_from(index).map(other => plan.pieces[other].blank()))
+    kept = cells_of([piece.blank()]).difference(given_up)
+    expect kept.has_all(cells_of(piece.cut)) and not used.has_any(kept)
+    used.add_all(kept)
+  }
+}
+
 type StripWidth = Int where 1 <= it <= 14
 type SmallTrim = Int where 0 <= it <= 2
 
@@ -118,4 +158,6 @@ test "every plan can be laid" (small: SmallJob) {
   }
 
   expect_sound(job, plan)
+  expect_seams_are_listed(plan)
+  expect_blanks_can_be_cut(plan)
 }

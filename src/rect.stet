@@ -74,3 +74,12 @@ pub fn Rect.distance(self, other: Rect) -> Int {
   up_or_down = max(@top - other.bottom, other.top - @bottom)
   max(max(sideways, up_or_down), 0)
 }
+
+// Returns the smallest Rect that holds them all.
+pub fn bounds_of(rects: [Rect]) -> Rect {
+  require not rects.is_empty()
+
+  var bounds = rects[0]
+  for rect in rects { bounds = bounds.hull(rect) }
+  bounds
+}

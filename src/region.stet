@@ -1,5 +1,5 @@
 // Right-angled shapes of any kind: a floor, a strip of it or a piece of carpet.
-import ./rect { Rect }
+import ./rect { Rect, bounds_of }
 
 // The rects never overlap. Each reaches sideways as far as the shape does, and then as far down as
 // it can, and they're in reading order. So equal shapes have equal rects, and a vertical line cuts
@@ -67,13 +67,7 @@ fn distinct(take numbers: List<Int>) -> List<Int> {
 
 pub fn Region.area(self) -> Int { @rects.sum(rect => rect.area()) }
 
-pub fn Region.bounds(self) -> Rect {
-  require not @rects.is_empty()
-
-  var bounds = @rects[0]
-  for rect in @rects { bounds = bounds.hull(rect) }
-  bounds
-}
+pub fn Region.bounds(self) -> Rect { bounds_of(@rects) }
 
 // Returns what lies inside the window.
 pub fn Region.clip(self, window: Rect) -> Region {

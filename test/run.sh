@@ -20,7 +20,7 @@ expect_text() {
 
 printf 'roll 400\ntrim 5\nroom box 0,0 300,200\n' > box.job
 expect_exit 0 "$PROGRAM" box.job
-expect_text out '60000 cm'
+expect_text out 'Order 210 cm'
 
 expect_exit 2 "$PROGRAM" missing
 expect_text err 'no such file or folder'

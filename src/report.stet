@@ -1,0 +1,76 @@
+// Writes a plan out for the fitter.
+import unicode
+import ./job { Job }
+import ./plan { Plan }
+import ./rect { Rect, bounds_of }
+
+pub fn write(job: Job, plan: Plan) -> Text {
+  [seam_plan(plan), cutting_diagram(plan), order(job, plan)].join("\n")
+}
+
+// Names the pieces A to Z, and then AA, AB and so on.
+fn label(index: Int) -> Text {
+  letter = "{Char('A' + u8(index % 26))}"
+  if index < 26 { letter } else { label(index / 26 - 1) + letter }
+}
+
+fn seam_plan(plan: Plan) -> Text {
+  "SEAM PLAN\nThe pile runs {plan.pile} in every piece. All sizes are in cm.\n\n{seam_table(plan)}"
+}
+
+fn seam_table(plan: Plan) -> Text {
+  seams = plan.seams()
+  if seams.is_empty() { return "There are no seams.\n" }
+
+  var rows: List<List<Text>> = [["Seam", "Runs", "Length"]]
+  for seam in seams {
+    length = seam.line.width() + seam.line.height()
+    rows.push(["{label(seam.first)}-{label(seam.second)}", corners(seam.line), "{length}"])
+  }
+
+  unicode.format_table(rows, [:left, :left, :right])
+}
+
+fn cutting_diagram(plan: Plan) -> Text {
+  "CUTTING DIAGRAM\nThe roll is seen pile side up, with the pile running down.\n\n{cut_table(plan)}"
+}
+
+fn cut_table(plan: Plan) -> Text {
+  var rows: List<List<Text>> = [["Piece", "Cut", "Across", "Along", "Lies from"]], notes = ""
+  for index, piece in plan.pieces {
+    blank = piece.blank()
+    rows.push([
+      label(index),
+      "{blank.width()} x {blank.height()}",
+      "{blank.left}-{blank.right}",
+      "{blank.top}-{blank.bottom}",
+      corners(bounds_of(piece.floor)),
+    ])
+
+    others = plan.cut_from(index).map(other => label(other))
+    if not others.is_empty() {
+      notes.add(
+        "{label(index)} isn't a full rectangle: its spare carpet goes to {others.join(", ")}.\n"
+      )
+    }
+  }
+
+  unicode.format_table(rows, []) + notes
+}
+
+fn corners(rect: Rect) -> Text { "{rect.left},{rect.top} to {rect.right},{rect.bottom}" }
+
+fn order(job: Job, plan: Plan) -> Text {
+  ordered = job.roll_width * plan.length
+  """
+    ORDER
+    Order {plan.length} cm of the {job.roll_width} cm roll.
+    That's {square_meters(ordered)} of carpet for {square_meters(job.floor.area())} of floor, with {job.trim} cm to trim round each piece.
+
+    """
+}
+
+fn square_meters(square_cm: Int) -> Text {
+  hundredths = (square_cm + 50) / 100
+  "{hundredths / 100}.{(hundredths % 100).zero_pad(2)} m²"
+}
