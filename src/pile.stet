@@ -4,7 +4,12 @@
 // match. Swapping x and y would be simpler, but it would mirror every L-shaped piece.
 import ./rect { Rect }
 
-pub type Pile = down | right | up | left
+pub table Pile | arrow: Char {
+  down         | '↓'
+  right        | '→'
+  up           | '↑'
+  left         | '←'
+}
 
 // Rotates a part of the floor so that its pile runs down.
 pub fn Pile.to_roll(self, rect: Rect) -> Rect {

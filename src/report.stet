@@ -1,11 +1,12 @@
 // Writes a plan out for the fitter.
 import unicode
+import ./drawing { Picture, Shape }
 import ./job { Job }
 import ./plan { Plan }
 import ./rect { Rect, bounds_of }
 
 pub fn write(job: Job, plan: Plan) -> Text {
-  [seam_plan(plan), cutting_diagram(plan), order(job, plan)].join("\n")
+  [seam_plan(job, plan), cutting_diagram(job, plan), order(job, plan)].join("\n")
 }
 
 // Names the pieces A to Z, and then AA, AB and so on.
@@ -14,8 +15,21 @@ fn label(index: Int) -> Text {
   if index < 26 { letter } else { label(index / 26 - 1) + letter }
 }
 
-fn seam_plan(plan: Plan) -> Text {
-  "SEAM PLAN\nThe pile runs {plan.pile} in every piece. All sizes are in cm.\n\n{seam_table(plan)}"
+fn seam_plan(job: Job, plan: Plan) -> Text {
+  var shapes = List<Shape>()
+  for index, piece in plan.pieces {
+    shapes.push(Shape { label: label(index), rects: piece.floor })
+  }
+
+  shaded = job.areas.filter_map(area => area.rect.contact(job.floor.bounds()))
+  """
+    SEAM PLAN
+    The pile runs {plan.pile} {plan.pile.arrow} in every piece. All sizes are in cm.
+    Seams are dashed, and the areas that they keep out of are shaded.
+
+    {drawing.draw(Picture { shapes, shaded, has_seams: true, columns: 64 })}
+    {seam_table(plan)}
+    """
 }
 
 fn seam_table(plan: Plan) -> Text {
@@ -31,8 +45,16 @@ fn seam_table(plan: Plan) -> Text {
   unicode.format_table(rows, [:left, :left, :right])
 }
 
-fn cutting_diagram(plan: Plan) -> Text {
-  "CUTTING DIAGRAM\nThe roll is seen pile side up, with the pile running down.\n\n{cut_table(plan)}"
+fn cutting_diagram(job: Job, plan: Plan) -> Text {
+  var shapes: List<Shape> = [Shape { label: "", rects: [Rect(0, 0, job.roll_width, plan.length)] }]
+  for index, piece in plan.pieces { shapes.push(Shape { label: label(index), rects: piece.cut }) }
+  """
+    CUTTING DIAGRAM
+    The roll is seen pile side up, with the pile running down ↓. Waste is dotted.
+
+    {drawing.draw(Picture { shapes, has_seams: false, columns: 40 })}
+    {cut_table(plan)}
+    """
 }
 
 fn cut_table(plan: Plan) -> Text {
