@@ -1,11 +1,21 @@
-// Lays out a set of pieces on the roll. The floor has been turned so that the pile runs down.
+// Lays out a set of pieces on the roll, and joins fill pieces from shorter lengths where that pays.
+// The floor has been turned so that the pile runs down.
+import ./fill { Join }
 import ./job { Job }
 import ./rect { Point }
 import ./region { Region }
 import ./roll { Roll }
+import ./weight
 
 pub data Placed { floor: Region, shift: Point }
-pub data Layout { pieces: List<Placed>, length: Int }
+pub data Layout { pieces: List<Placed>, length: Int, join_weight: Int }
+
+fn Layout.cost(self, job: Job) -> (Int, Int) {
+  (weight.cost(job, @length, @join_weight), @join_weight)
+}
+
+// A piece that's waiting for its place on the roll.
+type Wanted { floor: Region, joins: List<Join> }
 
 // The order in which pieces are placed. None is always best, so each is tried.
 type Order = widest_first | longest_first | largest_first
@@ -20,15 +30,74 @@ fn Order.key(self, piece: Region) -> (Int, Int) {
 }
 
 pub fn best_layout(job: Job, pieces: [Region]) -> Layout {
-  layouts = Order.all.map(order => lay_out(job, pieces.sorted_by(piece => order.key(piece))))
-  layouts.min_by(layout => layout.length) else panic("there's a layout for each order")
-}
+  var wanted = pieces.map(floor => Wanted { floor, joins: fill.allowed_joins(job, floor) })
+  var layouts = List<Layout>()
+  for order in Order.all {
+    // The fill pieces go last, when the offcuts are known.
+    wanted.sort_by(piece => (fill.is_fill(job, piece.floor), order.key(piece.floor)))
 
-fn lay_out(job: Job, pieces: [Region]) -> Layout {
-  var roll = Roll(job.roll_width), placed = List<Placed>()
-  for floor in pieces {
-    placed.push(Placed { floor, shift: roll.cut_out(floor.grown(job.trim)) })
+    // A join that pays when it's made may be needless once later pieces have lengthened the order,
+    // so lower limits are tried too.
+    for max_joins in 0..=job.joins { layouts.push(lay_out(job, wanted, max_joins)) }
   }
 
-  Layout { pieces: placed, length: roll.length }
+  layouts.min_by(layout => layout.cost(job)) else panic("there's a layout for each order")
+}
+
+fn lay_out(job: Job, wanted: [Wanted], max_joins: Int) -> Layout {
+  var roll = Roll(job.roll_width), pieces = List<Placed>(), join_weight = 0
+  for piece in wanted {
+    var best = try_cutting(job, roll, piece, :evenly, 0)
+    for joins in 1..=min(max_joins, piece.joins.size) {
+      for method in Method.all {
+        trial = try_cutting(job, roll, piece, method, joins)
+        if trial.cost(job) < best.cost(job) { best = trial }
+      }
+    }
+
+    pieces.extend(best.lengths)
+    join_weight += best.join_weight
+    roll = take best.roll
+  }
+
+  Layout { pieces, length: roll.length, join_weight }
+}
+
+// How to choose the lengths that make up a fill piece.
+type Method = evenly | to_suit_offcuts
+
+// One way to cut one piece, and the roll that it leaves.
+type Trial { roll: Roll, lengths: List<Placed> = [], join_weight: Int = 0 }
+
+fn Trial.cost(self, job: Job) -> (Int, Int) {
+  (weight.cost(job, @roll.length, @join_weight), @join_weight)
+}
+
+fn Trial.place(edit self, take floor: Region, trim: Int) {
+  shift = @roll.cut_out(floor.grown(trim))
+  @lengths.push(Placed { floor, shift })
+}
+
+// Cuts the piece with this many joins, or with fewer if there's no place for more.
+fn try_cutting(job: Job, take roll: Roll, piece: Wanted, method: Method, joins: Int) -> Trial {
+  var trial = Trial { roll }, rest = piece.floor
+  for lengths_left in reverse 2..joins + 2 {
+    bounds = rest.bounds()
+    (target, highest) = match method {
+      :evenly => (bounds.top + bounds.height() / lengths_left, bounds.bottom)
+      :to_suit_offcuts => {
+        end = bounds.top + trial.roll.longest_offcut(bounds.width() + 2 * job.trim) - 2 * job.trim
+        (end, end)
+      }
+    }
+
+    join = fill.join_near(job, piece.joins, target, bounds.top + job.min_length, highest) else break
+    (above, below) = fill.split(rest, join)
+    trial.place(above, job.trim)
+    trial.join_weight += join.weight
+    rest = below
+  }
+
+  trial.place(rest, job.trim)
+  trial
 }

@@ -8,11 +8,16 @@ pub const max_coordinate = 100_000
 pub const max_roll_width = 1000
 pub const max_trim = 100
 pub const max_seam_cost = 1000
+pub const max_joins = 10
 
 pub const default_seam_cost = 10
+pub const default_joins = 2
+pub const default_min_length = 50
 
 pub type RollWidth = Int where 1 <= it <= max_roll_width
 pub type Trim = Int where 0 <= it <= max_trim
+pub type Joins = Int where 0 <= it <= max_joins
+pub type Length = Int where 1 <= it <= max_coordinate
 
 // The centimeters of roll that the fitter would pay to do without a meter of seam.
 pub type SeamCost = Int where 0 <= it <= max_seam_cost
@@ -28,6 +33,8 @@ pub data Job {
   trim: Trim,
   pile: Pile?,  // none lets the planner choose
   seam_cost: SeamCost = default_seam_cost,
+  joins: Joins = default_joins,             // the most cross joins in one fill piece
+  min_length: Length = default_min_length,  // the least floor that each of its lengths covers
 } where 2 * trim < roll_width
 
 // Returns the most floor that one strip can cover from side to side.

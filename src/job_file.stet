@@ -1,7 +1,5 @@
 // Reads a job from its text. README.md describes the format.
-import ./job {
-  Area, AreaKind, Job, default_seam_cost, max_coordinate, max_roll_width, max_seam_cost, max_trim,
-}
+import ./job { Area, AreaKind, Job, max_coordinate }
 import ./outline
 import ./pile { Pile }
 import ./rect { Point, Rect }
@@ -20,7 +18,9 @@ type Draft {
   roll_width: Int? = none,
   trim: Int? = none,
   pile: Pile? = none,
-  seam_cost: Int = default_seam_cost,
+  seam_cost: Int = job.default_seam_cost,
+  joins: Int = job.default_joins,
+  min_length: Int = job.default_min_length,
 }
 
 pub fn parse(text: Str) -> Job {
@@ -52,10 +52,12 @@ fn Draft.read_setting(edit self, keyword: Str, values: [Str]) {
 
   @settings_given.add(keyword)
   match keyword {
-    "roll" => @roll_width = read_number(keyword, values, 1, max_roll_width)
-    "trim" => @trim = read_number(keyword, values, 0, max_trim)
+    "roll" => @roll_width = read_number(keyword, values, 1, job.max_roll_width)
+    "trim" => @trim = read_number(keyword, values, 0, job.max_trim)
     "pile" => @pile = read_pile(values)
-    "seam-cost" => @seam_cost = read_number(keyword, values, 0, max_seam_cost)
+    "seam-cost" => @seam_cost = read_number(keyword, values, 0, job.max_seam_cost)
+    "joins" => @joins = read_number(keyword, values, 0, job.max_joins)
+    "min-length" => @min_length = read_number(keyword, values, 1, max_coordinate)
     else => fail InvalidLine { message: "unknown keyword '{keyword}'" }
   }
 }
@@ -81,7 +83,16 @@ fn Draft.finish(self) -> Job {
     }
   }
 
-  Job { floor, areas, roll_width, trim, pile: @pile, seam_cost: @seam_cost }
+  Job {
+    floor,
+    areas,
+    roll_width,
+    trim,
+    pile: @pile,
+    seam_cost: @seam_cost,
+    joins: @joins,
+    min_length: @min_length,
+  }
 }
 
 fn invalid_file(message: Str) -> InvalidJob { InvalidJob { line: none, message } }

@@ -5,6 +5,8 @@ const two_rooms = """
   trim 5   # all round
   pile left
   seam-cost 25
+  joins 1
+  min-length 80
   room lounge 0,0 500,0 500,200 300,200 300,400 0,400
   room hall 300,500 0,410
   doorway door 100,400 180,410
@@ -27,6 +29,8 @@ test "reads rooms, areas and settings" {
     trim: 5,
     pile: :left,
     seam_cost: 25,
+    joins: 1,
+    min_length: 80,
   }
 }
 
@@ -90,10 +94,10 @@ test "a damaged file is read or refused, and never crashes" (position: u16, new_
   var input = copy two_rooms.bytes
   index = Int(position) % input.size
   if new_byte is some(byte) { input[index] = byte } else { input.truncate(index) }
-  job = parse(input.utf8_lossy()) catch e {
+  parsed = parse(input.utf8_lossy()) catch e {
     expect not e.message.is_empty()
     return
   }
 
-  expect job.floor.area() > 0
+  expect parsed.floor.area() > 0
 }

@@ -46,7 +46,10 @@ fn candidates_for(job: Job, pile: Pile) -> List<Candidate> {
     }
 
     layout = cutting.best_layout(turned, pieces)
-    candidates.push(Candidate { plan: to_plan(layout, pile, job.trim), weight: seam_weight })
+    candidates.push(Candidate {
+      plan: to_plan(layout, pile, job.trim),
+      weight: seam_weight + layout.join_weight,
+    })
   }
 
   candidates

@@ -24,6 +24,38 @@ test "a fill piece comes from the offcut of an L-shaped room" {
   expect plan.length == 610 and plan.pieces.size == 2
 }
 
+test "a narrow fill piece is cut in lengths that lie side by side" {
+  room = ["pile down", "room a 0,0 450,600"]
+  expect plan_for(room + ["joins 0"]).length == 610 + 610
+  expect plan_for(room + ["joins 1"]).length == 610 + 310
+  expect plan_for(room).length == 610 + 210
+  expect plan_for(room + ["min-length 201"]).length == 610 + 310
+  expect plan_for(room + ["seam-cost 1000"]).length == 610 + 610
+}
+
+test "a cross join keeps out of a forbidden area" {
+  lines = [
+    "pile down",
+    "joins 1",
+    "room a 0,0 450,600",
+    "forbid l 0,250 40,340",
+    "forbid r 410,250 450,340",
+  ]
+  expect plan_for(lines).length == 610 + 341 + 10
+}
+
+test "a fill piece is cut to suit two short offcuts" {
+  // Two L-shaped rooms have spare corners that are 300 and 150 long.
+  plan = plan_for([
+    "pile down",
+    "joins 1",
+    "room a 0,0 390,0 390,200 300,200 300,500 0,500",
+    "room b 500,0 890,0 890,250 800,250 800,400 500,400",
+    "room fill 1000,0 1080,430",
+  ])
+  expect plan.length == 510 + 410 and plan.pieces.size == 4
+}
+
 test "the pile turns if that's the only way past a forbidden area" {
   lines = ["room a 0,0 700,700", "forbid bay 100,0 600,100"]
   expect plan_for(lines).pile is :left | :right
@@ -126,6 +158,7 @@ fn expect_blanks_can_be_cut(plan: Plan) {
 }
 
 type StripWidth = Int where 1 <= it <= 14
+type Few = Int where 0 <= it <= 3
 type SmallTrim = Int where 0 <= it <= 2
 
 data SmallJob {
@@ -135,6 +168,8 @@ data SmallJob {
   strip_width: StripWidth,
   trim: SmallTrim,
   pile: Pile?,
+  seam_cost: Few,
+  joins: Few,
 }
 
 fn SmallJob.job(self) -> Job {
@@ -147,6 +182,9 @@ fn SmallJob.job(self) -> Job {
     roll_width: @strip_width + 2 * @trim,
     trim: @trim,
     pile: @pile,
+    seam_cost: @seam_cost,
+    joins: @joins,
+    min_length: 2,
   }
 }
 

@@ -25,6 +25,18 @@ pub fn Roll.cut_out(edit self, shape: Region) -> Point {
   shift
 }
 
+// Returns the longest cut of this width that an offcut can give without lengthening the order.
+pub fn Roll.longest_offcut(self, width: Int) -> Int {
+  var longest = 0
+  for offcut in @offcuts {
+    if offcut.width() >= width {
+      longest = max(longest, min(offcut.bottom, @length) - offcut.top)
+    }
+  }
+
+  longest
+}
+
 fn Roll.use_up(edit self, used: Rect) {
   remains =
     @offcuts.filter(offcut => offcut.overlaps(used)).flat_map(offcut => around(offcut, used))

@@ -13,6 +13,7 @@ test "a narrow piece goes beside a wide one, if it fits to the centimeter" {
 test "a piece comes out of the spare corner of an L" {
   var roll = Roll(400)
   _ = roll.cut_out(Region([Rect(0, 0, 400, 200), Rect(0, 200, 250, 500)]))
+  expect roll.longest_offcut(150) == 300 and roll.longest_offcut(151) == 0
   expect roll.cut_out(plain(150, 300)) == Point { x: 250, y: 200 }
   expect roll.length == 500
 }

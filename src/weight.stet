@@ -6,7 +6,7 @@ import ./region { Region }
 
 const doorway_clearance = 60
 const weight_per_cm_nearer = 5
-pub const sliver_width = 20
+const sliver_width = 20
 
 // Returns the cost of some roll and some seams together, in hundredths of a centimeter of roll.
 pub fn cost(job: Job, roll_length: Int, weight: Int) -> Int {
@@ -26,6 +26,11 @@ pub fn of_seams(seams: [Rect], areas: [Area]) -> Int? {
   }
 
   weight
+}
+
+// Returns the areas that can matter to a seam within these bounds.
+pub fn areas_near(bounds: Rect, areas: [Area]) -> List<Area> {
+  areas.filter(area => area.rect.distance(bounds) < doorway_clearance)
 }
 
 // The narrowest sliver adds nearly four times its length.
