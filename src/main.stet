@@ -37,8 +37,8 @@ fn main() -> u8 {
     return stop(:bad_input, "{place}{e.message}")
   }
 
-  plan = planner.make_plan(job) catch _ {
-    return stop(:no_plan, "found no way to keep the seams out of the forbidden areas")
+  plan = planner.make_plan(job) catch e {
+    return stop(:no_plan, "found no way to keep the seams out of: {e.names.join(", ")}")
   }
 
   io.with_stdout(add => add(report.write(job, plan))) catch e {

@@ -41,7 +41,7 @@ test "a job with no plan exits with 1, and prints no order" with scenarios {
     job = "roll 400\ntrim 5\nroom a 0,0 700,700\nforbid rug 100,100 500,500"
     expect run_command("", input: job) == CommandResult {
       exit_code: 1,
-      stderr: "seams: found no way to keep the seams out of the forbidden areas\n",
+      stderr: "seams: found no way to keep the seams out of: rug\n",
     }
   })
 }

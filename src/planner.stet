@@ -6,11 +6,12 @@ import ./pile { Pile }
 import ./plan { Piece, Plan }
 import ./region { Region }
 import ./rules
+import ./sections { Blocked }
 import ./strips { Estimate, Survey }
 import ./weight
 
-// The forbidden areas leave no room for the seams.
-pub data NoPlan {}
+// These areas leave no room for the seams, with the pile in one direction or another.
+pub data NoPlan { names: List<Text> }
 
 type Candidate { plan: Plan, weight: Int }
 
@@ -18,13 +19,17 @@ pub fn make_plan(job: Job) -> Plan {
   claim if succeeds { rules.keeps_every_rule(job, result) }
   claim if succeeds and job.pile is some(wanted) { result.pile == wanted }
 
-  var candidates = List<Candidate>()
+  var candidates = List<Candidate>(), in_the_way = Set<Text>()
   for pile in Pile.all {
-    if job.pile is none or job.pile == pile { candidates.append(candidates_for(job, pile)) }
+    if job.pile is some(wanted) and pile != wanted { continue }
+
+    candidates.append(candidates_for(job, pile)) catch Blocked(blocked) {
+      in_the_way.extend(blocked.names)
+    }
   }
 
   best = candidates.min_by(each => (weight.cost(job, each.plan.length, each.weight), each.weight))
-    else fail NoPlan {}
+    else fail NoPlan { names: in_the_way.keys() }
   if check.find_fault(job, best.plan) is some(fault) { panic("the plan has a fault: {fault}") }
 
   best.plan
@@ -32,16 +37,15 @@ pub fn make_plan(job: Job) -> Plan {
 
 fn candidates_for(job: Job, pile: Pile) -> List<Candidate> {
   turned = job.turned_to_roll(pile)
-
-  // Floors that aren't joined have their own seam lines, and share the roll.
-  floors = turned.floor.parts()
-  surveys = floors.map(floor => Survey(turned, floor))
+  divided = sections.divide(turned)
+  surveys = divided.floors.map(floor => Survey(turned, floor))
   var candidates = List<Candidate>()
   for estimate in Estimate.all {
-    var pieces = List<Region>(), seam_weight = 0
+    var pieces = List<Region>(), seam_weight = divided.weight
     for i, survey in surveys {
-      strips = survey.best_strips(turned, estimate) else return []
-      pieces.append(strips.pieces(floors[i]))
+      strips =
+        survey.best_strips(turned, estimate) else panic("a section has no gap that's too wide")
+      pieces.append(strips.pieces(divided.floors[i]))
       seam_weight += strips.weight
     }
 

@@ -188,10 +188,58 @@ fn SmallJob.job(self) -> Job {
   }
 }
 
-test "every plan can be laid" (small: SmallJob) {
+fn connected_parts(cells: Set<Cell>) -> List<Set<Cell>> {
+  var parts = List<Set<Cell>>(), unseen = copy cells
+  for start in cells {
+    var part = Set<Cell>(), waiting: List<Cell> = [start]
+    while waiting.pop() is some((x, y)) {
+      if not unseen.has((x, y)) { continue }
+
+      _ = unseen.swap_remove((x, y))
+      part.add((x, y))
+      waiting.extend([(x - 1, y), (x + 1, y), (x, y - 1), (x, y + 1)])
+    }
+
+    if not part.is_empty() { parts.push(part) }
+  }
+
+  parts
+}
+
+// Cuts a connected floor along every straight line that's allowed, again and again, and returns
+// whether all that's left is narrow enough for the roll. A cut never rules out a later one.
+fn can_be_seamed(job: Job, cells: Set<Cell>, is_pile_vertical: Bool) -> Bool {
+  across = cells.map(((x, y)) => if is_pile_vertical { x } else { y })
+  if Set.of(across).size + 2 * job.trim <= job.roll_width { return true }
+
+  for (dx, dy) in [(1, 0), (0, 1)] {
+    for at in Set.of(cells.map(((x, y)) => x * dx + y * dy)) {
+      seam = cells.filter(((x, y)) => x * dx + y * dy == at and cells.has((x - dx, y - dy)))
+      is_forbidden =
+        seam.any(((x, y)) => job.areas.any(area => area.rect.touches(Rect(x, y, x + dy, y + dx))))
+      if seam.is_empty() or is_forbidden { continue }
+
+      before = cells.filter(((x, y)) => x * dx + y * dy < at)
+      parts = connected_parts(before) + connected_parts(cells.difference(before))
+      return parts.all(part => can_be_seamed(job, part, is_pile_vertical))
+    }
+  }
+
+  false
+}
+
+fn has_a_plan(job: Job) -> Bool {
+  piles = Pile.all.filter(pile => job.pile is none or job.pile == pile)
+  parts = connected_parts(cells_of(job.floor.rects))
+  piles.any(pile => parts.all(part => can_be_seamed(job, part, pile is :up | :down)))
+}
+
+test "every plan can be laid, and a job is refused only if straight cuts can't do it" (
+  small: SmallJob,
+) {
   job = small.job()
-  plan = make_plan(job) catch NoPlan(_) {
-    expect not job.areas.is_empty()
+  plan = make_plan(job) catch NoPlan(refusal) {
+    expect not has_a_plan(job) and not refusal.names.is_empty()
     return
   }
 

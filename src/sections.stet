@@ -1,0 +1,91 @@
+// Divides a floor into sections that can each be covered with straight strips. The pile runs down.
+//
+// Usually each connected floor is one section. But forbidden areas in different rooms may, between
+// them, block every line for more than a strip's width. A seam across the floor then parts them, so
+// that each side can have lines of its own.
+import ./job { Area, Job }
+import ./pile { Pile }
+import ./rect { Rect }
+import ./region { Region }
+import ./weight
+
+// `weight` is that of the seams between the sections.
+pub data Sections { floors: List<Region>, weight: Int }
+
+// These areas are in the way.
+pub data Blocked { names: List<Text> }
+
+// A seam line, with the windows on its two sides.
+type Division { sides: [Rect; 2], weight: Int }
+
+pub fn divide(job: Job) -> Sections {
+  var sections = Sections { floors: [], weight: 0 }, waiting = job.floor.parts().reversed()
+  while waiting.pop() is some(floor) {
+    areas = weight.areas_near(floor.bounds(), job.areas)
+    gap = first_gap(floor, areas, job.strip_width()) else {
+      sections.floors.push(floor)
+      continue
+    }
+
+    // If no seam can cross the whole floor, one may cross the gap once that's cut free.
+    division = across_gap(floor, areas, gap) else beside_gap(floor, areas, gap) else {
+      in_the_way = areas.filter(area => not spots_in_gap(floor, area, gap).is_empty())
+      fail Blocked { names: in_the_way.map(area => area.name) }
+    }
+
+    sections.weight += division.weight
+    for side in division.sides { waiting.append(floor.clip(side).parts()) }
+  }
+
+  sections
+}
+
+// Returns the first stretch between two allowed lines that's too wide for one strip.
+fn first_gap(floor: Region, areas: [Area], strip_width: Int) -> Rect? {
+  bounds = floor.bounds()
+  var left = bounds.left
+  for x in bounds.left + 1..=bounds.right {
+    if weight.of_line(floor, areas, x) is none { continue }
+    if x - left > strip_width { return Rect { ..bounds, left, right: x } }
+
+    left = x
+  }
+
+  none
+}
+
+// Returns the places where an area meets the floor, strictly between the gap's sides.
+fn spots_in_gap(floor: Region, area: Area, gap: Rect) -> List<Rect> {
+  spots = floor.rects.filter_map(rect => rect.contact(area.rect))
+  spots.filter(spot => gap.left < spot.right and spot.left < gap.right)
+}
+
+// Returns the lightest horizontal line that has some of the gap's obstacles on each side of it.
+fn across_gap(floor: Region, areas: [Area], gap: Rect) -> Division? {
+  spots = areas.flat_map(area => spots_in_gap(floor, area, gap))
+  first_end = try spots.map(spot => spot.bottom).min()
+  last_start = try spots.map(spot => spot.top).max()
+
+  // After this quarter turn, the horizontal line at y is the vertical line at x = y.
+  turned_floor = Region(floor.rects.map(rect => Pile.left.to_roll(rect)))
+  turned_areas = areas.map(area => Area { ..area, rect: Pile.left.to_roll(area.rect) })
+  bounds = floor.bounds()
+  var divisions = List<Division>()
+  for y in max(first_end, bounds.top + 1)..=min(last_start, bounds.bottom - 1) {
+    line_weight = weight.of_line(turned_floor, turned_areas, y) else continue
+    sides = [Rect { ..bounds, bottom: y }, Rect { ..bounds, top: y }]
+    divisions.push(Division { sides, weight: line_weight })
+  }
+
+  divisions.min_by(division => division.weight)
+}
+
+// Returns a vertical line along a side of the gap, unless the gap is the floor's whole width.
+fn beside_gap(floor: Region, areas: [Area], gap: Rect) -> Division? {
+  bounds = floor.bounds()
+  x = try [gap.left, gap.right].first_where(side => bounds.left < side < bounds.right)
+  Division {
+    sides: [Rect { ..bounds, right: x }, Rect { ..bounds, left: x }],
+    weight: weight.of_line(floor, areas, x) else panic("a gap lies between allowed lines"),
+  }
+}

@@ -1,0 +1,49 @@
+import ./job_file
+
+fn sections_of(lines: [Str]) -> List<Rect> {
+  job = job_file.parse("roll 400\ntrim 5\n" + lines.join("\n"))
+  divide(job).floors.map(floor => floor.bounds()).sorted_by(rect => (rect.left, rect.top))
+}
+
+test "a floor that straight lines can cover stays whole" {
+  expect sections_of(["room a 0,0 900,600", "forbid rug 100,100 480,200", "room b 0,700 100,800"])
+    == [Rect(0, 0, 900, 600), Rect(0, 700, 100, 800)]
+}
+
+test "staggered areas are parted where the seam is shortest" {
+  expect sections_of([
+    "room upper 0,0 700,300",
+    "room passage 300,300 400,400",
+    "room lower 0,400 700,700",
+    "forbid sofa 50,50 400,200",
+    "forbid table 300,500 650,650",
+  ]) == [Rect(0, 0, 700, 300), Rect(0, 300, 700, 700)]
+}
+
+test "a seam crosses only part of the floor if another area is in its way" {
+  expect sections_of([
+    "room hall 0,0 900,600",
+    "forbid sofa 0,50 350,200",
+    "forbid table 300,400 650,550",
+    "forbid cabinet 800,100 900,500",
+  ]) == [Rect(0, 0, 651, 201), Rect(0, 201, 651, 600), Rect(651, 0, 900, 600)]
+}
+
+test "names just the areas that are in the way" {
+  expect sections_of([
+    "room hall 0,0 900,600",
+    "forbid sofa 0,50 350,200",
+    "forbid table 300,150 650,550",
+    "forbid cabinet 800,100 900,500",
+  ]) fails Blocked { names: ["sofa", "table"] }
+}
+
+test "the seam may be level with the edge of an area that it doesn't touch" {
+  expect sections_of([
+    "room upper 250,0 600,200",
+    "room passage 300,200 350,300",
+    "room lower 0,300 350,600",
+    "forbid sofa 290,0 600,299",
+    "forbid hearth 0,250 299,300",
+  ]) == [Rect(0, 300, 350, 600), Rect(250, 0, 600, 300)]
+}
