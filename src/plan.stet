@@ -1,6 +1,7 @@
 // What the fitter gets back.
 import ./pile { Pile }
 import ./rect { Point, Rect, bounds_of }
+import ./region { Region }
 
 // A piece's floor, rotated for the plan's pile and moved by `shift`, lies on its cut.
 pub data Piece {
@@ -58,4 +59,11 @@ pub fn Plan.cut_from(self, index: Int) -> List<Int> {
   }
 
   others
+}
+
+// Returns what the fitter takes from the roll for a piece: its blank, less what goes to others.
+pub fn Plan.taken_for(self, index: Int) -> Region {
+  var taken = Region([@pieces[index].blank()])
+  for other in @cut_from(index) { taken = taken.without(@pieces[other].blank()) }
+  taken
 }

@@ -153,6 +153,7 @@ fn expect_blanks_can_be_cut(plan: Plan) {
     given_up = cells_of(plan.cut_from(index).map(other => plan.pieces[other].blank()))
     kept = cells_of([piece.blank()]).difference(given_up)
     expect kept.has_all(cells_of(piece.cut)) and not used.has_any(kept)
+    expect cells_of(plan.taken_for(index).rects) == kept
     used.add_all(kept)
   }
 }

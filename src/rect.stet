@@ -75,6 +75,18 @@ pub fn Rect.distance(self, other: Rect) -> Int {
   max(max(sideways, up_or_down), 0)
 }
 
+// Returns the largest rects that lie beside, above and below a hole. They may overlap each other.
+pub fn Rect.around(self, hole: Rect) -> List<Rect> {
+  if not @overlaps(hole) { return [self] }
+
+  var sides = List<Rect>()
+  if @left < hole.left { sides.push(Rect { ..self, right: hole.left }) }
+  if hole.right < @right { sides.push(Rect { ..self, left: hole.right }) }
+  if @top < hole.top { sides.push(Rect { ..self, bottom: hole.top }) }
+  if hole.bottom < @bottom { sides.push(Rect { ..self, top: hole.bottom }) }
+  sides
+}
+
 // Returns the smallest Rect that holds them all.
 pub fn bounds_of(rects: [Rect]) -> Rect {
   require not rects.is_empty()

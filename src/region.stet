@@ -74,6 +74,10 @@ pub fn Region.clip(self, window: Rect) -> Region {
   Region(@rects.filter_map(rect => rect.contact(window)))
 }
 
+pub fn Region.without(self, hole: Rect) -> Region {
+  Region(@rects.flat_map(rect => rect.around(hole)))
+}
+
 // Returns the connected parts. Two that meet only at a corner aren't connected.
 pub fn Region.parts(self) -> List<Region> {
   var parts = List<Region>(), is_taken = List.filled(@rects.size, false)

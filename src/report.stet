@@ -47,7 +47,10 @@ fn seam_table(plan: Plan) -> Text {
 
 fn cutting_diagram(job: Job, plan: Plan) -> Text {
   var shapes: List<Shape> = [Shape { label: "", rects: [Rect(0, 0, job.roll_width, plan.length)] }]
-  for index, piece in plan.pieces { shapes.push(Shape { label: label(index), rects: piece.cut }) }
+  for index in 0..plan.pieces.size {
+    shapes.push(Shape { label: label(index), rects: plan.taken_for(index).rects })
+  }
+
   """
     CUTTING DIAGRAM
     The roll is seen pile side up, with the pile running down ↓. Waste is dotted.

@@ -38,8 +38,7 @@ pub fn Roll.longest_offcut(self, width: Int) -> Int {
 }
 
 fn Roll.use_up(edit self, used: Rect) {
-  remains =
-    @offcuts.filter(offcut => offcut.overlaps(used)).flat_map(offcut => around(offcut, used))
+  remains = @offcuts.filter(offcut => offcut.overlaps(used)).flat_map(offcut => offcut.around(used))
   @offcuts.retain(offcut => not offcut.overlaps(used))
   for i, rest in remains {
     is_within_another = @offcuts.any(other => other.contains(rest))
@@ -48,14 +47,4 @@ fn Roll.use_up(edit self, used: Rect) {
   }
 
   @length = max(@length, used.bottom)
-}
-
-// Returns the largest rectangles of the offcut that lie beside, above and below what's used.
-fn around(offcut: Rect, used: Rect) -> List<Rect> {
-  var sides = List<Rect>()
-  if offcut.left < used.left { sides.push(Rect { ..offcut, right: used.left }) }
-  if used.right < offcut.right { sides.push(Rect { ..offcut, left: used.right }) }
-  if offcut.top < used.top { sides.push(Rect { ..offcut, bottom: used.top }) }
-  if used.bottom < offcut.bottom { sides.push(Rect { ..offcut, top: used.bottom }) }
-  sides
 }

@@ -59,28 +59,28 @@ The roll is seen pile side up, with the pile running down ↓. Waste is dotted.
     │                                       │
     │                                       │
     │                                       │
-210 │                    ┌───────────┬──────┤
-    │                    │           │······│
-    │                    │           │······│
-    │                    │           │······│
-    │                    │           │······│
-    │                    │     B     │······│
-    │                    │           │······│
-    │                    │           │······│
-    │                    │           │······│
-    │                    │           │······│
-    │                    │           │······│
-420 │                    ├───────────┘······│
-    │                    │··················│
-    │                    │··················│
-    │                    │··················│
-    │                    │··················│
-    │                    │··················│
-    │                    │··················│
-    │                    │··················│
-    │                    │··················│
-    │                    │··················│
-610 └────────────────────┴──────────────────┘
+210 │                    ┌───────────┐      │
+    │                    │           │      │
+    │                    │           │      │
+    │                    │           │      │
+    │                    │           │      │
+    │                    │     B     │      │
+    │                    │           │      │
+    │                    │           │      │
+    │                    │           │      │
+    │                    │           │      │
+    │                    │           │      │
+420 │                    └───────────┘      │
+    │                                       │
+    │                                       │
+    │                                       │
+    │                                       │
+    │                                       │
+    │                                       │
+    │                                       │
+    │                                       │
+    │                                       │
+610 └───────────────────────────────────────┘
 
 Piece  Cut        Across   Along    Lies from
 A      400 x 610  0-400    0-610    0,0 to 390,600
