@@ -10,7 +10,7 @@ pub const max_trim = 100
 pub const max_seam_cost = 1000
 pub const max_joins = 10
 
-pub const default_seam_cost = 10
+pub const default_seam_cost = 25
 pub const default_joins = 2
 pub const default_min_length = 50
 

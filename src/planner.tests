@@ -33,6 +33,12 @@ test "a narrow fill piece is cut in lengths that lie side by side" {
   expect plan_for(room + ["seam-cost 1000"]).length == 610 + 610
 }
 
+test "a small saving is worth extra seams only if the fitter says so" {
+  room = ["pile down", "room a 0,0 630,500"]
+  expect plan_for(room) is Plan { length: 1020, pieces: [_, _], .. }
+  expect plan_for(room + ["seam-cost 0"]).length < 1020
+}
+
 test "a cross join keeps out of a forbidden area" {
   lines = [
     "pile down",
