@@ -1,7 +1,7 @@
 // How unwelcome a seam is. Its weight is its length in centimeters, plus more if it's near a
 // doorway, where it would wear, or leaves a sliver of carpet, which would be hard to hold down.
 import ./job { Area, Job }
-import ./rect { Rect }
+import ./rect { Rect, bounds_of }
 import ./region { Region }
 
 const doorway_clearance = 60
@@ -46,12 +46,15 @@ pub fn of_sliver(width: Int, length: Int) -> Int {
 // allowed. There's no seam where the line runs inside a wall.
 pub fn of_line(floor: Region, areas: [Area], x: Int) -> Int? {
   crossed = floor.rects.filter(rect => rect.left < x < rect.right)
+  if crossed.is_empty() { return 0 }
+
   seams = crossed.map(rect => Rect { ..rect, left: x, right: x })
   slivers = crossed.sum(rect => {
     of_sliver(x - rect.left, rect.height()) + of_sliver(rect.right - x, rect.height())
   })
 
-  (try of_seams(seams, areas)) + slivers
+  nearby = areas_near(bounds_of(seams), areas)
+  (try of_seams(seams, nearby)) + slivers
 }
 
 // Returns the weight of the slivers that two lines leave between them.
