@@ -21,6 +21,10 @@ pub fn make_plan(job: Job) -> Plan {
 
   var candidates = List<Candidate>(), in_the_way = Set<Text>()
   for pile in Pile.all {
+    invariant if job.pile is some(wanted) {
+      every found in candidates { found.plan.pile == wanted }
+    }
+
     if job.pile is some(wanted) and pile != wanted { continue }
 
     candidates.append(candidates_for(job, pile)) catch Blocked(blocked) {
@@ -36,6 +40,10 @@ pub fn make_plan(job: Job) -> Plan {
 }
 
 fn candidates_for(job: Job, pile: Pile) -> List<Candidate> {
+  claim if succeeds {
+    every found in result { found.plan.pile == pile }
+  }
+
   turned = job.turned_to_roll(pile)
   divided = sections.divide(turned)
   surveys = divided.floors.map(floor => Survey(turned, floor))
@@ -61,6 +69,8 @@ fn candidates_for(job: Job, pile: Pile) -> List<Candidate> {
 
 // Turns the floor back, and puts the pieces in the order in which they come off the roll.
 fn to_plan(layout: Layout, pile: Pile, trim: Int) -> Plan {
+  claim result.pile == pile
+
   in_order = layout.pieces.sorted_by(piece => {
     place = piece.floor.bounds().moved(piece.shift)
     (place.top, place.left)
