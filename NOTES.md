@@ -21,3 +21,18 @@
 4. No seam touches a doorway or an area that I forbade.
 5. Every piece can really be cut: it lies within the roll, and shares no carpet with another.
 6. The length that I order is exactly what the pieces take, to the centimeter.
+
+## Other rules
+
+- Seams are straight, and parallel to the walls. A seam line runs from one end of a connected floor
+  to the other. Only if no such lines avoid the forbidden areas is the floor first divided by cross
+  seams, which may then cross wide pieces, whatever `joins` says.
+- Floors that aren't connected get their own seam lines, but share the roll and the pile direction.
+- A seam within 60 cm of a doorway counts as 5 cm longer for each centimeter that it's nearer.
+- A seam that leaves a sliver under 20 cm wide counts as up to four more times its length. Slivers
+  are avoided, and not forbidden.
+- With `seam-cost 0`, the two rules above only choose between plans that order the same length.
+- The carpet is plain. No pattern is matched, and the order isn't rounded up to a shop's step.
+- An outline that crosses or touches itself is refused. To go round a pillar, use several rooms.
+- A doorway that meets no room, or a forbidden area that meets no floor, is refused as a likely slip.
+- A setting may be given only once. Names needn't be unique, and appear only in error messages.
