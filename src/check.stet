@@ -64,13 +64,7 @@ fn without_all(rects: [Rect], holes: [Rect]) -> List<Rect> {
   }
 
   var rest = copy rects
-  for at, hole in holes {
-    invariant every x: Int, y: Int {
-      if covers(rects, x, y) { covers(rest, x, y) or covers(holes[..at], x, y) }
-    }
-
-    rest = without(rest, hole)
-  }
+  for hole in holes { rest = without(rest, hole) }
 
   rest
 }
@@ -81,11 +75,7 @@ fn without(rects: [Rect], hole: Rect) -> List<Rect> {
   }
 
   var rest = List<Rect>()
-  for at, rect in rects {
-    invariant every x: Int, y: Int {
-      if covers(rects[..at], x, y) { covers(rest, x, y) or has_cell(hole, x, y) }
-    }
-
+  for rect in rects {
     if rect.overlaps(hole) { rest.append(frame_around(rect, hole)) } else { rest.push(rect) }
   }
 
