@@ -163,5 +163,6 @@ a plan that passes is proved to keep these rules for every square centimeter (sr
 - Reading the job, and turning outlines into floor.
 - Writing the plan out: the list of seams, the rectangles to cut and the drawings.
 - That a plan is found, and passes the check, whenever straight cuts across the floor allow one.
+- That no piece has more than its allowance, and that the order has no unused stretch in the middle.
 - That the seam lines are the cheapest for each estimate, and that offcuts are found and used.
 - Keeping seams at a distance from doorways, avoiding slivers, and the limits on cross joins.
