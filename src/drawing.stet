@@ -18,13 +18,14 @@ const usual_max_rows = 36
 // Maps each edge, in order, to its column or row.
 type Axis { places: Map<Int, Int>, last: Int }
 
-// Each span in `roomy` gets at least that many steps, to make room for what's written in it.
+// Each span in `roomy` gets at least that many steps, to make room for what's written in it. One
+// with no extent, such as a shaded area that only borders the floor, has nothing in it.
 fn Axis.new(edges: [Int], cm_per_step: Int, roomy: [(Int, Int, Int)]) -> Axis {
   var places = Map.of_pairs([(edges[0], 0)]), last = 0
   for i in 1..edges.size {
     last += max((edges[i] - edges[i - 1] + cm_per_step / 2) / cm_per_step, 1)
     for (from, to, steps) in roomy {
-      if to == edges[i] { last = max(last, places[from] + steps) }
+      if from < to and to == edges[i] { last = max(last, places[from] + steps) }
     }
 
     places[edges[i]] = last

@@ -2,6 +2,7 @@ import ./cells { Block, Cell, cells_of, is_connected }
 import ./job { Area, AreaKind }
 import ./job_file
 import ./rect { Rect }
+import ./report
 
 // Plans for a roll of 400 with a trim of 5.
 fn plan_for(lines: [Str]) -> Plan {
@@ -253,4 +254,5 @@ test "every plan can be laid, and a job is refused only if straight cuts can't d
   expect_sound(job, plan)
   expect_seams_are_listed(plan)
   expect_blanks_can_be_cut(plan)
+  expect report.write(job, plan).contains("Order {plan.length} cm")
 }

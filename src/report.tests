@@ -16,3 +16,8 @@ test "an L-shaped room, whose fill piece comes from the spare corner" {
   job = "roll 400\ntrim 5\npile down\nroom a 0,0 500,0 500,200 200,200 200,600 0,600"
   expect report_for(job) == l_shape_report.utf8_lossy()
 }
+
+test "an area that only borders the floor can be drawn" {
+  area = each("100,0 500,5", "-50,0 0,5", "0,-9 20,0", "0,7 20,9")
+  expect report_for("roll 40\ntrim 5\nroom a 0,0 100,7\nforbid g {area}").contains("ORDER")
+}
