@@ -8,8 +8,10 @@ import ./rules { covers, has_cell }
 
 pub type Fault =
   | bare_floor
+  | off_the_floor
   | double_layer
   | short_allowance
+  | excess_carpet
   | forbidden_seam
   | off_the_roll
   | overlapping_cuts
@@ -20,12 +22,14 @@ pub fn find_fault(job: Job, plan: Plan) -> Fault? {
 
   pieces = plan.pieces
   if not floor_is_covered(job, pieces) { return :bare_floor }
+  if not pieces.all(piece => lies_on_floor(job, piece)) { return :off_the_floor }
   if not floors_are_apart(pieces) { return :double_layer }
   if not pieces.all(piece => has_allowance(piece, plan.pile, job.trim)) { return :short_allowance }
+  if not pieces.all(piece => has_no_excess(piece, plan.pile, job.trim)) { return :excess_carpet }
   if not seams_keep_out(job, pieces) { return :forbidden_seam }
   if not cuts_are_on_roll(job, plan) { return :off_the_roll }
   if not cuts_are_apart(pieces) { return :overlapping_cuts }
-  if not (uses_row(pieces, 0) and uses_row(pieces, plan.length - 1)) { return :inexact_order }
+  if not order_is_exact(plan) { return :inexact_order }
 
   none
 }
@@ -48,6 +52,14 @@ fn floor_is_covered(job: Job, pieces: [Piece]) -> Bool {
   bare.is_empty()
 }
 
+fn lies_on_floor(job: Job, piece: Piece) -> Bool {
+  claim if result { rules.lies_on_floor(job, piece) }
+
+  not piece.floor.is_empty()
+    and piece.floor.all(part => part.has_area())
+    and without_all(piece.floor, job.floor.rects).is_empty()
+}
+
 fn has_allowance(piece: Piece, pile: Pile, trim: Int) -> Bool {
   require trim >= 0
   claim if result { rules.has_allowance(piece, pile, trim) }
@@ -56,6 +68,14 @@ fn has_allowance(piece: Piece, pile: Pile, trim: Int) -> Bool {
     needed = pile.to_roll(part.grown(trim)).moved(piece.shift)
     without_all([needed], piece.cut).is_empty()
   })
+}
+
+fn has_no_excess(piece: Piece, pile: Pile, trim: Int) -> Bool {
+  require trim >= 0
+  claim if result { rules.has_no_excess(piece, pile, trim) }
+
+  needed = piece.floor.map(part => pile.to_roll(part.grown(trim)).moved(piece.shift))
+  piece.cut.all(part => part.has_area()) and without_all(piece.cut, needed).is_empty()
 }
 
 fn without_all(rects: [Rect], holes: [Rect]) -> List<Rect> {
@@ -149,8 +169,30 @@ fn join_keeps_out(job: Job, first: [Rect], second: [Rect]) -> Bool {
   }))
 }
 
-fn uses_row(pieces: [Piece], y: Int) -> Bool {
-  claim result == rules.uses_row(pieces, y)
+fn order_is_exact(plan: Plan) -> Bool {
+  claim if result { rules.order_is_exact(plan) }
 
-  pieces.any(piece => piece.cut.any(part => part.left < part.right and part.top <= y < part.bottom))
+  var reached = 0
+  while reached < plan.length {
+    invariant every y in 0..reached { rules.uses_row(plan.pieces, y) }
+
+    reached = end_of_cut_at(plan.pieces, reached) else return false
+  }
+
+  plan.length > 0
+}
+
+// Returns where some part of a cut that uses this row of the roll ends.
+fn end_of_cut_at(pieces: [Piece], row: Int) -> Int? {
+  claim if result is some(end) {
+    every y in row..end { rules.uses_row(pieces, y) }
+  }
+
+  for piece in pieces {
+    for part in piece.cut {
+      if part.has_area() and part.top <= row < part.bottom { return part.bottom }
+    }
+  }
+
+  none
 }

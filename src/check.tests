@@ -46,3 +46,34 @@ test "refuses a piece that's turned to save carpet" {
   turned = Piece { ..fill, cut: [Rect(0, 310, 310, 430)] }
   expect find_fault(room(), plan_with(turned, 430)) == :short_allowance
 }
+
+test "refuses an unused centimeter at the start of the roll, or in the middle" {
+  expect find_fault(room(), plan_with(piece(fill.floor[0], 0, 311), 621)) == :inexact_order
+
+  pieces: List<Piece> = [piece(Rect(0, 0, 390, 300), 0, 1), piece(fill.floor[0], 0, 311)]
+  expect find_fault(room(), Plan { pile: :down, pieces, length: 621 }) == :inexact_order
+}
+
+test "refuses a cut that's larger than its allowance" {
+  longer = Piece { ..fill, cut: [Rect(0, 310, 120, 621)] }
+  expect find_fault(room(), plan_with(longer, 621)) == :excess_carpet
+
+  // Even a part with no area would widen the rectangle that the fitter cuts.
+  extra = each(Rect(120, 310, 121, 311), Rect(300, 310, 300, 620))
+  expect find_fault(room(), plan_with(Piece { ..fill, cut: fill.cut + [extra] })) == :excess_carpet
+}
+
+test "refuses a piece that reaches outside the rooms" {
+  expect find_fault(room(), plan_with(piece(Rect(390, 0, 501, 300), 0, 310))) == :off_the_floor
+}
+
+test "refuses an extra piece that covers no floor" {
+  extra = each(
+    piece(Rect(600, 0, 700, 100), 200, 310),
+    piece(Rect(100, 0, 100, 100), 200, 310),
+    Piece { ..fill, floor: [], cut: [] },
+  )
+
+  sound = plan_with(fill)
+  expect find_fault(room(), Plan { ..sound, pieces: sound.pieces + [extra] }) == :off_the_floor
+}

@@ -17,6 +17,7 @@ pub fn Rect.new(left: Int, top: Int, right: Int, bottom: Int) -> Rect {
 pub fn Rect.width(self) -> Int { @right - @left }
 pub fn Rect.height(self) -> Int { @bottom - @top }
 pub fn Rect.area(self) -> Int { @width() * @height() }
+pub fn Rect.has_area(self) -> Bool { @left < @right and @top < @bottom }
 pub fn Rect.is_point(self) -> Bool { @left == @right and @top == @bottom }
 
 // Returns whether the two share some area. Sharing only an edge doesn't count.

@@ -10,6 +10,12 @@ pub spec fn has_cell(rect: Rect, x: Int, y: Int) -> Bool {
   rect.left <= x < rect.right and rect.top <= y < rect.bottom
 }
 
+pub spec fn is_solid(rect: Rect) -> Bool { rect.left < rect.right and rect.top < rect.bottom }
+
+pub spec fn is_near(rect: Rect, margin: Int, x: Int, y: Int) -> Bool {
+  rect.left - margin <= x < rect.right + margin and rect.top - margin <= y < rect.bottom + margin
+}
+
 pub spec fn covers(rects: [Rect], x: Int, y: Int) -> Bool {
   any rect in rects { has_cell(rect, x, y) }
 }
@@ -24,6 +30,13 @@ pub spec fn floor_is_covered(job: Job, pieces: [Piece]) -> Bool {
     if covers(job.floor.rects, x, y) {
       any piece in pieces { covers(piece.floor, x, y) }
     }
+  }
+}
+
+// The piece covers some floor, and nothing else. A part with no cells would still get an allowance.
+pub spec fn lies_on_floor(job: Job, piece: Piece) -> Bool {
+  piece.floor.size > 0 and (every part in piece.floor { is_solid(part) }) and every x: Int, y: Int {
+    if covers(piece.floor, x, y) { covers(job.floor.rects, x, y) }
   }
 }
 
@@ -53,17 +66,25 @@ pub spec fn along_roll(pile: Pile, x: Int, y: Int) -> Int {
   }
 }
 
-// Laid with its pile this way, the piece has carpet for every cell within `trim` of its floor.
+// Laid with its pile this way, the piece reaches this cell of the floor plan.
+pub spec fn has_carpet_for(piece: Piece, pile: Pile, x: Int, y: Int) -> Bool {
+  covers(piece.cut, across_roll(pile, x, y) + piece.shift.x, along_roll(pile, x, y) + piece.shift.y)
+}
+
+// The piece has carpet for every cell within `trim` of its floor.
 pub spec fn has_allowance(piece: Piece, pile: Pile, trim: Int) -> Bool {
   every part in piece.floor {
     every x: Int, y: Int {
-      if part.left - trim <= x < part.right + trim and part.top - trim <= y < part.bottom + trim {
-        covers(
-          piece.cut,
-          across_roll(pile, x, y) + piece.shift.x,
-          along_roll(pile, x, y) + piece.shift.y,
-        )
-      }
+      if is_near(part, trim, x, y) { has_carpet_for(piece, pile, x, y) }
+    }
+  }
+}
+
+// The piece takes no carpet beyond that.
+pub spec fn has_no_excess(piece: Piece, pile: Pile, trim: Int) -> Bool {
+  (every part in piece.cut { is_solid(part) }) and every x: Int, y: Int {
+    if has_carpet_for(piece, pile, x, y) {
+      any part in piece.floor { is_near(part, trim, x, y) }
     }
   }
 }
@@ -115,15 +136,17 @@ pub spec fn uses_row(pieces: [Piece], y: Int) -> Bool {
   }
 }
 
-// The order begins and ends with the pieces.
+// No centimeter of the order goes unused, at either end or between two pieces.
 pub spec fn order_is_exact(plan: Plan) -> Bool {
-  uses_row(plan.pieces, 0) and uses_row(plan.pieces, plan.length - 1)
+  plan.length > 0 and every y in 0..plan.length { uses_row(plan.pieces, y) }
 }
 
 pub spec fn keeps_every_rule(job: Job, plan: Plan) -> Bool {
   floor_is_covered(job, plan.pieces)
+    and (every piece in plan.pieces { lies_on_floor(job, piece) })
     and floors_are_apart(plan.pieces)
     and (every piece in plan.pieces { has_allowance(piece, plan.pile, job.trim) })
+    and (every piece in plan.pieces { has_no_excess(piece, plan.pile, job.trim) })
     and seams_keep_out(job, plan.pieces)
     and cuts_are_on_roll(job, plan)
     and cuts_are_apart(plan.pieces)
