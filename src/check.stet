@@ -15,6 +15,7 @@ pub type Fault =
   | forbidden_seam
   | off_the_roll
   | overlapping_cuts
+  | interlocking_cuts
   | inexact_order
 
 pub fn find_fault(job: Job, plan: Plan) -> Fault? {
@@ -29,6 +30,7 @@ pub fn find_fault(job: Job, plan: Plan) -> Fault? {
   if not seams_keep_out(job, pieces) { return :forbidden_seam }
   if not cuts_are_on_roll(job, plan) { return :off_the_roll }
   if not cuts_are_apart(pieces) { return :overlapping_cuts }
+  if not no_cuts_interlock(pieces) { return :interlocking_cuts }
   if not order_is_exact(plan) { return :inexact_order }
 
   none
@@ -138,6 +140,16 @@ fn cuts_are_apart(pieces: [Piece]) -> Bool {
 
   every i in 0..pieces.size {
     every j in 0..i { are_apart(pieces[i].cut, pieces[j].cut) }
+  }
+}
+
+fn no_cuts_interlock(pieces: [Piece]) -> Bool {
+  claim if result { rules.no_cuts_interlock(pieces) }
+
+  every i in 0..pieces.size {
+    every j in 0..i {
+      pieces[i].can_spare(pieces[j]) or pieces[j].can_spare(pieces[i])
+    }
   }
 }
 

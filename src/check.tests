@@ -77,3 +77,14 @@ test "refuses an extra piece that covers no floor" {
   sound = plan_with(fill)
   expect find_fault(room(), Plan { ..sound, pieces: sound.pieces + [extra] }) == :off_the_floor
 }
+
+test "refuses two L-shapes that reach into each other's rectangles" {
+  shapes: List<List<Rect>> = [
+    [Rect(0, 0, 200, 100), Rect(0, 100, 100, 200)],
+    [Rect(201, 1, 301, 101), Rect(101, 101, 301, 201)],
+  ]
+
+  job = Job { ..room(), floor: Region(shapes[0] + shapes[1]), trim: 0 }
+  pieces = shapes.map(floor => Piece { floor, cut: floor, shift: Point { x: 0, y: 0 } })
+  expect find_fault(job, Plan { pile: :down, pieces, length: 201 }) == :interlocking_cuts
+}

@@ -1,7 +1,7 @@
 // What the fitter gets back.
 import ./pile { Pile }
 import ./rect { Point, Rect, bounds_of }
-import ./region { Region }
+import ./rules
 
 // A piece's floor, rotated for the plan's pile and moved by `shift`, lies on its cut.
 pub data Piece {
@@ -44,26 +44,17 @@ fn shared_edges(a: Piece, b: Piece) -> List<Rect> {
 // A fitter cuts a rectangle, and shapes it on the floor. This is that rectangle, on the roll.
 pub fn Piece.blank(self) -> Rect { bounds_of(@cut) }
 
-fn Piece.can_spare(self, area: Rect) -> Bool { not @cut.any(rect => rect.overlaps(area)) }
+// Returns whether this piece needs none of the other's blank.
+pub fn Piece.can_spare(self, other: Piece) -> Bool {
+  claim result == rules.can_spare(self, other)
 
-// Returns the other pieces whose blanks come partly or wholly out of this one's spare carpet.
-pub fn Plan.cut_from(self, index: Int) -> List<Int> {
-  piece = @pieces[index]
-  blank = piece.blank()
-  var others = List<Int>()
-  for at, other in @pieces {
-    if not (blank.overlaps(other.blank()) and piece.can_spare(other.blank())) { continue }
-
-    // Where neither needs the carpet that their blanks share, the later piece gets it.
-    if at > index or not other.can_spare(blank) { others.push(at) }
+  blank = other.blank()
+  prove every part in @cut {
+    if part.overlaps(blank) {
+      (x, y) = (max(part.left, blank.left), max(part.top, blank.top))
+      rules.covers(@cut, x, y) and rules.spans(other.cut, x, y)
+    }
   }
 
-  others
-}
-
-// Returns what the fitter takes from the roll for a piece: its blank, less what goes to others.
-pub fn Plan.taken_for(self, index: Int) -> Region {
-  var taken = Region([@pieces[index].blank()])
-  for other in @cut_from(index) { taken = taken.without(@pieces[other].blank()) }
-  taken
+  not @cut.any(part => part.overlaps(blank))
 }

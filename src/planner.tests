@@ -1,4 +1,5 @@
 import ./cells { Block, Cell, cells_of, is_connected }
+import ./cut_list
 import ./job { Area, AreaKind }
 import ./job_file
 import ./rect { Rect }
@@ -155,12 +156,13 @@ fn expect_seams_are_listed(plan: Plan) {
 
 // A fitter who follows the list of blanks gets all of each piece, and needs no carpet twice.
 fn expect_blanks_can_be_cut(plan: Plan) {
+  cuts = cut_list.cuts_for(plan)
   var used = Set<Cell>()
   for index, piece in plan.pieces {
-    given_up = cells_of(plan.cut_from(index).map(other => plan.pieces[other].blank()))
-    kept = cells_of([piece.blank()]).difference(given_up)
+    given_up = cells_of(cuts[index].spare_goes_to.map(other => cuts[other].blank))
+    kept = cells_of([cuts[index].blank]).difference(given_up)
     expect kept.has_all(cells_of(piece.cut)) and not used.has_any(kept)
-    expect cells_of(plan.taken_for(index).rects) == kept
+    expect cells_of(cut_list.taken_for(cuts, index).rects) == kept
     used.add_all(kept)
   }
 }

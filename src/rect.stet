@@ -1,4 +1,5 @@
 // Points and upright rectangles, in whole centimeters. x grows to the right and y grows downward.
+import ./rules
 
 pub data Point { x: Int, y: Int }
 
@@ -91,6 +92,7 @@ pub fn Rect.around(self, hole: Rect) -> List<Rect> {
 // Returns the smallest Rect that holds them all.
 pub fn bounds_of(rects: [Rect]) -> Rect {
   require not rects.is_empty()
+  claim rules.is_bounds(result, rects)
 
   var bounds = rects[0]
   for rect in rects { bounds = bounds.hull(rect) }

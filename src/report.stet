@@ -1,9 +1,10 @@
 // Writes a plan out for the fitter.
 import unicode
+import ./cut_list { Cut }
 import ./drawing { Picture, Shape }
 import ./job { Job }
 import ./plan { Plan }
-import ./rect { Rect, bounds_of }
+import ./rect { Rect }
 
 pub fn write(job: Job, plan: Plan) -> Text {
   [seam_plan(job, plan), cutting_diagram(job, plan), order(job, plan)].join("\n")
@@ -46,9 +47,10 @@ fn seam_table(plan: Plan) -> Text {
 }
 
 fn cutting_diagram(job: Job, plan: Plan) -> Text {
+  cuts = cut_list.cuts_for(plan)
   var shapes: List<Shape> = [Shape { label: "", rects: [Rect(0, 0, job.roll_width, plan.length)] }]
-  for index in 0..plan.pieces.size {
-    shapes.push(Shape { label: label(index), rects: plan.taken_for(index).rects })
+  for index in 0..cuts.size {
+    shapes.push(Shape { label: label(index), rects: cut_list.taken_for(cuts, index).rects })
   }
 
   """
@@ -56,23 +58,23 @@ fn cutting_diagram(job: Job, plan: Plan) -> Text {
     The roll is seen pile side up, with the pile running down ↓. Waste is dotted.
 
     {drawing.draw(Picture { shapes, has_seams: false, columns: 40 })}
-    {cut_table(plan)}
+    {cut_table(cuts)}
     """
 }
 
-fn cut_table(plan: Plan) -> Text {
+fn cut_table(cuts: [Cut]) -> Text {
   var rows: List<List<Text>> = [["Piece", "Cut", "Across", "Along", "Lies from"]], notes = ""
-  for index, piece in plan.pieces {
-    blank = piece.blank()
+  for index, cut in cuts {
+    blank = cut.blank
     rows.push([
       label(index),
       "{blank.width()} x {blank.height()}",
       "{blank.left}-{blank.right}",
       "{blank.top}-{blank.bottom}",
-      corners(bounds_of(piece.floor)),
+      corners(cut.lies_on),
     ])
 
-    others = plan.cut_from(index).map(other => label(other))
+    others = cut.spare_goes_to.map(other => label(other))
     if not others.is_empty() {
       notes.add(
         "{label(index)} isn't a full rectangle: its spare carpet goes to {others.join(", ")}.\n"

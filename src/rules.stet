@@ -20,6 +20,27 @@ pub spec fn covers(rects: [Rect], x: Int, y: Int) -> Bool {
   any rect in rects { has_cell(rect, x, y) }
 }
 
+// The cell is within the smallest rectangle that holds all the rects.
+pub spec fn spans(rects: [Rect], x: Int, y: Int) -> Bool {
+  (any rect in rects { rect.left <= x })
+    and (any rect in rects { x < rect.right })
+    and (any rect in rects { rect.top <= y })
+    and (any rect in rects { y < rect.bottom })
+}
+
+pub spec fn is_bounds(bounds: Rect, rects: [Rect]) -> Bool {
+  (every rect in rects {
+    bounds.left <= rect.left
+      and rect.right <= bounds.right
+      and bounds.top <= rect.top
+      and rect.bottom <= bounds.bottom
+  })
+    and (any rect in rects { rect.left == bounds.left })
+    and (any rect in rects { rect.top == bounds.top })
+    and (any rect in rects { rect.right == bounds.right })
+    and (any rect in rects { rect.bottom == bounds.bottom })
+}
+
 pub spec fn share_no_cell(a: [Rect], b: [Rect]) -> Bool {
   every x: Int, y: Int { not (covers(a, x, y) and covers(b, x, y)) }
 }
@@ -66,25 +87,43 @@ pub spec fn along_roll(pile: Pile, x: Int, y: Int) -> Int {
   }
 }
 
-// Laid with its pile this way, the piece reaches this cell of the floor plan.
-pub spec fn has_carpet_for(piece: Piece, pile: Pile, x: Int, y: Int) -> Bool {
-  covers(piece.cut, across_roll(pile, x, y) + piece.shift.x, along_roll(pile, x, y) + piece.shift.y)
-}
-
-// The piece has carpet for every cell within `trim` of its floor.
+// Laid with its pile this way, the piece has carpet for every cell within `trim` of its floor.
 pub spec fn has_allowance(piece: Piece, pile: Pile, trim: Int) -> Bool {
   every part in piece.floor {
-    every x: Int, y: Int {
-      if is_near(part, trim, x, y) { has_carpet_for(piece, pile, x, y) }
+    is_in_range(part, trim) and every x: Int, y: Int {
+      if is_near(part, trim, x, y) {
+        covers(
+          piece.cut,
+          across_roll(pile, x, y) + piece.shift.x,
+          along_roll(pile, x, y) + piece.shift.y,
+        )
+      }
     }
   }
 }
 
-// The piece takes no carpet beyond that.
+// `every x: Int` only covers 64 bits. This says that it misses no cell near the rect.
+pub spec fn is_in_range(rect: Rect, margin: Int) -> Bool {
+  Int.min_value() <= min(rect.left, rect.top) - margin
+    and max(rect.right, rect.bottom) + margin <= Int.max_value()
+}
+
+// When the piece is laid, this cell of the roll lands within `trim` of the rect.
+pub spec fn lands_near(rect: Rect, piece: Piece, pile: Pile, trim: Int, x: Int, y: Int) -> Bool {
+  (across, along) = (x - piece.shift.x, y - piece.shift.y)
+  match pile {
+    :down => is_near(rect, trim, across, along)
+    :right => is_near(rect, trim, along, -1 - across)
+    :up => is_near(rect, trim, -1 - across, -1 - along)
+    :left => is_near(rect, trim, -1 - along, across)
+  }
+}
+
+// The piece takes no carpet beyond its allowance.
 pub spec fn has_no_excess(piece: Piece, pile: Pile, trim: Int) -> Bool {
   (every part in piece.cut { is_solid(part) }) and every x: Int, y: Int {
-    if has_carpet_for(piece, pile, x, y) {
-      any part in piece.floor { is_near(part, trim, x, y) }
+    if covers(piece.cut, x, y) {
+      any part in piece.floor { lands_near(part, piece, pile, trim, x, y) }
     }
   }
 }
@@ -129,6 +168,20 @@ pub spec fn cuts_are_apart(pieces: [Piece]) -> Bool {
   }
 }
 
+// A rectangle can be cut round `other` without cutting into `piece`.
+pub spec fn can_spare(piece: Piece, other: Piece) -> Bool {
+  every x: Int, y: Int { not (covers(piece.cut, x, y) and spans(other.cut, x, y)) }
+}
+
+// No two pieces reach into each other's rectangles.
+pub spec fn no_cuts_interlock(pieces: [Piece]) -> Bool {
+  every i in 0..pieces.size {
+    every j in 0..i {
+      can_spare(pieces[i], pieces[j]) or can_spare(pieces[j], pieces[i])
+    }
+  }
+}
+
 // Some piece takes carpet from this centimeter of the roll's length.
 pub spec fn uses_row(pieces: [Piece], y: Int) -> Bool {
   any piece in pieces {
@@ -150,5 +203,6 @@ pub spec fn keeps_every_rule(job: Job, plan: Plan) -> Bool {
     and seams_keep_out(job, plan.pieces)
     and cuts_are_on_roll(job, plan)
     and cuts_are_apart(plan.pieces)
+    and no_cuts_interlock(plan.pieces)
     and order_is_exact(plan)
 }

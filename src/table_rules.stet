@@ -1,0 +1,70 @@
+// The rules for the tables that the fitter works from, cell by cell as in rules.stet.
+import ./cut_list { Cut }
+import ./job { Job }
+import ./pile { Pile }
+import ./plan { Piece, Plan }
+import ./rules { across_roll, along_roll, has_cell, is_near, spans }
+
+// This cell of the roll stays with a blank, once its spare carpet has gone to others.
+pub spec fn is_kept(cuts: [Cut], index: Int, x: Int, y: Int) -> Bool {
+  0 <= index < cuts.size
+    and has_cell(cuts[index].blank, x, y)
+    and every other in cuts[index].spare_goes_to {
+      0 <= other < cuts.size and not has_cell(cuts[other].blank, x, y)
+    }
+}
+
+// `lies_on` is the bounds of the piece's floor. Laid with its pile this way, the blank covers that
+// and the trim all round it, and no more.
+pub spec fn blank_fits(cut: Cut, piece: Piece, pile: Pile, trim: Int) -> Bool {
+  every x: Int, y: Int {
+    has_cell(cut.lies_on, x, y) == spans(piece.floor, x, y)
+      and is_near(cut.lies_on, trim, x, y) == has_cell(
+        cut.blank,
+        across_roll(pile, x, y) + piece.shift.x,
+        along_roll(pile, x, y) + piece.shift.y,
+      )
+  }
+}
+
+// No spare carpet is taken from a piece's floor or its allowance.
+pub spec fn keeps_allowance(cuts: [Cut], index: Int, piece: Piece, pile: Pile, trim: Int) -> Bool {
+  every part in piece.floor {
+    every x: Int, y: Int {
+      if is_near(part, trim, x, y) {
+        is_kept(
+          cuts,
+          index,
+          across_roll(pile, x, y) + piece.shift.x,
+          along_roll(pile, x, y) + piece.shift.y,
+        )
+      }
+    }
+  }
+}
+
+pub spec fn no_carpet_is_used_twice(cuts: [Cut]) -> Bool {
+  every i in 0..cuts.size {
+    every j in 0..i {
+      every x: Int, y: Int { not (is_kept(cuts, i, x, y) and is_kept(cuts, j, x, y)) }
+    }
+  }
+}
+
+// Every blank lies within the ordered carpet, and one ends just where that does.
+pub spec fn blanks_match_order(job: Job, length: Int, cuts: [Cut]) -> Bool {
+  (every cut in cuts {
+    0 <= cut.blank.left
+      and cut.blank.right <= job.roll_width
+      and 0 <= cut.blank.top
+      and cut.blank.bottom <= length
+  }) and any cut in cuts { cut.blank.bottom == length }
+}
+
+pub spec fn cuts_are_right(job: Job, plan: Plan, cuts: [Cut]) -> Bool {
+  cuts.size == plan.pieces.size
+    and (every i, piece in plan.pieces { blank_fits(cuts[i], piece, plan.pile, job.trim) })
+    and (every i, piece in plan.pieces { keeps_allowance(cuts, i, piece, plan.pile, job.trim) })
+    and no_carpet_is_used_twice(cuts)
+    and blanks_match_order(job, plan.length, cuts)
+}
