@@ -4,6 +4,7 @@ import ./job { Area, AreaKind }
 import ./job_file
 import ./rect { Rect }
 import ./report
+import ./seam_list
 
 // Plans for a roll of 400 with a trim of 5.
 fn plan_for(lines: [Str]) -> Plan {
@@ -138,7 +139,7 @@ fn expect_seams_are_listed(plan: Plan) {
     }
   }
 
-  for seam in plan.seams() {
+  for seam in seam_list.seams_for(plan.pieces) {
     for y in seam.line.top..seam.line.bottom {
       listed.push(((seam.line.left - 1, y), (seam.line.left, y)))
     }

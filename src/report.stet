@@ -5,9 +5,15 @@ import ./drawing { Picture, Shape }
 import ./job { Job }
 import ./plan { Plan }
 import ./rect { Rect }
+import ./rules
+import ./seam_list { Seam }
 
 pub fn write(job: Job, plan: Plan) -> Text {
-  [seam_plan(job, plan), cutting_diagram(job, plan), order(job, plan)].join("\n")
+  // No plan is written out unless it has passed the check.
+  proved require rules.keeps_every_rule(job, plan)
+
+  seams = seam_list.seams_for(plan.pieces)
+  [seam_plan(job, plan, seams), cutting_diagram(job, plan), order(job, plan)].join("\n")
 }
 
 // Names the pieces A to Z, and then AA, AB and so on.
@@ -16,7 +22,7 @@ fn label(index: Int) -> Text {
   if index < 26 { letter } else { label(index / 26 - 1) + letter }
 }
 
-fn seam_plan(job: Job, plan: Plan) -> Text {
+fn seam_plan(job: Job, plan: Plan, seams: [Seam]) -> Text {
   var shapes = List<Shape>()
   for index, piece in plan.pieces {
     shapes.push(Shape { label: label(index), rects: piece.floor })
@@ -29,18 +35,16 @@ fn seam_plan(job: Job, plan: Plan) -> Text {
     Seams are dashed, and the areas that they keep out of are shaded.
 
     {drawing.draw(Picture { shapes, shaded, has_seams: true, columns: 64 })}
-    {seam_table(plan)}
+    {seam_table(seams)}
     """
 }
 
-fn seam_table(plan: Plan) -> Text {
-  seams = plan.seams()
+fn seam_table(seams: [Seam]) -> Text {
   if seams.is_empty() { return "There are no seams.\n" }
 
   var rows: List<List<Text>> = [["Seam", "Runs", "Length"]]
   for seam in seams {
-    length = seam.line.width() + seam.line.height()
-    rows.push(["{label(seam.first)}-{label(seam.second)}", corners(seam.line), "{length}"])
+    rows.push(["{label(seam.first)}-{label(seam.second)}", corners(seam.line), "{seam.length()}"])
   }
 
   unicode.format_table(rows, [:left, :left, :right])

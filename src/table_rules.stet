@@ -3,7 +3,9 @@ import ./cut_list { Cut }
 import ./job { Job }
 import ./pile { Pile }
 import ./plan { Piece, Plan }
-import ./rules { across_roll, along_roll, has_cell, is_near, spans }
+import ./rules { across_roll, along_roll, covers, has_cell, is_near, spans }
+import ./seam_list { Seam }
+import ./rect { Rect }
 
 // This cell of the roll stays with a blank, once its spare carpet has gone to others.
 pub spec fn is_kept(cuts: [Cut], index: Int, x: Int, y: Int) -> Bool {
@@ -67,4 +69,50 @@ pub spec fn cuts_are_right(job: Job, plan: Plan, cuts: [Cut]) -> Bool {
     and (every i, piece in plan.pieces { keeps_allowance(cuts, i, piece, plan.pile, job.trim) })
     and no_carpet_is_used_twice(cuts)
     and blanks_match_order(job, plan.length, cuts)
+}
+
+// The line includes the centimeter of edge above the cell, or else the one to its left.
+pub spec fn has_edge(line: Rect, is_above: Bool, x: Int, y: Int) -> Bool {
+  if is_above {
+    line.top == y and line.bottom == y and line.left <= x < line.right
+  } else {
+    line.left == x and line.right == x and line.top <= y < line.bottom
+  }
+}
+
+// That centimeter has a on one side of it, and b on the other.
+pub spec fn meet_at(a: [Rect], b: [Rect], is_above: Bool, x: Int, y: Int) -> Bool {
+  (other_x, other_y) = if is_above { (x, y - 1) } else { (x - 1, y) }
+  (covers(a, x, y) and covers(b, other_x, other_y))
+    or (covers(b, x, y) and covers(a, other_x, other_y))
+}
+
+pub spec fn is_line(rect: Rect) -> Bool { (rect.left == rect.right) != (rect.top == rect.bottom) }
+
+// It's a straight line, and a meets b all along it.
+pub spec fn runs_between(line: Rect, a: [Rect], b: [Rect]) -> Bool {
+  is_line(line) and every is_above: Bool, x: Int, y: Int {
+    if has_edge(line, is_above, x, y) { meet_at(a, b, is_above, x, y) }
+  }
+}
+
+// The two pieces that the seam names meet all along it.
+pub spec fn is_real(seam: Seam, pieces: [Piece]) -> Bool {
+  0 <= seam.first < seam.second < pieces.size
+    and runs_between(seam.line, pieces[seam.first].floor, pieces[seam.second].floor)
+}
+
+// Wherever these two pieces meet, a seam is listed.
+pub spec fn lists_join(seams: [Seam], a: Piece, b: Piece) -> Bool {
+  every is_above: Bool, x: Int, y: Int {
+    if meet_at(a.floor, b.floor, is_above, x, y) {
+      any seam in seams { has_edge(seam.line, is_above, x, y) }
+    }
+  }
+}
+
+pub spec fn seams_are_right(pieces: [Piece], seams: [Seam]) -> Bool {
+  (every seam in seams { is_real(seam, pieces) }) and every i in 0..pieces.size {
+    every j in 0..i { lists_join(seams, pieces[j], pieces[i]) }
+  }
 }
