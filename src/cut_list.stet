@@ -60,7 +60,22 @@ fn cut_for(pieces: [Piece], index: Int) -> Cut {
 
 // Returns what the fitter takes from the roll for a piece: its blank, less what goes to others.
 pub fn taken_for(cuts: [Cut], index: Int) -> Region {
+  claim every x: Int, y: Int {
+    covers(result.rects, x, y) == table_rules.is_kept(cuts, index, x, y)
+  }
+
+  others = cuts[index].spare_goes_to
   var taken = Region([cuts[index].blank])
-  for other in cuts[index].spare_goes_to { taken = taken.without(cuts[other].blank) }
+  for done, other in others {
+    invariant every x: Int, y: Int {
+      covers(taken.rects, x, y)
+        == (has_cell(cuts[index].blank, x, y) and every i in 0..done {
+          0 <= others[i] < cuts.size and not has_cell(cuts[others[i]].blank, x, y)
+        })
+    }
+
+    taken = taken.without(cuts[other].blank)
+  }
+
   taken
 }

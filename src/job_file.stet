@@ -4,6 +4,7 @@ import ./outline
 import ./pile { Pile }
 import ./rect { Point, Rect }
 import ./region { Region }
+import ./rules
 
 // `line` is none if the problem is with the file as a whole.
 pub data InvalidJob { line: Int?, message: Text }
@@ -63,6 +64,17 @@ fn Draft.read_setting(edit self, keyword: Str, values: [Str]) {
 }
 
 fn Draft.finish(self) -> Job {
+  // The floor is just the rooms and the doorways, and no area is forgotten.
+  claim if succeeds {
+    every x: Int, y: Int {
+      rules.covers(result.floor.rects, x, y)
+        == (rules.covers(@room_floor, x, y)
+          or any area in result.areas { area.kind == :doorway and rules.has_cell(area.rect, x, y) })
+    }
+  }
+
+  claim if succeeds { result.areas == @areas.map(((_, area)) => area) }
+
   roll_width = @roll_width else fail invalid_file("there's no roll width, such as 'roll 400'")
   trim = @trim else fail invalid_file("there's no trimming allowance, such as 'trim 5'")
   if 2 * trim >= roll_width {

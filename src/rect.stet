@@ -79,6 +79,10 @@ pub fn Rect.distance(self, other: Rect) -> Int {
 
 // Returns the largest rects that lie beside, above and below a hole. They may overlap each other.
 pub fn Rect.around(self, hole: Rect) -> List<Rect> {
+  claim every x: Int, y: Int {
+    rules.covers(result, x, y) == (rules.has_cell(self, x, y) and not rules.has_cell(hole, x, y))
+  }
+
   if not @overlaps(hole) { return [self] }
 
   var sides = List<Rect>()

@@ -1,5 +1,6 @@
 // Right-angled shapes of any kind: a floor, a strip of it or a piece of carpet.
 import ./rect { Rect, bounds_of }
+import ./rules { covers, has_cell }
 
 // The rects never overlap. Each reaches sideways as far as the shape does, and then as far down as
 // it can, and they're in reading order. So equal shapes have equal rects, and a vertical line cuts
@@ -10,37 +11,132 @@ pub Region is Equal
 
 // Returns the shape that the rects cover together. They may overlap.
 pub fn Region.new(rects: [Rect]) -> Region {
-  solid = rects.filter(rect => rect.area() > 0).sorted_by(rect => rect.left)
+  claim every x: Int, y: Int { covers(result.rects, x, y) == covers(rects, x, y) }
+
+  solid = solid_from_left(rects)
   levels = y_edges(solid)
   var done = List<Rect>(), above = Map<(Int, Int), Int>()
   for i in 1..levels.size {
-    // Maps the sides of each run in this row to the position of its rect in `done`.
-    var current = Map<(Int, Int), Int>()
-    for run in runs_in_row(solid, levels[i - 1], levels[i]) {
-      if above.get((run.left, run.right)) is some(at) {
-        done[at] = done[at].hull(run)
-        current[(run.left, run.right)] = at
-      } else {
-        current[(run.left, run.right)] = done.size
-        done.push(run)
-      }
+    invariant every x: Int, y: Int {
+      covers(done, x, y) == (covers(solid, x, y) and y < levels[i - 1])
     }
 
-    above = current
+    invariant levels.is_empty() or end_at(done, above, levels[i - 1])
+
+    (top, bottom) = (levels[i - 1], levels[i])
+    above = add_row(edit done, above, runs_in_row(solid, top, bottom), top, bottom)
   }
 
   Region { rects: done }
 }
 
-// Returns the unbroken runs of a row that no rect begins or ends in. The rects are sorted by left.
+fn solid_from_left(rects: [Rect]) -> List<Rect> {
+  claim every x: Int, y: Int { covers(result, x, y) == covers(rects, x, y) }
+  claim is_from_left(result)
+
+  rects.filter(rect => rect.has_area()).sorted_by(rect => rect.left)
+}
+
+spec fn is_from_left(rects: [Rect]) -> Bool {
+  every i in 0..rects.size {
+    every j in 0..i { rects[j].left <= rects[i].left }
+  }
+}
+
+// Each entry leads to a rect that has those sides, and ends at this level.
+spec fn end_at(rects: [Rect], positions: Map<(Int, Int), Int>, level: Int) -> Bool {
+  every sides, at in positions {
+    0 <= at < rects.size
+      and rects[at].left == sides.0
+      and rects[at].right == sides.1
+      and rects[at].bottom == level
+  }
+}
+
+// Adds a row's runs, each by lengthening the rect above it if that has the same sides. Returns a
+// map from the sides of each run to the position of its rect, as `above` is for the row before.
+fn add_row(
+  edit done: List<Rect>,
+  above: Map<(Int, Int), Int>,
+  runs: [Rect],
+  top: Int,
+  bottom: Int,
+) -> Map<(Int, Int), Int> {
+  proved require top <= bottom, end_at(done, above, top), fill_row(runs, top, bottom)
+  claim end_at(done, result, bottom)
+  claim every x: Int, y: Int {
+    covers(done, x, y) == (covers(old done, x, y) or covers(runs, x, y))
+  }
+
+  var current = Map<(Int, Int), Int>()
+  for count, run in runs {
+    invariant end_at(done, current, bottom)
+    invariant every sides, at in above {
+      0 <= at < done.size
+        and done[at].left == sides.0
+        and done[at].right == sides.1
+        and done[at].top <= top <= done[at].bottom <= bottom
+    }
+
+    invariant every x: Int, y: Int {
+      covers(done, x, y)
+        == (covers(old done, x, y) or any i in 0..count { has_cell(runs[i], x, y) })
+    }
+
+    if above.get((run.left, run.right)) is some(at) {
+      merge(edit done, at, run)
+      current[(run.left, run.right)] = at
+    } else {
+      current[(run.left, run.right)] = done.size
+      done.push(run)
+    }
+  }
+
+  current
+}
+
+spec fn fill_row(runs: [Rect], top: Int, bottom: Int) -> Bool {
+  every run in runs { run.top == top and run.bottom == bottom }
+}
+
+// Extends one of the rects by another, with which it makes a rectangle.
+fn merge(edit rects: List<Rect>, at: Int, other: Rect) {
+  require 0 <= at < rects.size
+  proved require rects[at].touches(other)
+  proved require (rects[at].left == other.left and rects[at].right == other.right)
+    or (rects[at].top == other.top and rects[at].bottom == other.bottom)
+  claim every x: Int, y: Int {
+    covers(rects, x, y) == (covers(old rects, x, y) or has_cell(other, x, y))
+  }
+
+  rects[at] = rects[at].hull(other)
+}
+
+// Returns the unbroken runs of a row that no rect begins or ends in.
 fn runs_in_row(rects: [Rect], top: Int, bottom: Int) -> List<Rect> {
+  proved require is_from_left(rects)
+  proved require every rect in rects { not (top < rect.top < bottom or top < rect.bottom < bottom) }
+  claim fill_row(result, top, bottom)
+  claim every x: Int, y: Int {
+    covers(result, x, y) == (top <= y < bottom and covers(rects, x, y))
+  }
+
   var runs = List<Rect>()
-  for rect in rects {
+  for count, rect in rects {
+    invariant fill_row(runs, top, bottom)
+    invariant every run in runs {
+      every i in count..rects.size { run.left <= rects[i].left }
+    }
+
+    invariant every x: Int, y: Int {
+      covers(runs, x, y) == (top <= y < bottom and any i in 0..count { has_cell(rects[i], x, y) })
+    }
+
     if rect.bottom <= top or bottom <= rect.top { continue }
 
     run = Rect { ..rect, top, bottom }
     if runs.last() is some(last) and run.left <= last.right {
-      runs[runs.size - 1] = last.hull(run)
+      merge(edit runs, runs.size - 1, run)
     } else {
       runs.push(run)
     }
@@ -56,10 +152,15 @@ pub fn x_edges(rects: [Rect]) -> List<Int> {
 
 // Returns the y of every top and bottom edge, in order and without repeats.
 pub fn y_edges(rects: [Rect]) -> List<Int> {
+  claim result.is_sorted()
+  claim every rect in rects { result.has(rect.top) and result.has(rect.bottom) }
+
   distinct(rects.map(rect => rect.top) + rects.map(rect => rect.bottom))
 }
 
 fn distinct(take numbers: List<Int>) -> List<Int> {
+  claim result.is_sorted() and every number in old numbers { result.has(number) }
+
   numbers.sort()
   numbers.dedup()
   numbers
@@ -75,6 +176,10 @@ pub fn Region.clip(self, window: Rect) -> Region {
 }
 
 pub fn Region.without(self, hole: Rect) -> Region {
+  claim every x: Int, y: Int {
+    covers(result.rects, x, y) == (covers(@rects, x, y) and not has_cell(hole, x, y))
+  }
+
   Region(@rects.flat_map(rect => rect.around(hole)))
 }
 
