@@ -1,5 +1,6 @@
 import ./cells { Block, Cell, cells_of, is_connected }
 import ./cut_list
+import ./fitter { Site, expect_can_be_fitted }
 import ./job { Area, AreaKind }
 import ./job_file
 import ./rect { Rect }
@@ -257,5 +258,11 @@ test "every plan can be laid, and a job is refused only if straight cuts can't d
   expect_sound(job, plan)
   expect_seams_are_listed(plan)
   expect_blanks_can_be_cut(plan)
-  expect report.write(job, plan).contains("Order {plan.length} cm")
+
+  text = report.write(job, plan)
+  expect text.contains("Order {plan.length} cm") and text.contains("The pile runs {plan.pile} ")
+
+  areas = job.areas.map(area => area.rect)
+  site = Site { floor: job.floor.rects, areas, roll_width: job.roll_width, trim: job.trim }
+  expect_can_be_fitted(site, text)
 }
