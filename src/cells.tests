@@ -2,7 +2,7 @@
 import ./rect { Rect }
 
 pub type Cell = (Int, Int)
-pub type Place = Int where 0 <= it <= 12
+pub type Place = Int where -6 <= it <= 6
 pub type Extent = Int where 1 <= it <= 8
 
 // A small rectangle for tests to generate. Two of them often meet.

@@ -1,4 +1,4 @@
-import ./cells { Cell, Extent, Place, cells_of }
+import ./cells { Cell, Extent, cells_of }
 
 fn points(pairs: [(Int, Int)]) -> List<Point> { pairs.map(((x, y)) => Point { x, y }) }
 fn outline(pairs: [(Int, Int)]) -> List<Rect> { enclosed_by(points(pairs)).rects }
@@ -30,7 +30,7 @@ data Column { width: Extent, above: Extent, below: Extent }
 test "the outline of a row of columns encloses just those columns" (
   first: Column,
   rest: List<Column>,
-  start: Place,
+  start: u8,
   is_on_its_side: Bool,
 ) {
   var upper = List<Cell>(), lower = List<Cell>(), rects = List<Rect>(), x = 0
@@ -43,7 +43,8 @@ test "the outline of a row of columns encloses just those columns" (
 
   var corners = upper + lower.reversed(), expected = cells_of(rects)
   corners.dedup()
-  corners = corners[start % corners.size..] + corners[..start % corners.size]
+  turn = Int(start) % corners.size
+  corners = corners[turn..] + corners[..turn]
   if is_on_its_side {
     corners = corners.map(((a, b)) => (b, a))
     expected = Set.of(expected.map(((a, b)) => (b, a)))

@@ -1,7 +1,8 @@
 import ./cells { Block, Cell, cells_of, is_connected }
 import ./cut_list
 import ./fitter { Site, expect_can_be_fitted }
-import ./job { Area, AreaKind }
+import ./houses { House }
+import ./job { Area, AreaKind, SeamCost }
 import ./job_file
 import ./rect { Rect }
 import ./report
@@ -180,7 +181,7 @@ data SmallJob {
   strip_width: StripWidth,
   trim: SmallTrim,
   pile: Pile?,
-  seam_cost: Few,
+  seam_cost: SeamCost,
   joins: Few,
 }
 
@@ -265,4 +266,34 @@ test "every plan can be laid, and a job is refused only if straight cuts can't d
   areas = job.areas.map(area => area.rect)
   site = Site { floor: job.floor.rects, areas, roll_width: job.roll_width, trim: job.trim }
   expect_can_be_fitted(site, text)
+}
+
+// Returns whether the areas, between them, block every line along the pile for a strip's width.
+fn blocks_a_strip(site: Site, pile: Pile) -> Bool {
+  spans = site.areas.map(area => {
+    if pile is :up | :down { (area.left, area.right) } else { (area.top, area.bottom) }
+  })
+
+  spans.any(((start, _)) => every at in start..start + site.roll_width - 2 * site.trim {
+    spans.any(((from, to)) => from <= at <= to)
+  })
+}
+
+test "a house goes from its text to a report that a fitter can follow" (house: House) {
+  set_time_limit(120s)
+  (text, site) = house.describe()
+  job = job_file.parse(text)
+  expect (job.pile, job.seam_cost, job.joins, job.min_length)
+    == (house.pile, house.seam_cost, house.joins, house.min_length)
+
+  plan = make_plan(job) catch NoPlan(refusal) {
+    expect not refusal.names.is_empty()
+    for pile in Pile.all {
+      if house.pile is none or house.pile == pile { expect blocks_a_strip(site, pile) }
+    }
+
+    return
+  }
+
+  expect_can_be_fitted(site, report.write(job, plan))
 }
