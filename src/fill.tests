@@ -20,3 +20,17 @@ test "a join doesn't touch a forbidden area, or cut both arms of a U" {
   expect joins_in([Rect(0, 0, 60, 104)], [Rect(60, 51, 90, 53)]) == [50, 54]
   expect joins_in([Rect(0, 0, 30, 52), Rect(60, 0, 90, 52), Rect(0, 52, 90, 104)]) == [53, 54]
 }
+
+test "a join weighs more near a doorway, or if it leaves a sliver" {
+  areas: List<Area> = [Area { kind: :doorway, name: "door", rect: Rect(-10, 200, 0, 280) }]
+  floor = Region([Rect(0, 0, 100, 600)])
+  job = Job { floor, areas, roll_width: 400, trim: 5, pile: none, min_length: 1 }
+  joins = allowed_joins(job, floor)
+  weights = Map.of(joins, join => (join.y, join.weight))
+  expect [140, 141, 199, 281, 339, 340].map(y => weights[y]) == [100, 105, 395, 395, 105, 100]
+  expect [10, 20, 580, 590].map(y => weights[y]) == [300, 100, 100, 300]
+
+  // It moves clear of the doorway, unless the fitter only cares for the length of the order.
+  expect join_near(job, joins, 300, 0, 600)?.y == 340
+  expect join_near(Job { ..job, seam_cost: 0 }, joins, 300, 0, 600)?.y == 300
+}

@@ -297,3 +297,42 @@ test "a house goes from its text to a report that a fitter can follow" (house: H
 
   expect_can_be_fitted(site, report.write(job, plan))
 }
+
+// Such a room takes two lengths of the roll, wherever its one seam is.
+type TwoStrips = Int where 410 <= it <= 780
+type DoorPlace = Int where 0 <= it <= 330
+
+test "where it costs no carpet, a seam is 60 cm from a doorway, or as far as it can be" (
+  width: TwoStrips,
+  door: DoorPlace,
+  pile: Pile,
+) {
+  is_upright = pile is :up | :down
+  corners = [(width, 900), (door, 0), (door + 80, 10)].map(((across, along)) => if is_upright {
+    "{across},{along}"
+  } else {
+    "{along},{across}"
+  })
+
+  farthest = max(door - (width - 390), 390 - (door + 80))
+  if farthest <= 0 { return }
+
+  plan = plan_for([
+    "pile {pile}",
+    "joins 0",
+    "room a 0,0 {corners[0]}",
+    "doorway d {corners[1]} {corners[2]}",
+  ])
+
+  seams = seam_list.seams_for(plan.pieces)
+  expect seams.size == 1
+
+  at = if is_upright { seams[0].line.left } else { seams[0].line.top }
+  expect max(door - at, at - (door + 80)) >= min(farthest, 60)
+}
+
+test "where it costs no carpet, no piece is a sliver" {
+  room = "room a 0,0 {each(391, 409, 781, 799)},500"
+  plan = plan_for(["pile down", "joins 0", "seam-cost {each(0, 25, 1000)}", room])
+  expect plan.pieces.all(piece => piece.floor[0].width() >= 20)
+}

@@ -1,5 +1,7 @@
 import ./cells { Block }
+import ./houses { House }
 import ./job { Area, AreaKind }
+import ./job_file
 
 fn job_for(rooms: [Rect], areas: [(AreaKind, Rect)]) -> Job {
   Job {
@@ -92,5 +94,27 @@ test "no other choice of lines is cheaper" (
     expect not prices.is_empty() and price(job, estimate, found.lines) == prices.min()
   } else {
     expect prices.is_empty()
+  }
+}
+
+test "in a house, moving or dropping a line is no cheaper" (
+  house: House,
+  estimate: Estimate,
+  choice: u8,
+) {
+  set_time_limit(120s)
+  job = job_file.parse(house.describe().0)
+  found = Survey(job, job.floor).best_strips(job, estimate) else return
+  lines = found.lines
+  best = price(job, estimate, lines) else panic("the lines that were found aren't allowed")
+  without_seams = price(Job { ..job, seam_cost: 0 }, estimate, lines)
+  expect without_seams == best - job.seam_cost * job.roll_width * found.weight
+  if lines.size == 2 { return }
+
+  at = 1 + Int(choice) % (lines.size - 2)
+  for x in lines[at - 1]..lines[at + 1] {
+    var others = lines[..at] + [x] + lines[at + 1..]
+    others.dedup()
+    if price(job, estimate, others) is some(cost) { expect best <= cost }
   }
 }

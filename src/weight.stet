@@ -35,6 +35,8 @@ pub fn areas_near(bounds: Rect, areas: [Area]) -> List<Area> {
 
 // The narrowest sliver adds nearly four times its length.
 pub fn of_sliver(width: Int, length: Int) -> Int {
+  claim if width > 0 and length > 0 { 0 <= result <= 4 * length and (result > 0) == (width < 20) }
+
   if width < sliver_width {
     (4 * length * (sliver_width - width)).ceil_div(sliver_width)
   } else {
