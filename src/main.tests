@@ -12,6 +12,9 @@ test "reads a file or standard input" with scenarios {
     from_file = run_command("box.job")
     expect from_file.exit_code == 0 and from_file.stderr == ""
     expect from_file.stdout.contains("Order 210 cm of the 400 cm roll.")
+
+    job = job_file.parse(box_room)
+    expect from_file.stdout == report.write(job, planner.make_plan(job))
     expect run_command("", input: box_room) == from_file
     expect run_command("-", input: box_room) == from_file
     expect run_command("--help").stdout.contains("usage")
