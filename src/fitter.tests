@@ -37,6 +37,7 @@ pub fn expect_can_be_fitted(site: Site, report: Str) {
   }
 
   expect printed.cutting_diagram.ys.values().max() == reached
+  expect_seams_and_areas_are_drawn(site, printed)
 }
 
 // These repeat Rect's methods, so that a slip in one of those can't hide.
@@ -184,5 +185,40 @@ fn expect_label_within(drawing: Drawing, label: Str, bounds: Rect) {
 
   for row, y in drawing.ys {
     expect if row < label_row { y < bounds.bottom } else { y > bounds.top }
+  }
+}
+
+// A ruler doesn't mark every step. This returns its nearest marks on the two sides of one.
+fn marks_around(ruler: Map<Int, Int>, step: Int) -> (Int, Int) {
+  var low = Int.min_value(), high = Int.max_value()
+  for at, cm in ruler {
+    if at <= step { low = max(low, cm) }
+    if at >= step { high = min(high, cm) }
+  }
+
+  (low, high)
+}
+
+// Dashes and shading are only where they may be right, and are wherever they must be.
+fn expect_seams_and_areas_are_drawn(site: Site, printed: Printout) {
+  drawing = printed.seam_plan
+  seams = printed.seams.map(seam => seam.line)
+
+  // An area that meets no floor needn't be drawn. A job's text can't have one.
+  areas = site.areas.filter(area => site.floor.any(room => room.contact(area) is not none))
+  for row, glyphs in drawing.glyphs {
+    (top, bottom) = marks_around(drawing.ys, row)
+    for column, glyph in glyphs {
+      (left, right) = marks_around(drawing.xs, column)
+      place = Rect(left, top, right, bottom)
+      expect match glyph {
+        '┊' => seams.any(seam => seam.width() == 0 and share_a_point(seam, place))
+        '┄' => seams.any(seam => seam.height() == 0 and share_a_point(seam, place))
+        '░' => site.areas.any(area => share_a_point(area, place))
+        '│' | '─' => not seams.any(seam => is_within(place, seam))
+        ' ' => not (seams + areas).any(rect => is_within(place, rect))
+        else => true
+      }
+    }
   }
 }

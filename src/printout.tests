@@ -12,6 +12,7 @@ pub data CutRow {
 }
 
 pub data Drawing {
+  glyphs: List<List<Char>>,       // by row and column
   labels: Map<Text, (Int, Int)>,  // the column and row of each
   xs: Map<Int, Int>,              // by column, for those that the ruler marks
   ys: Map<Int, Int>,              // by row
@@ -97,7 +98,8 @@ fn read_cuts(lines: [Str]) -> List<CutRow> {
 }
 
 fn read_drawing(lines: [Str]) -> Drawing {
-  var drawing = Drawing { labels: Map(), xs: Map(), ys: Map() }
+  glyphs = lines[1..].map(line => line.char_list())
+  var drawing = Drawing { glyphs, labels: Map(), xs: Map(), ys: Map() }
   for (column, word) in words_in(lines[0]) { drawing.xs[column] = number(word) }
   for row, line in lines[1..] {
     for (column, word) in words_in(line) {
