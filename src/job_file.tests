@@ -101,3 +101,12 @@ test "a damaged file is read or refused, and never crashes" (position: u16, new_
 
   expect parsed.floor.area() > 0
 }
+
+test "each setting has the default and the range that the README gives" {
+  expect parse("roll 400\ntrim 5\nroom a 0,0 1,1")
+    is Job { seam_cost: 25, joins: 2, min_length: 50, .. }
+  expect parse("roll 1000\ntrim 100\nseam-cost 1000\njoins 10\nroom a -100000,0 1,100000")
+    is Job { roll_width: 1000, trim: 100, seam_cost: 1000, joins: 10, .. }
+  expect problem_with("seam-cost 1001") == "seam-cost takes one whole number from 0 to 1000"
+  expect problem_with("joins 11") == "joins takes one whole number from 0 to 10"
+}

@@ -77,6 +77,25 @@ test "no seam can avoid an area that's wider than the roll both ways" {
   expect plan_for(["room a 0,0 700,700", "forbid rug 100,100 500,500"]) fails NoPlan { .. }
 }
 
+test "a plan is charged for all its seams: along strips, across fill pieces and between sections" {
+  rooms = each(
+    "room a 0,0 450,600",
+    "room a 0,0 700,500\nroom b 800,0 1500,400",
+    "room a 0,0 700,700\nforbid sofa 50,50 400,200\nforbid table 300,500 650,650",
+  )
+
+  job = job_file.parse("roll 400\ntrim 5\n{rooms}")
+  for candidate in candidates_for(job, :down) {
+    expect candidate.weight == seam_list.seams_for(candidate.plan.pieces).sum(seam => seam.length())
+  }
+}
+
+test "even if seams cost nothing, they decide between orders of the same length" {
+  room = ["seam-cost 0", "joins 0", "room a 0,0 590,290"]
+  expect plan_for(room + ["pile down"]) is Plan { length: 600, pieces: [_, _], .. }
+  expect plan_for(room) is Plan { length: 600, pieces: [_], .. }
+}
+
 // Returns the cell of the roll that lies on a cell of the floor, by quarter turns of its middle.
 fn roll_cell(piece: Piece, pile: Pile, cell: Cell) -> Cell {
   var middle = (2 * cell.0 + 1, 2 * cell.1 + 1)

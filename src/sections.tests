@@ -47,3 +47,9 @@ test "the seam may be level with the edge of an area that it doesn't touch" {
     "forbid hearth 0,250 299,300",
   ]) == [Rect(0, 300, 350, 600), Rect(250, 0, 600, 300)]
 }
+
+test "the seam between two sections keeps away from a doorway" {
+  lines = ["room hall 0,0 700,700", "forbid sofa 50,50 400,200", "forbid table 300,500 650,650"]
+  expect sections_of(lines)[0].bottom == 201
+  expect sections_of(lines + ["doorway door 700,120 710,200"])[0].bottom == 260
+}
