@@ -186,6 +186,7 @@ fn order_is_exact(plan: Plan) -> Bool {
 
   var reached = 0
   while reached < plan.length {
+    // The roll is in use all the way from its start to here.
     invariant every y in 0..reached { rules.uses_row(plan.pieces, y) }
 
     reached = end_of_cut_at(plan.pieces, reached) else return false

@@ -69,18 +69,12 @@ fn add_row(
   }
 
   var current = Map<(Int, Int), Int>()
-  for count, run in runs {
-    invariant end_at(done, current, bottom)
+  for run in runs {
     invariant every sides, at in above {
       0 <= at < done.size
         and done[at].left == sides.0
         and done[at].right == sides.1
         and done[at].top <= top <= done[at].bottom <= bottom
-    }
-
-    invariant every x: Int, y: Int {
-      covers(done, x, y)
-        == (covers(old done, x, y) or any i in 0..count { has_cell(runs[i], x, y) })
     }
 
     if above.get((run.left, run.right)) is some(at) {
@@ -123,13 +117,9 @@ fn runs_in_row(rects: [Rect], top: Int, bottom: Int) -> List<Rect> {
 
   var runs = List<Rect>()
   for count, rect in rects {
-    invariant fill_row(runs, top, bottom)
+    // No rect that's still to come begins to the left of a run.
     invariant every run in runs {
       every i in count..rects.size { run.left <= rects[i].left }
-    }
-
-    invariant every x: Int, y: Int {
-      covers(runs, x, y) == (top <= y < bottom and any i in 0..count { has_cell(rects[i], x, y) })
     }
 
     if rect.bottom <= top or bottom <= rect.top { continue }

@@ -29,7 +29,6 @@ pub fn seams_for(pieces: [Piece]) -> List<Seam> {
     }
 
     for first in 0..second {
-      invariant every seam in seams { is_real(seam, pieces) }
       invariant every i in 0..second {
         every j in 0..i { lists_join(seams, pieces[j], pieces[i]) }
       }
@@ -90,7 +89,6 @@ fn joined_up(bits: [Rect]) -> List<Rect> {
   var lines = List<Rect>()
   in_order = bits.sorted_by(bit => (bit.left, bit.top))
   for done, bit in in_order {
-    invariant are_lines(lines)
     invariant every is_above: Bool, x: Int, y: Int {
       any_has_edge(lines, is_above, x, y)
         == any i in 0..done { has_edge(in_order[i], is_above, x, y) }

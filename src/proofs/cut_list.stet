@@ -63,8 +63,6 @@ proof fn blanks_match_order(job: Job, plan: Plan, cuts: [Cut]) {
       covers(piece.cut, part.left, part.top) and covers(piece.cut, part.right - 1, part.bottom - 1)
     }
   }
-
-  prove rules.uses_row(plan.pieces, plan.length - 1)
 }
 
 proof fn blank_fits(cut: Cut, piece: Piece, pile: Pile, trim: Int) {
@@ -77,9 +75,6 @@ proof fn blank_fits(cut: Cut, piece: Piece, pile: Pile, trim: Int) {
   prove every part in piece.floor {
     reaches(cut.blank, piece, pile, part.left - trim, part.top - trim)
       and reaches(cut.blank, piece, pile, part.right + trim - 1, part.bottom + trim - 1)
-  } by {
-    blank_reaches(cut, piece, pile, trim, part.left - trim, part.top - trim)
-    blank_reaches(cut, piece, pile, trim, part.right + trim - 1, part.bottom + trim - 1)
   }
 
   prove every part in piece.cut {
@@ -90,18 +85,12 @@ proof fn blank_fits(cut: Cut, piece: Piece, pile: Pile, trim: Int) {
     carpet_lands_near(cut, piece, pile, trim, part.right - 1, part.bottom - 1)
   }
 
-  prove table_rules.blank_fits(cut, piece, pile, trim) by { cases pile }
+  prove table_rules.blank_fits(cut, piece, pile, trim)
 }
 
 // Laid as the piece is, the blank reaches this cell of the floor plan.
 spec fn reaches(blank: Rect, piece: Piece, pile: Pile, x: Int, y: Int) -> Bool {
   has_cell(blank, across_roll(pile, x, y) + piece.shift.x, along_roll(pile, x, y) + piece.shift.y)
-}
-
-proof fn blank_reaches(cut: Cut, piece: Piece, pile: Pile, trim: Int, x: Int, y: Int) {
-  require rules.has_allowance(piece, pile, trim), is_bounds(cut.blank, piece.cut)
-  require any part in piece.floor { rules.is_near(part, trim, x, y) }
-  claim reaches(cut.blank, piece, pile, x, y)
 }
 
 proof fn carpet_lands_near(cut: Cut, piece: Piece, pile: Pile, trim: Int, x: Int, y: Int) {
