@@ -15,12 +15,17 @@
 
 ## Rules that must always hold
 
-1. No bit of my floor is left bare, and none gets two pieces.
-2. Every piece is cut with my trimming allowance all round it.
+1. No bit of my floor is left bare, and none gets two pieces. No piece is for anywhere else.
+2. Every piece is cut with my trimming allowance all round it, and no more than its rectangle needs.
 3. The pile runs the same way in every piece. None is turned or mirrored.
 4. No seam touches a doorway or an area that I forbade.
 5. Every piece can really be cut: it lies within the roll, and shares no carpet with another.
-6. The length that I order is exactly what the pieces take, to the centimeter.
+6. The length that I order is exactly what the pieces take, to the centimeter. No stretch of it goes
+   unused.
+7. If I cut the printed rectangles, and pass on spare carpet as the notes say, every piece still has
+   its allowance, and I need no carpet twice.
+8. The printed seams are just where the pieces meet, with their true lengths, and the arrow shows
+   which way the pile runs.
 
 ## Other rules
 

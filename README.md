@@ -148,21 +148,43 @@ best possible. A house takes well under a second, and 400 rooms take about 15 se
 **Checked on every run, by a check that's proved.** No plan is printed unless it passes a check, and
 a plan that passes is proved to keep these rules for every square centimeter (src/rules.stet):
 
-- No bit of the floor is left bare, and none gets two pieces.
-- Each piece has carpet everywhere within the trimming allowance of the floor that it covers. Where
-  one piece lies on both sides of a wall that's thinner than two allowances, the sides share it.
+- No bit of the floor is left bare, and none gets two pieces. Every piece covers some floor, and
+  once it's trimmed it covers nothing else.
+- Each piece has carpet everywhere within the trimming allowance of the floor that it covers, and
+  none beyond that. Where one piece lies on both sides of a wall that's thinner than two allowances,
+  the sides share it.
 - That holds with every piece laid in the plan's one pile direction, and none mirrored.
 - No seam touches a doorway or a forbidden area.
-- Every piece lies within the ordered carpet, and no two share any of it.
-- Pieces use both the first and the last centimeter of the order.
+- Every piece lies within the ordered carpet, and no two share any of it. No two reach into each
+  other's rectangles.
+- Some piece uses each centimeter of the order's length, from the first to the last. A different
+  plan might still need less.
 
-**Proved.** If the job names a pile direction, the plan has that direction.
+**Proved of the tables' contents, for every plan that passes** (src/table_rules.stet). These proofs
+stop at the values in each row, before they're turned into text.
+
+- Each rectangle to cut is just its "Lies from" rectangle, turned for the pile, with the allowance
+  all round. It lies within the order, and one of them ends exactly where the order does.
+- Once spare carpet has gone to others as the notes say, each piece still has its whole allowance,
+  and no carpet is in two pieces. The cutting diagram is drawn from just those shapes.
+- A seam is listed wherever two pieces meet. Each listed seam is straight, has its true length, and
+  runs all the way between the two pieces that it names.
+
+**Also proved.**
+
+- If the job names a pile direction, the plan has that direction.
+- Once each line of the job is read and each room is a set of rectangles, the floor that's checked
+  is just those and the doorways, and no doorway or forbidden area is dropped.
 
 **Only tested.**
 
-- Reading the job, and turning outlines into floor.
-- Writing the plan out: the list of seams, the rectangles to cut and the drawings.
+- Reading the job's lines, and turning an outline into rectangles.
+- The report's text: its numbers, labels, notes, arrow, square meters and drawings, and that no
+  stretch of seam is listed twice. Tests lay the carpet from the printed text alone
+  (src/fitter.tests), for tiny odd floors and for houses of a real size that start as a job's text.
 - That a plan is found, and passes the check, whenever straight cuts across the floor allow one.
-- That no piece has more than its allowance, and that the order has no unused stretch in the middle.
+  That's tested exactly on tiny floors. A house may be refused only if its areas block a whole
+  strip's width.
+- That each piece's floor is connected.
 - That the seam lines are the cheapest for each estimate, and that offcuts are found and used.
 - Keeping seams at a distance from doorways, avoiding slivers, and the limits on cross joins.
