@@ -77,6 +77,31 @@ test "no seam can avoid an area that's wider than the roll both ways" {
   expect plan_for(["room a 0,0 700,700", "forbid rug 100,100 500,500"]) fails NoPlan { .. }
 }
 
+test "a seam leads to the wall between two doorways, since carpet can't be dropped over it" {
+  plan = plan_for([
+    "pile down",
+    "room a 0,0 380,300",
+    "room b 0,312 380,600",
+    "doorway west 30,300 110,312",
+    "doorway east 270,300 350,312",
+  ])
+
+  [upper, lower] = seam_list.seams_for(plan.pieces) else panic("expected a seam in each room")
+  expect upper.line.left == lower.line.left and 170 <= upper.line.left <= 210
+}
+
+// A room of 380 by 500, with a pillar from 170,200 to 200,230.
+const round_a_pillar = """
+  room north 0,0 380,200
+  room south 0,230 380,500
+  room west 0,0 170,500
+  room east 200,0 380,500
+  """
+
+test "a job is refused if no seam may reach a pillar" {
+  expect plan_for([round_a_pillar, "forbid rug 100,100 300,300"]) fails NoPlan { names: ["rug"] }
+}
+
 test "a plan is charged for all its seams: along strips, across fill pieces and between sections" {
   rooms = each(
     "room a 0,0 450,600",
