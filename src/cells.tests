@@ -1,5 +1,5 @@
 // The tests' slow and obvious view of a shape: the set of square centimeters that it covers.
-import ./rect { Rect }
+import ./rect { Rect, bounds_of }
 
 pub type Cell = (Int, Int)
 pub type Place = Int where -6 <= it <= 6
@@ -32,4 +32,21 @@ pub fn is_connected(cells: Set<Cell>) -> Bool {
   }
 
   reached.size == cells.size
+}
+
+// Returns whether there's a walk to the outside from every other cell. It may take diagonal steps,
+// since nothing joins two cells that only share a corner.
+pub fn encloses_nothing(cells: Set<Cell>) -> Bool {
+  frame = bounds_of(cells.keys().map(((x, y)) => Rect(x, y, x + 1, y + 1))).grown(1)
+  var unseen = cells_of([frame]).difference(cells), waiting: List<Cell> = [(frame.left, frame.top)]
+  while waiting.pop() is some((x, y)) {
+    if not unseen.has((x, y)) { continue }
+
+    _ = unseen.swap_remove((x, y))
+    for dx in -1..=1 {
+      for dy in -1..=1 { waiting.push((x + dx, y + dy)) }
+    }
+  }
+
+  unseen.is_empty()
 }

@@ -2,7 +2,7 @@
 //
 // Real rooms have too many cells to visit. So the floor is divided into tiles, along the lines of
 // all its walls and seams.
-import ./cells { Cell }
+import ./cells { Cell, encloses_nothing }
 import ./printout { CutRow, Drawing, Printout, SeamRow }
 import ./rect { Point, Rect, bounds_of }
 
@@ -89,6 +89,10 @@ fn lay_pieces(site: Site, printed: Printout) -> Map<Cell, Tile> {
     if tiles.has(start) { continue }
 
     enclosed = enclosed_with(start, floor, printed.seams)
+
+    // Carpet can't be dropped over a pillar or a wall.
+    expect encloses_nothing(Set.of(enclosed.keys()))
+
     bounds = bounds_of(enclosed.values())
     matching = printed.cuts.filter(cut => cut.lies_on == bounds)
     expect matching.size == 1

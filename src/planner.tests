@@ -1,4 +1,4 @@
-import ./cells { Block, Cell, cells_of, is_connected }
+import ./cells { Block, Cell, Place, cells_of, encloses_nothing, is_connected }
 import ./cut_list
 import ./fitter { Site, expect_can_be_fitted }
 import ./houses { House }
@@ -221,6 +221,7 @@ type SmallTrim = Int where 0 <= it <= 2
 data SmallJob {
   first_room: Block,
   more_rooms: [Block?; 4],
+  pillars: [(Place, Place)?; 3],
   areas: [(AreaKind, Block)?; 3],
   strip_width: StripWidth,
   trim: SmallTrim,
@@ -231,8 +232,13 @@ data SmallJob {
 
 fn SmallJob.job(self) -> Job {
   rooms = @more_rooms.filter_map(room => room) + [@first_room]
+  var floor = Region(rooms.map(room => room.rect()))
+  for (x, y) in @pillars.filter_map(pillar => pillar) {
+    if floor.area() > 1 { floor = floor.without(Rect(x, y, x + 1, y + 1)) }
+  }
+
   Job {
-    floor: Region(rooms.map(room => room.rect())),
+    floor,
     areas: @areas
       .filter_map(area => area)
       .map(((kind, block)) => Area { kind, name: "area", rect: block.rect() }),
@@ -264,10 +270,13 @@ fn connected_parts(cells: Set<Cell>) -> List<Set<Cell>> {
 }
 
 // Cuts a connected floor along every straight line that's allowed, again and again, and returns
-// whether all that's left is narrow enough for the roll. A cut never rules out a later one.
+// whether all that's left is narrow enough for the roll, and goes round nothing. A cut never rules
+// out a later one.
 fn can_be_seamed(job: Job, cells: Set<Cell>, is_pile_vertical: Bool) -> Bool {
   across = cells.map(((x, y)) => if is_pile_vertical { x } else { y })
-  if Set.of(across).size + 2 * job.trim <= job.roll_width { return true }
+  if Set.of(across).size + 2 * job.trim <= job.roll_width and encloses_nothing(cells) {
+    return true
+  }
 
   for (dx, dy) in [(1, 0), (0, 1)] {
     for at in Set.of(cells.map(((x, y)) => x * dx + y * dy)) {
