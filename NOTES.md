@@ -7,6 +7,10 @@
 - **What about a wall that's thinner than two allowances?** One piece may run through a doorway and
   lie on both sides of a wall. The two sides then share the carpet that the wall takes out, so each
   has half of the wall's thickness to trim, and not the full allowance.
+- **May a piece be slit, to get it round a pillar or the wall between two doorways?** Here it may
+  not, since a slit is a seam with no allowance. A whole seam line meets each such place instead. In
+  drawn houses that have one, that takes 3% more carpet than a slit would, and at worst half as much
+  again. It also makes longer seams, which may have to pass close to a doorway.
 - **Are "unwelcome" areas and "forbidden" areas the same?** Here they are. No seam may enter one,
   run along its edge or touch it. A doorway is such an area, and seams also prefer to stay well
   away from it.
@@ -26,12 +30,14 @@
    its allowance, and I need no carpet twice.
 8. The printed seams are just where the pieces meet, with their true lengths, and the arrow shows
    which way the pile runs.
+9. I can lay every piece with just the printed seams. None goes all the way round a pillar or a wall.
 
 ## Other rules
 
 - Seams are straight, and parallel to the walls. A seam line runs from one end of a connected floor
   to the other. Only if no such lines avoid the forbidden areas is the floor first divided by cross
   seams, which may then cross wide pieces, whatever `joins` says.
+- A job is refused if no straight seam can reach a pillar, as when a forbidden area surrounds it.
 - Floors that aren't connected get their own seam lines, but share the roll and the pile direction.
 - A seam within 60 cm of a doorway counts as 5 cm longer for each centimeter that it's nearer.
 - A seam that leaves a sliver under 20 cm wide counts as up to four more times its length. Slivers

@@ -143,6 +143,9 @@ out on the roll, where a fill piece (one that's no wider than half the roll) may
 shorter lengths. The plan whose roll and seams cost least wins. It's a good plan, and not always the
 best possible. A house takes well under a second, and 400 rooms take about 15 seconds.
 
+Carpet can't be dropped over a pillar, or over a wall that has a doorway at each end. So a seam
+leads to each of those, even where the roll is wide enough to do without.
+
 ## What's proved, and what isn't
 
 **Checked on every run, by a check that's proved.** No plan is printed unless it passes a check, and
@@ -185,6 +188,6 @@ stop at the values in each row, before they're turned into text.
 - That a plan is found, and passes the check, whenever straight cuts across the floor allow one.
   That's tested exactly on tiny floors. A house may be refused only if its areas block a whole
   strip's width.
-- That each piece's floor is connected.
+- That each piece's floor is connected, and doesn't go all the way round a pillar or a wall.
 - That the seam lines are the cheapest for each estimate, and that offcuts are found and used.
 - Keeping seams at a distance from doorways, avoiding slivers, and the limits on cross joins.

@@ -51,8 +51,7 @@ fn candidates_for(job: Job, pile: Pile) -> List<Candidate> {
   for estimate in Estimate.all {
     var pieces = List<Region>(), seam_weight = divided.weight
     for i, survey in surveys {
-      strips =
-        survey.best_strips(turned, estimate) else panic("a section has no gap that's too wide")
+      strips = survey.best_strips(turned, estimate) else panic("strips can cover a section")
       pieces.append(strips.pieces(divided.floors[i]))
       seam_weight += strips.weight
     }

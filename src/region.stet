@@ -174,7 +174,37 @@ pub fn Region.without(self, hole: Rect) -> Region {
 }
 
 // Returns the connected parts. Two that meet only at a corner aren't connected.
-pub fn Region.parts(self) -> List<Region> {
+pub fn Region.parts(self) -> List<Region> { @parts_joined_by((a, b) => a.contact(b) is not none) }
+
+// Returns what the shape goes all the way round, such as a pillar, or a wall between two doorways.
+// Here a corner is enough to lead out.
+pub fn Region.holes(self) -> List<Region> {
+  // The first part begins above the shape, so it's the outside.
+  copy @surroundings().parts_joined_by((a, b) => a.touches(b))[1..]
+}
+
+// Returns all that the shape leaves uncovered, as far as a centimeter beyond its bounds.
+fn Region.surroundings(self) -> Region {
+  frame = @bounds().grown(1)
+  from_left = @rects.sorted_by(rect => rect.left)
+  levels = y_edges(@rects + [frame])
+  var runs = List<Rect>()
+  for i in 1..levels.size {
+    var rest = Rect { ..frame, top: levels[i - 1], bottom: levels[i] }
+    for rect in from_left {
+      if not rect.overlaps(rest) { continue }
+
+      runs.push(Rect { ..rest, right: rect.left })
+      rest = Rect { ..rest, left: rect.right }
+    }
+
+    runs.push(rest)
+  }
+
+  Region(runs)
+}
+
+fn Region.parts_joined_by(self, are_joined: fn(Rect, Rect) -> Bool) -> List<Region> {
   var parts = List<Region>(), is_taken = List.filled(@rects.size, false)
   for first in 0..@rects.size {
     if is_taken[first] { continue }
@@ -183,7 +213,7 @@ pub fn Region.parts(self) -> List<Region> {
     while visited < found.size {
       current = found[visited]
       for other in first + 1..@rects.size {
-        if not is_taken[other] and current.contact(@rects[other]) is not none {
+        if not is_taken[other] and are_joined(current, @rects[other]) {
           is_taken[other] = true
           found.push(@rects[other])
         }

@@ -1,4 +1,4 @@
-import ./cells { Block, cells_of, is_connected }
+import ./cells { Block, Place, cells_of, encloses_nothing, is_connected }
 
 fn region_of(blocks: [Block]) -> Region { Region(blocks.map(block => block.rect())) }
 
@@ -28,6 +28,21 @@ test "each part is connected, and no two are" (blocks: List<Block>) {
     expect Region(part.rects) == part
     for other in parts[..i] { expect not is_connected(cells_of(part.rects + other.rects)) }
   }
+}
+
+test "the holes are just what a shape goes round" (removed: List<(Place, Place)>) {
+  var region = Region([Rect(-3, -3, 7, 7), Rect(7, 0, 8, 1)])
+  for (x, y) in removed { region = region.without(Rect(x, y, x + 1, y + 1)) }
+
+  cells = cells_of(region.rects)
+  holes = region.holes().map(hole => cells_of(hole.rects))
+  var filled = copy cells
+  for hole in holes {
+    expect not encloses_nothing(filled) and not filled.has_any(hole)
+    filled.add_all(hole)
+  }
+
+  expect encloses_nothing(filled)
 }
 
 expect Region([Rect(0, 0, 2, 2), Rect(2, 0, 5, 2)]).rects == [Rect(0, 0, 5, 2)]

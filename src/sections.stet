@@ -2,7 +2,8 @@
 //
 // Usually each connected floor is one section. But forbidden areas in different rooms may, between
 // them, block every line for more than a strip's width. A seam across the floor then parts them, so
-// that each side can have lines of its own.
+// that each side can have lines of its own. The same goes if they block every line that meets a
+// hole in the floor.
 import ./job { Area, Job }
 import ./pile { Pile }
 import ./rect { Rect }
@@ -18,6 +19,10 @@ pub data Blocked { names: List<Text> }
 // A seam line, with the windows on its two sides.
 type Division { sides: [Rect; 2], weight: Int }
 
+// A stretch between two allowed lines that one strip can't cover, because it's too wide or has
+// holes.
+type Gap { rect: Rect, holes: List<Region> }
+
 pub fn divide(job: Job) -> Sections {
   var sections = Sections { floors: [], weight: 0 }, waiting = job.floor.parts().reversed()
   while waiting.pop() is some(floor) {
@@ -28,8 +33,8 @@ pub fn divide(job: Job) -> Sections {
     }
 
     // If no seam can cross the whole floor, one may cross the gap once that's cut free.
-    division = across_gap(floor, areas, gap) else beside_gap(floor, areas, gap) else {
-      in_the_way = areas.filter(area => not spots_in_gap(floor, area, gap).is_empty())
+    division = across_gap(floor, areas, gap) else beside_gap(floor, areas, gap.rect) else {
+      in_the_way = areas.filter(area => not spots_in_gap(floor, area, gap.rect).is_empty())
       fail Blocked { names: in_the_way.map(area => area.name) }
     }
 
@@ -40,13 +45,17 @@ pub fn divide(job: Job) -> Sections {
   sections
 }
 
-// Returns the first stretch between two allowed lines that's too wide for one strip.
-fn first_gap(floor: Region, areas: [Area], strip_width: Int) -> Rect? {
+fn first_gap(floor: Region, areas: [Area], strip_width: Int) -> Gap? {
   bounds = floor.bounds()
+  all_holes = floor.holes()
   var left = bounds.left
   for x in bounds.left + 1..=bounds.right {
     if weight.of_line(floor, areas, x) is none { continue }
-    if x - left > strip_width { return Rect { ..bounds, left, right: x } }
+
+    holes = all_holes.filter(hole => hole.rects.all(rect => left < rect.left and rect.right < x))
+    if x - left > strip_width or not holes.is_empty() {
+      return Gap { rect: Rect { ..bounds, left, right: x }, holes }
+    }
 
     left = x
   }
@@ -60,18 +69,20 @@ fn spots_in_gap(floor: Region, area: Area, gap: Rect) -> List<Rect> {
   spots.filter(spot => gap.left < spot.right and spot.left < gap.right)
 }
 
-// Returns the lightest horizontal line that has some of the gap's obstacles on each side of it.
-fn across_gap(floor: Region, areas: [Area], gap: Rect) -> Division? {
-  spots = areas.flat_map(area => spots_in_gap(floor, area, gap))
-  first_end = try spots.map(spot => spot.bottom).min()
-  last_start = try spots.map(spot => spot.top).max()
+// Returns the lightest horizontal line that meets one of the gap's holes, or has some of its
+// obstacles on each side.
+fn across_gap(floor: Region, areas: [Area], gap: Gap) -> Division? {
+  spots = areas.flat_map(area => spots_in_gap(floor, area, gap.rect))
+  holes = gap.holes.map(hole => hole.bounds())
+  highest = try (spots.map(spot => spot.bottom) + holes.map(hole => hole.top)).min()
+  lowest = try (spots.map(spot => spot.top) + holes.map(hole => hole.bottom)).max()
 
   // After this quarter turn, the horizontal line at y is the vertical line at x = y.
   turned_floor = Region(floor.rects.map(rect => Pile.left.to_roll(rect)))
   turned_areas = areas.map(area => Area { ..area, rect: Pile.left.to_roll(area.rect) })
   bounds = floor.bounds()
   var divisions = List<Division>()
-  for y in max(first_end, bounds.top + 1)..=min(last_start, bounds.bottom - 1) {
+  for y in max(highest, bounds.top + 1)..=min(lowest, bounds.bottom - 1) {
     line_weight = weight.of_line(turned_floor, turned_areas, y) else continue
     sides = [Rect { ..bounds, bottom: y }, Rect { ..bounds, top: y }]
     divisions.push(Division { sides, weight: line_weight })

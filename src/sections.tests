@@ -53,3 +53,13 @@ test "the seam between two sections keeps away from a doorway" {
   expect sections_of(lines)[0].bottom == 201
   expect sections_of(lines + ["doorway door 700,120 710,200"])[0].bottom == 260
 }
+
+test "a seam across the floor meets a pillar that's in line with a doorway" {
+  expect sections_of([
+    "room north 0,0 380,200",
+    "room south 0,230 380,500",
+    "room west 0,0 170,500",
+    "room east 200,0 380,500",
+    "doorway door 150,-10 230,0",
+  ]) == [Rect(0, -10, 380, 200), Rect(0, 200, 380, 500)]
+}

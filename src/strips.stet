@@ -1,5 +1,6 @@
 // Chooses the seam lines across a floor whose pile runs down, by dynamic programming. A line may be
-// at any centimeter, and runs from one end of the floor to the other.
+// at any centimeter, and runs from one end of the floor to the other. Some line meets each hole in
+// the floor, because a piece that went all the way round one couldn't be laid.
 import ./job { Job }
 import ./rect { Rect }
 import ./region { Region, x_edges }
@@ -28,6 +29,7 @@ pub data Strips { lines: List<Int>, weight: Int }
 pub type Survey {
   floor: Region,
   left: Int,
+  holes: List<Rect>,  // the bounds of each, on the floor plan
   line_weights: List<Int?>,  // for each position, or none if no line is allowed there
   column_of: List<Int>,  // for each centimeter. The floor's shape is the same all across a column.
   // `piece_bounds[first][more]` is for a strip that begins in column `first`, and reaches into
@@ -55,7 +57,8 @@ pub fn Survey.new(job: Job, floor: Region) -> Survey {
 
   line_weights =
     List.filled_by(bounds.width() + 1, at => { weight.of_line(floor, job.areas, bounds.left + at) })
-  Survey { floor, left: bounds.left, line_weights, column_of, piece_bounds }
+  holes = floor.holes().map(hole => hole.bounds())
+  Survey { floor, left: bounds.left, holes, line_weights, column_of, piece_bounds }
 }
 
 // The best way to cover the floor as far as some line.
@@ -79,7 +82,7 @@ pub fn Survey.best_strips(self, job: Job, estimate: Estimate) -> Strips? {
   routes[0] = Route { cost: 0, weight: 0, unevenness: 0, previous: 0 }
   for to in 1..routes.size {
     line_weight = @line_weights[to] else continue
-    for from in max(to - job.strip_width(), 0)..to {
+    for from in @earliest_start(job, to)..to {
       so_far = routes[from] else continue
       added_weight = line_weight + weight.between_lines(@floor, @left + from, @left + to)
 
@@ -107,6 +110,16 @@ pub fn Survey.best_strips(self, job: Job, estimate: Estimate) -> Strips? {
   }
 
   Strips { lines: lines.reversed(), weight: whole.weight }
+}
+
+// Returns the first position at which a strip that ends at `to` may begin.
+fn Survey.earliest_start(self, job: Job, to: Int) -> Int {
+  var start = max(to - job.strip_width(), 0)
+  for hole in @holes {
+    if hole.right < @left + to { start = max(start, hole.left - @left) }
+  }
+
+  start
 }
 
 // Returns the area of roll that the pieces between two positions are charged for.

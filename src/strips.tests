@@ -50,6 +50,8 @@ fn price(job: Job, estimate: Estimate, lines: [Int]) -> Int? {
   }
 
   for piece in (Strips { lines, weight: 0 }).pieces(job.floor) {
+    if not piece.holes().is_empty() { return none }
+
     cut = piece.bounds().grown(job.trim)
     area += estimate.charged_width(cut.width(), job.roll_width) * cut.height()
   }
