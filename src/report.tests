@@ -33,6 +33,34 @@ test "a seam across the page has its length" {
     .contains("\nA-B   -200,-110 to 300,-110     500\n")
 }
 
+// One piece has to lie on both sides of this wall, since no seam may touch the doorway.
+const thin_wall = """
+  roll 400
+  room a 0,0 380,300
+  room b 0,307 380,600
+  doorway door 30,300 110,307
+  """
+
+test "the report says where a wall is too thin to leave the allowance on both sides" {
+  expect report_for("trim 10\n{thin_wall}").ends_with("""
+
+    THIN WALLS
+    These pieces lie on both sides of a wall, and have less than 10 cm to trim there.
+    The two sides share just the wall's thickness, so cut along its middle.
+
+    Piece  Wall                Thickness
+    A      0,300 to 30,307             7
+    A      110,300 to 380,307          7
+
+    ORDER
+    Order 620 cm of the 400 cm roll.
+    That's 24.80 m² of carpet for 22.59 m² of floor, with 10 cm to trim round each piece, except at the thin walls.
+
+    """)
+
+  expect not report_for("trim 3\n{thin_wall}").lower_ascii().contains("thin wall")
+}
+
 const readme: [u8] = embed "../README.md"
 const flat_job: [u8] = embed "../examples/flat.job"
 
