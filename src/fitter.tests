@@ -17,6 +17,7 @@ pub fn expect_can_be_fitted(site: Site, report: Str) {
   tiles = lay_pieces(site, printed)
   expect_seams_part_the_pieces(site, printed.seams, tiles)
   expect_no_carpet_is_used_twice(printed.cuts)
+  expect_short_trim_is_listed(site, printed, tiles)
 
   var needed = List<Rect>()
   for cut in printed.cuts { needed.append(carpet_needed(site, printed, cut, tiles)) }
@@ -150,6 +151,48 @@ fn expect_no_carpet_is_used_twice(cuts: [CutRow]) {
       expect notes == if share_area(a.blank, b.blank) { 1 } else { 0 }
     }
   }
+}
+
+// Two edges of a piece that face each other need an allowance each. The report lists just the
+// places where there's less carpet than that between them.
+fn expect_short_trim_is_listed(site: Site, printed: Printout, tiles: Map<Cell, Tile>) {
+  var short_area = 0
+  for at, tile in tiles {
+    for (gap, thickness) in gaps_after(at, tiles) {
+      if thickness == 0 or thickness >= 2 * site.trim { continue }
+
+      short_area += gap.area()
+      expect printed.thin_walls.any(wall => {
+        wall.label == tile.owner and wall.thickness == thickness and is_within(gap, wall.rect)
+      })
+    }
+  }
+
+  expect printed.thin_walls.sum(wall => wall.rect.area()) == short_area
+  expect printed.promises_trim_everywhere == (short_area == 0)
+}
+
+// Returns the ways from a tile to the next of its piece, to the right and below, with their
+// lengths.
+fn gaps_after(at: Cell, tiles: Map<Cell, Tile>) -> List<(Rect, Int)> {
+  rect = tiles[at].rect
+  var lefts = List<Int>(), tops = List<Int>()
+  for (column, row), other in tiles {
+    if other.owner != tiles[at].owner { continue }
+    if row == at.1 and column > at.0 { lefts.push(other.rect.left) }
+    if column == at.0 and row > at.1 { tops.push(other.rect.top) }
+  }
+
+  var gaps = List<(Rect, Int)>()
+  if lefts.min() is some(x) {
+    gaps.push((Rect { ..rect, left: rect.right, right: x }, x - rect.right))
+  }
+
+  if tops.min() is some(y) {
+    gaps.push((Rect { ..rect, top: rect.bottom, bottom: y }, y - rect.bottom))
+  }
+
+  gaps
 }
 
 // Turns a part of the floor clockwise, until the printed arrow points down as it does on the roll.

@@ -11,6 +11,8 @@ pub data CutRow {
   spare_goes_to: List<Text> = [],
 }
 
+pub data WallRow { label: Text, rect: Rect, thickness: Int }
+
 pub data Drawing {
   glyphs: List<List<Char>>,       // by row and column
   labels: Map<Text, (Int, Int)>,  // the column and row of each
@@ -24,16 +26,19 @@ pub data Printout {
   seams: List<SeamRow>,
   cutting_diagram: Drawing,
   cuts: List<CutRow>,
+  thin_walls: List<WallRow>,
   length: Int,
   roll_width: Int,
   trim: Int,
+  promises_trim_everywhere: Bool,
   carpet_area: Int,  // in square centimeters
   floor_area: Int,
 }
 
 pub fn read(report: Str) -> Printout {
   (floor_part, some(rest)) = report.cut_text("\n\nCUTTING DIAGRAM\n") else panic("no diagram")
-  (roll_part, some(order)) = rest.cut_text("\n\nORDER\n") else panic("no order")
+  (middle, some(order)) = rest.cut_text("\n\nORDER\n") else panic("no order")
+  (roll_part, wall_part) = middle.cut_text("\n\nTHIN WALLS\n")
   (heading, seam_plan, seam_table) = divide(floor_part)
   (_, cutting_diagram, cut_table) = divide(roll_part)
   ["The", "pile", "runs", way, arrow, ..] =
@@ -49,9 +54,11 @@ pub fn read(report: Str) -> Printout {
     seams: seam_table.lines()[1..].map(line => read_seam(line)),
     cutting_diagram: read_drawing(cutting_diagram.lines()),
     cuts: read_cuts(cut_table.lines()[1..]),
+    thin_walls: if wall_part is some(part) { read_walls(part) } else { [] },
     length: number(length),
     roll_width: number(width),
     trim: number(trim),
+    promises_trim_everywhere: order.ends_with("round each piece.\n"),
     carpet_area: square_cm(carpet),
     floor_area: square_cm(floor),
   }
@@ -95,6 +102,14 @@ fn read_cuts(lines: [Str]) -> List<CutRow> {
   }
 
   cuts.values()
+}
+
+fn read_walls(part: Str) -> List<WallRow> {
+  (_, some(wall_table)) = part.cut_text("\n\n") else panic("no table of walls")
+  wall_table.lines()[1..].map(line => {
+    [label, from, "to", to, thickness] = line.words().list() else panic("not a wall: {line}")
+    WallRow { label, rect: between(from, to), thickness: number(thickness) }
+  })
 }
 
 fn read_drawing(lines: [Str]) -> Drawing {
