@@ -4,9 +4,10 @@
 
 - **Does a seam need the trimming allowance too?** The spec doesn't say. Here it does: every piece
   has the allowance on every side. So a 400 cm roll with 5 cm of trim covers at most 390 cm.
-- **What about a wall that's thinner than two allowances?** One piece may run through a doorway and
-  lie on both sides of a wall. The two sides then share the carpet that the wall takes out, so each
-  has half of the wall's thickness to trim, and not the full allowance.
+- **What about a wall that's thinner than two allowances?** The piece that runs through a doorway
+  lies on both sides of its wall. Each side then has half of the wall's thickness to trim, and not
+  the full allowance that the spec promises. Only a seam in the doorway could give it that. Here the
+  seam stays out, and the report lists each such wall.
 - **May a piece be slit, to get it round a pillar or the wall between two doorways?** Here it may
   not, since a slit is a seam with no allowance. A whole seam line meets each such place instead. In
   drawn houses that have one, that takes 3% more carpet than a slit would, and at worst half as much
@@ -21,6 +22,7 @@
 
 1. No bit of my floor is left bare, and none gets two pieces. No piece is for anywhere else.
 2. Every piece is cut with my trimming allowance all round it, and no more than its rectangle needs.
+   Where a thin wall leaves me less, the report says so.
 3. The pile runs the same way in every piece. None is turned or mirrored.
 4. No seam touches a doorway or an area that I forbade.
 5. Every piece can really be cut: it lies within the roll, and shares no carpet with another.

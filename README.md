@@ -135,6 +135,10 @@ That's 51.60 m² of carpet for 44.13 m² of floor, with 5 cm to trim round each 
 
 The drawings are only roughly to scale, so measure from the tables.
 
+A piece that runs through a doorway lies on both sides of the wall. If that's thinner than two
+allowances, each side has only half of its thickness to trim. The report then lists those places
+under THIN WALLS, before the order.
+
 ## How it plans
 
 For each pile direction, dynamic programming chooses seam lines across the floor, to the centimeter.
@@ -185,6 +189,7 @@ stop at the values in each row, before they're turned into text.
 - The report's text: its numbers, labels, notes, arrow, square meters and drawings, and that no
   stretch of seam is listed twice. Tests lay the carpet from the printed text alone
   (src/fitter.tests), for tiny odd floors and for houses of a real size that start as a job's text.
+- That the report lists just the thin walls at which a piece has less than its allowance.
 - That a plan is found, and passes the check, whenever straight cuts across the floor allow one.
   That's tested exactly on tiny floors. A house may be refused only if its areas block a whole
   strip's width.

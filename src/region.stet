@@ -183,6 +183,12 @@ pub fn Region.holes(self) -> List<Region> {
   copy @surroundings().parts_joined_by((a, b) => a.touches(b))[1..]
 }
 
+// Returns the uncovered rects that have the shape along both their left and their right.
+pub fn Region.gaps(self) -> List<Rect> {
+  bounds = @bounds()
+  @surroundings().rects.filter(rect => bounds.left < rect.left and rect.right < bounds.right)
+}
+
 // Returns all that the shape leaves uncovered, as far as a centimeter beyond its bounds.
 fn Region.surroundings(self) -> Region {
   frame = @bounds().grown(1)

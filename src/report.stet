@@ -7,13 +7,18 @@ import ./plan { Plan }
 import ./rect { Rect }
 import ./rules
 import ./seam_list { Seam }
+import ./thin_walls { ThinWall }
 
 pub fn write(job: Job, plan: Plan) -> Text {
   // No plan is written out unless it has passed the check.
   proved require rules.keeps_every_rule(job, plan)
 
   seams = seam_list.seams_for(plan.pieces)
-  [seam_plan(job, plan, seams), cutting_diagram(job, plan), order(job, plan)].join("\n")
+  walls = thin_walls.walls_for(plan.pieces, job.trim)
+  var parts: List<Text> = [seam_plan(job, plan, seams), cutting_diagram(job, plan)]
+  if not walls.is_empty() { parts.push(wall_warning(job, walls)) }
+  parts.push(order(job, plan, walls))
+  parts.join("\n")
 }
 
 // Names the pieces A to Z, and then AA, AB and so on.
@@ -89,14 +94,30 @@ fn cut_table(cuts: [Cut]) -> Text {
   unicode.format_table(rows, []) + notes
 }
 
+fn wall_warning(job: Job, walls: [ThinWall]) -> Text {
+  var rows: List<List<Text>> = [["Piece", "Wall", "Thickness"]]
+  for wall in walls {
+    rows.push([label(wall.piece), corners(wall.rect), "{wall.thickness}"])
+  }
+
+  """
+    THIN WALLS
+    These pieces lie on both sides of a wall, and have less than {job.trim} cm to trim there.
+    The two sides share just the wall's thickness, so cut along its middle.
+
+    {unicode.format_table(rows, [:left, :left, :right])}
+    """
+}
+
 fn corners(rect: Rect) -> Text { "{rect.left},{rect.top} to {rect.right},{rect.bottom}" }
 
-fn order(job: Job, plan: Plan) -> Text {
+fn order(job: Job, plan: Plan, walls: [ThinWall]) -> Text {
   ordered = job.roll_width * plan.length
+  exception = if walls.is_empty() { "" } else { ", except at the thin walls" }
   """
     ORDER
     Order {plan.length} cm of the {job.roll_width} cm roll.
-    That's {square_meters(ordered)} of carpet for {square_meters(job.floor.area())} of floor, with {job.trim} cm to trim round each piece.
+    That's {square_meters(ordered)} of carpet for {square_meters(job.floor.area())} of floor, with {job.trim} cm to trim round each piece{exception}.
 
     """
 }
