@@ -102,6 +102,21 @@ test "a job is refused if no seam may reach a pillar" {
   expect plan_for([round_a_pillar, "forbid rug 100,100 300,300"]) fails NoPlan { names: ["rug"] }
 }
 
+test "two rooms that interlock are cut off their hall, and each takes one strip" {
+  plan = plan_for([
+    "pile down",
+    "room hall 0,0 600,100",
+    "room left 0,100 300,100 300,300 200,300 200,600 0,600",
+    "room right 310,100 600,100 600,600 210,600 210,310 310,310",
+    "forbid sofa 0,150 300,280",
+    "forbid table 210,320 600,500",
+    "forbid desk 500,250 600,330",
+  ])
+
+  floors = plan.pieces.map(piece => Region(piece.floor).bounds())
+  expect floors.has(Rect(0, 100, 300, 600)) and floors.has(Rect(210, 100, 600, 600))
+}
+
 test "a plan is charged for all its seams: along strips, across fill pieces and between sections" {
   rooms = each(
     "room a 0,0 450,600",
