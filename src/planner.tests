@@ -315,10 +315,7 @@ fn has_a_plan(job: Job) -> Bool {
   piles.any(pile => parts.all(part => can_be_seamed(job, part, pile is :up | :down)))
 }
 
-test "every plan can be laid, and a job is refused only if straight cuts can't do it" (
-  small: SmallJob,
-) {
-  job = small.job()
+fn expect_planned_if_possible(job: Job) {
   plan = make_plan(job) catch NoPlan(refusal) {
     expect not has_a_plan(job) and not refusal.names.is_empty()
     return
@@ -334,6 +331,46 @@ test "every plan can be laid, and a job is refused only if straight cuts can't d
   areas = job.areas.map(area => area.rect)
   site = Site { floor: job.floor.rects, areas, roll_width: job.roll_width, trim: job.trim }
   expect_can_be_fitted(site, text)
+}
+
+test "every plan can be laid, and a job is refused only if straight cuts can't do it" (
+  small: SmallJob,
+) {
+  expect_planned_if_possible(small.job())
+}
+
+type WallPlace = Int where 1 <= it <= 7
+
+// A row across two rooms: where the wall between them is, and how much of each is left unforbidden.
+data Row { wall: WallPlace, clear: (Few, Few) }
+
+test "the same goes for crowded rooms, with a wall that winds between them" (
+  rows: [Row; 4],
+  has_halls: (Bool, Bool),
+  strip_width: StripWidth,
+  turn: Pile,
+) {
+  var floor = Region([Rect(0, 0, 9, 9)]), forbidden = List<Rect>()
+  for i, row in rows {
+    (y, wall) = (2 * i + 1, row.wall)
+    next = rows.get(i + 1)?.wall else wall
+    floor = floor.without(Rect(wall, y - 1, wall + 1, y + 1))
+    floor = floor.without(Rect(min(wall, next), y + 1, max(wall, next) + 1, y + 2))
+    if row.clear.0 < wall { forbidden.push(Rect(row.clear.0, y, wall, y + 1)) }
+    if wall + 1 < 9 - row.clear.1 { forbidden.push(Rect(wall + 1, y, 9 - row.clear.1, y + 1)) }
+  }
+
+  var rooms = copy floor.rects
+  if has_halls.0 { rooms.push(Rect(0, -2, 9, 0)) }
+  if has_halls.1 { rooms.push(Rect(0, 9, 9, 11)) }
+
+  expect_planned_if_possible(Job {
+    floor: Region(rooms.map(room => turn.to_floor(room))),
+    areas: forbidden.map(rect => Area { kind: :forbid, name: "area", rect: turn.to_floor(rect) }),
+    roll_width: strip_width + 2,
+    trim: 1,
+    pile: turn,
+  })
 }
 
 // Returns whether the areas, between them, block every line along the pile for a strip's width.
