@@ -19,6 +19,10 @@ pub data Blocked { names: List<Text> }
 // A seam line, with the windows on its two sides.
 type Division { sides: [Rect; 2], weight: Int }
 
+fn Division.parts_of(self, floor: Region) -> List<Region> {
+  @sides.flat_map(side => floor.clip(side).parts())
+}
+
 // A stretch between two allowed lines that one strip can't cover, because it's too wide or has
 // holes.
 type Gap { rect: Rect, holes: List<Region> }
@@ -33,13 +37,15 @@ pub fn divide(job: Job) -> Sections {
     }
 
     // If no seam can cross the whole floor, one may cross the gap once that's cut free.
-    division = across_gap(floor, areas, gap) else beside_gap(floor, areas, gap.rect) else {
-      in_the_way = areas.filter(area => not spots_in_gap(floor, area, gap.rect).is_empty())
-      fail Blocked { names: in_the_way.map(area => area.name) }
-    }
+    division = across_gap(floor, areas, gap)
+      else beside_gap(floor, areas, gap.rect)
+      else past_obstacles(floor, areas, gap) else {
+        in_the_way = areas.filter(area => not spots_in_gap(floor, area, gap.rect).is_empty())
+        fail Blocked { names: in_the_way.map(area => area.name) }
+      }
 
     sections.weight += division.weight
-    for side in division.sides { waiting.append(floor.clip(side).parts()) }
+    waiting.append(division.parts_of(floor))
   }
 
   sections
@@ -76,7 +82,28 @@ fn across_gap(floor: Region, areas: [Area], gap: Gap) -> Division? {
   holes = gap.holes.map(hole => hole.bounds())
   highest = try (spots.map(spot => spot.bottom) + holes.map(hole => hole.top)).min()
   lowest = try (spots.map(spot => spot.top) + holes.map(hole => hole.bottom)).max()
+  lines_across(floor, areas, highest, lowest).min_by(division => division.weight)
+}
 
+// Returns the lightest horizontal line that leaves the gap's obstacles in different parts of the
+// floor. They may all be on one side of it, as when it cuts two rooms off their hall.
+fn past_obstacles(floor: Region, areas: [Area], gap: Gap) -> Division? {
+  obstacles = areas.flat_map(area => spots_in_gap(floor, area, gap.rect))
+    + gap.holes.flat_map(hole => hole.rects)
+  bounds = floor.bounds()
+  lines = lines_across(floor, areas, bounds.top, bounds.bottom).filter(division => {
+    not division.parts_of(floor).any(part => obstacles.all(obstacle => meets(part, obstacle)))
+  })
+
+  lines.min_by(division => division.weight)
+}
+
+fn meets(floor: Region, other: Rect) -> Bool {
+  floor.rects.any(rect => rect.contact(other) is not none)
+}
+
+// Returns the allowed horizontal lines in `highest..=lowest` that have floor on both sides.
+fn lines_across(floor: Region, areas: [Area], highest: Int, lowest: Int) -> List<Division> {
   // After this quarter turn, the horizontal line at y is the vertical line at x = y.
   turned_floor = Region(floor.rects.map(rect => Pile.left.to_roll(rect)))
   turned_areas = areas.map(area => Area { ..area, rect: Pile.left.to_roll(area.rect) })
@@ -88,7 +115,7 @@ fn across_gap(floor: Region, areas: [Area], gap: Gap) -> Division? {
     divisions.push(Division { sides, weight: line_weight })
   }
 
-  divisions.min_by(division => division.weight)
+  divisions
 }
 
 // Returns a vertical line along a side of the gap, unless the gap is the floor's whole width.
