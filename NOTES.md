@@ -16,7 +16,10 @@
   run along its edge or touch it. A doorway is such an area, and seams also prefer to stay well
   away from it.
 - **Does "exact" mean the shortest possible order?** Here it means that the order ends exactly where
-  the last piece ends. The planner searches for a short order, but a shorter one may exist.
+  the last piece ends. The planner searches for a short order, but a shorter one may exist. Even
+  `seam-cost 0` orders more than the default does for about one drawn house in 30, by up to 120 cm.
+- **May a seam step sideways to get past the areas?** Here it may not. So a crowded job that only
+  such a seam could cover is refused, which happened to one drawn house in 3,000.
 
 ## Rules that must always hold
 

@@ -161,7 +161,8 @@ a plan that passes is proved to keep these rules for every square centimeter (sr
   none beyond that. Where one piece lies on both sides of a wall that's thinner than two allowances,
   the sides share it.
 - That holds with every piece laid in the plan's one pile direction, and none mirrored.
-- No seam touches a doorway or a forbidden area.
+- No seam between two pieces touches a doorway or a forbidden area. That the fitter needs no other
+  seam, such as a slit to a pillar, is only tested.
 - Every piece lies within the ordered carpet, and no two share any of it. No two reach into each
   other's rectangles.
 - Some piece uses each centimeter of the order's length, from the first to the last. A different
@@ -191,8 +192,8 @@ stop at the values in each row, before they're turned into text.
   (src/fitter.tests), for tiny odd floors and for houses of a real size that start as a job's text.
 - That the report lists just the thin walls at which a piece has less than its allowance.
 - That a plan is found, and passes the check, whenever straight cuts across the floor allow one.
-  That's tested exactly on tiny floors. A house may be refused only if its areas block a whole
-  strip's width.
+  That's tested exactly on tiny floors. A house with no pillars may be refused only if its areas
+  block a whole strip's width.
 - That each piece's floor is connected, and doesn't go all the way round a pillar or a wall.
 - That the seam lines are the cheapest for each estimate, and that offcuts are found and used.
 - Keeping seams at a distance from doorways, avoiding slivers, and the limits on cross joins.
