@@ -136,6 +136,17 @@ test "even if seams cost nothing, they decide between orders of the same length"
   expect plan_for(room) is Plan { length: 600, pieces: [_], .. }
 }
 
+test "the cheapest quote orders no more than the default does" {
+  lounge = "room lounge 0,0 610,0 610,230 340,230 340,630 0,630"
+  expect plan_for([lounge]).length <= 765
+  expect plan_for([lounge, "seam-cost 0"]).length <= 765
+}
+
+test "paying to save seam doesn't buy more carpet and more seam" {
+  plan = plan_for(["room lounge 0,0 610,0 610,550 330,550 330,600 0,600"])
+  expect 4 * plan.length + seam_list.seams_for(plan.pieces).sum(seam => seam.length()) <= 4 * 1235
+}
+
 // Returns the cell of the roll that lies on a cell of the floor, by quarter turns of its middle.
 fn roll_cell(piece: Piece, pile: Pile, cell: Cell) -> Cell {
   var middle = (2 * cell.0 + 1, 2 * cell.1 + 1)
