@@ -1,7 +1,7 @@
 // Tries each pile direction and each estimate of waste, and keeps the plan that really costs least.
 import ./check
 import ./cutting { Layout }
-import ./job { Job }
+import ./job { Job, SeamCost }
 import ./pile { Pile }
 import ./plan { Piece, Plan }
 import ./region { Region }
@@ -18,6 +18,35 @@ type Candidate { plan: Plan, weight: Int }
 pub fn make_plan(job: Job) -> Plan {
   claim if succeeds { rules.keeps_every_rule(job, result) }
   claim if succeeds and job.pile is some(wanted) { result.pile == wanted }
+  claim if succeeds { result == best_candidate(job).plan }
+
+  plan = best_candidate(job).plan
+  if check.find_fault(job, plan) is some(fault) { panic("the plan has a fault: {fault}") }
+
+  plan
+}
+
+pub proof fn lower_seam_cost_never_orders_more(job: Job, lower: SeamCost) {
+  require lower <= job.seam_cost
+  claim if make_plan(job) returns mine {
+    make_plan(Job { ..job, seam_cost: lower }).length <= mine.length
+  }
+}
+
+pub proof fn no_other_seam_cost_does_better(job: Job, other: SeamCost) {
+  claim if best_candidate(job) returns mine {
+    theirs = best_candidate(Job { ..job, seam_cost: other })
+    price(mine, job.seam_cost) <= price(theirs, job.seam_cost)
+  }
+}
+
+// In hundredths of a centimeter of roll.
+spec fn price(candidate: Candidate, seam_cost: Int) -> Int {
+  100 * candidate.plan.length + seam_cost * candidate.weight
+}
+
+fn best_candidate(job: Job) -> Candidate {
+  claim if succeeds and job.pile is some(wanted) { result.plan.pile == wanted }
 
   var candidates = List<Candidate>(), in_the_way = Set<Text>()
   for pile in Pile.all {
@@ -32,11 +61,8 @@ pub fn make_plan(job: Job) -> Plan {
     }
   }
 
-  best = candidates.min_by(each => (weight.cost(job, each.plan.length, each.weight), each.weight))
+  candidates.min_by(each => (weight.cost(job, each.plan.length, each.weight), each.weight))
     else fail NoPlan { names: in_the_way.keys() }
-  if check.find_fault(job, best.plan) is some(fault) { panic("the plan has a fault: {fault}") }
-
-  best.plan
 }
 
 fn candidates_for(job: Job, pile: Pile) -> List<Candidate> {

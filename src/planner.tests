@@ -414,6 +414,36 @@ test "a house goes from its text to a report that a fitter can follow" (house: H
   expect_can_be_fitted(site, report.write(job, plan))
 }
 
+// Plans the job at each of the seam costs, and compares every two of the answers.
+fn expect_seam_cost_can_be_trusted(job: Job, seam_costs: [SeamCost]) {
+  answers =
+    seam_costs.map(seam_cost => some(best_candidate(Job { ..job, seam_cost })) catch _ { none })
+  for i, my_answer in answers {
+    for j, other_answer in answers {
+      expect (my_answer is none) == (other_answer is none)
+      (some(mine), some(other)) = (my_answer, other_answer) else continue
+      extra_roll = mine.plan.length - other.plan.length
+      if seam_costs[i] < seam_costs[j] { expect extra_roll <= 0 }
+      expect 100 * extra_roll <= seam_costs[i] * (other.weight - mine.weight)
+    }
+  }
+}
+
+// Plans differ most among these.
+type LowSeamCost = Int where 0 <= it <= 50
+
+test "a lower seam cost orders no more, and no other gives a better plan" (
+  small: SmallJob,
+  low: LowSeamCost,
+) {
+  expect_seam_cost_can_be_trusted(small.job(), [0, low, low + 1, small.seam_cost, 1000])
+}
+
+test "the same goes for the seam costs of a house" (house: House, low: LowSeamCost) {
+  set_time_limit(120s)
+  expect_seam_cost_can_be_trusted(job_file.parse(house.describe().0), [0, low, house.seam_cost])
+}
+
 // Such a room takes two lengths of the roll, wherever its one seam is.
 type TwoStrips = Int where 410 <= it <= 780
 type DoorPlace = Int where 0 <= it <= 330
