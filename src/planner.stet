@@ -1,4 +1,6 @@
-// Tries each pile direction and each estimate of waste, and keeps the plan that really costs least.
+// Tries each pile direction, estimate of waste and trial seam cost, and keeps the plan that really
+// costs least.
+import parallel
 import ./check
 import ./cutting { Layout }
 import ./job { Job, SeamCost }
@@ -6,14 +8,19 @@ import ./pile { Pile }
 import ./plan { Piece, Plan }
 import ./region { Region }
 import ./rules
-import ./sections { Blocked }
+import ./sections { Blocked, Sections }
 import ./strips { Estimate, Survey }
 import ./weight
 
 // These areas leave no room for the seams, with the pile in one direction or another.
 pub data NoPlan { names: List<Text> }
 
-type Candidate { plan: Plan, weight: Int }
+// A search at one seam cost may miss a better plan that a search at another finds. So every job is
+// searched at all of these, and its own seam cost only chooses among the plans. Searching at the
+// job's own too would let one setting find a plan that the others lack.
+const trial_costs: List<SeamCost> = [0, 10, 25, 100, 1000]
+
+type Candidate { plan: Plan, weight: Int, trial_cost: SeamCost }
 
 pub fn make_plan(job: Job) -> Plan {
   claim if succeeds { rules.keeps_every_rule(job, result) }
@@ -28,14 +35,15 @@ pub fn make_plan(job: Job) -> Plan {
 
 pub proof fn lower_seam_cost_never_orders_more(job: Job, lower: SeamCost) {
   require lower <= job.seam_cost
-  claim if make_plan(job) returns mine {
-    make_plan(Job { ..job, seam_cost: lower }).length <= mine.length
+  claim if make_plan(job) returns mine
+      and make_plan(Job { ..job, seam_cost: lower }) returns theirs {
+    theirs.length <= mine.length
   }
 }
 
 pub proof fn no_other_seam_cost_does_better(job: Job, other: SeamCost) {
-  claim if best_candidate(job) returns mine {
-    theirs = best_candidate(Job { ..job, seam_cost: other })
+  claim if best_candidate(job) returns mine
+      and best_candidate(Job { ..job, seam_cost: other }) returns theirs {
     price(mine, job.seam_cost) <= price(theirs, job.seam_cost)
   }
 }
@@ -47,6 +55,28 @@ spec fn price(candidate: Candidate, seam_cost: Int) -> Int {
 
 fn best_candidate(job: Job) -> Candidate {
   claim if succeeds and job.pile is some(wanted) { result.plan.pile == wanted }
+
+  // The search isn't told the job's seam cost, so what it finds can't depend on that.
+  cheapest(job, all_candidates(Job { ..job, seam_cost: 0 }))
+}
+
+// A tie goes to the lighter seams, and then to the search that was nearest the job's seam cost.
+fn cheapest(job: Job, candidates: [Candidate]) -> Candidate {
+  claim candidates.has(result)
+  claim every found in candidates { price(result, job.seam_cost) <= price(found, job.seam_cost) }
+
+  best = candidates.min_by(found => {
+    cost = weight.cost(job, found.plan.length, found.weight)
+    (cost, found.weight, (found.trial_cost - job.seam_cost).abs())
+  })
+
+  best else panic("a search that finds no plan fails")
+}
+
+fn all_candidates(job: Job) -> List<Candidate> {
+  claim if succeeds and job.pile is some(wanted) {
+    every found in result { found.plan.pile == wanted }
+  }
 
   var candidates = List<Candidate>(), in_the_way = Set<Text>()
   for pile in Pile.all {
@@ -61,8 +91,9 @@ fn best_candidate(job: Job) -> Candidate {
     }
   }
 
-  candidates.min_by(each => (weight.cost(job, each.plan.length, each.weight), each.weight))
-    else fail NoPlan { names: in_the_way.keys() }
+  if candidates.is_empty() { fail NoPlan { names: in_the_way.keys() } }
+
+  candidates
 }
 
 fn candidates_for(job: Job, pile: Pile) -> List<Candidate> {
@@ -73,23 +104,34 @@ fn candidates_for(job: Job, pile: Pile) -> List<Candidate> {
   turned = job.turned_to_roll(pile)
   divided = sections.divide(turned)
   surveys = divided.floors.map(floor => Survey(turned, floor))
-  var candidates = List<Candidate>()
-  for estimate in Estimate.all {
-    var pieces = List<Region>(), seam_weight = divided.weight
-    for i, survey in surveys {
-      strips = survey.best_strips(turned, estimate) else panic("strips can cover a section")
-      pieces.append(strips.pieces(divided.floors[i]))
-      seam_weight += strips.weight
-    }
+  searches = trial_costs.flat_map(cost => Estimate.all.map(estimate => (cost, estimate)))
+  parallel.map(searches, ((trial_cost, estimate)) => {
+    search(Job { ..turned, seam_cost: trial_cost }, pile, divided, surveys, estimate)
+  })
+}
 
-    layout = cutting.best_layout(turned, pieces)
-    candidates.push(Candidate {
-      plan: to_plan(layout, pile, job.trim),
-      weight: seam_weight + layout.join_weight,
-    })
+fn search(
+  trial: Job,
+  pile: Pile,
+  divided: Sections,
+  surveys: [Survey],
+  estimate: Estimate,
+) -> Candidate {
+  claim result.plan.pile == pile
+
+  var pieces = List<Region>(), seam_weight = divided.weight
+  for i, survey in surveys {
+    strips = survey.best_strips(trial, estimate) else panic("strips can cover a section")
+    pieces.append(strips.pieces(divided.floors[i]))
+    seam_weight += strips.weight
   }
 
-  candidates
+  layout = cutting.best_layout(trial, pieces)
+  Candidate {
+    plan: to_plan(layout, pile, trial.trim),
+    weight: seam_weight + layout.join_weight,
+    trial_cost: trial.seam_cost,
+  }
 }
 
 // Turns the floor back, and puts the pieces in the order in which they come off the roll.

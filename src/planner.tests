@@ -147,6 +147,20 @@ test "paying to save seam doesn't buy more carpet and more seam" {
   expect 4 * plan.length + seam_list.seams_for(plan.pieces).sum(seam => seam.length()) <= 4 * 1235
 }
 
+test "the search finds plans that suit the whole range of seam costs" {
+  // For these rooms, each of the plans is better at its own seam cost than the other four are.
+  (seam_cost, length, seam_weight) =
+    each((0, 1618, 2506), (10, 1619, 1460), (25, 1670, 1120), (100, 1730, 960), (1000, 1920, 830))
+  best = best_candidate(job_file.parse("""
+    roll 400
+    trim 5
+    seam-cost {seam_cost}
+    room a 0,0 520,0 520,510 160,510 160,840 0,840
+    room b 1000,0 1520,0 1520,320 1390,320 1390,540 1000,540
+    """))
+  expect 100 * best.plan.length + seam_cost * best.weight <= 100 * length + seam_cost * seam_weight
+}
+
 // Returns the cell of the roll that lies on a cell of the floor, by quarter turns of its middle.
 fn roll_cell(piece: Piece, pile: Pile, cell: Cell) -> Cell {
   var middle = (2 * cell.0 + 1, 2 * cell.1 + 1)
