@@ -11,7 +11,7 @@ pub data Placed { floor: Region, shift: Point }
 pub data Layout { pieces: List<Placed>, length: Int, join_weight: Int }
 
 fn Layout.cost(self, job: Job) -> (Int, Int) {
-  (weight.cost(job, @length, @join_weight), @join_weight)
+  (weight.cost(job.seam_cost, @length, @join_weight), @join_weight)
 }
 
 // A piece that's waiting for its place on the roll.
@@ -70,7 +70,7 @@ type Method = evenly | to_suit_offcuts
 type Trial { roll: Roll, lengths: List<Placed> = [], join_weight: Int = 0 }
 
 fn Trial.cost(self, job: Job) -> (Int, Int) {
-  (weight.cost(job, @roll.length, @join_weight), @join_weight)
+  (weight.cost(job.seam_cost, @roll.length, @join_weight), @join_weight)
 }
 
 fn Trial.place(edit self, take floor: Region, trim: Int) {

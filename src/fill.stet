@@ -34,7 +34,7 @@ pub fn allowed_joins(job: Job, piece: Region) -> List<Join> {
 // roll.
 pub fn join_near(job: Job, joins: [Join], target: Int, lowest: Int, highest: Int) -> Join? {
   in_reach = joins.filter(join => lowest <= join.y <= highest)
-  in_reach.min_by(join => weight.cost(job, (join.y - target).abs(), join.weight))
+  in_reach.min_by(join => weight.cost(job.seam_cost, (join.y - target).abs(), join.weight))
 }
 
 // Returns the lengths above and below a join.

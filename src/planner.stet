@@ -9,7 +9,7 @@ import ./plan { Piece, Plan }
 import ./region { Region }
 import ./rules
 import ./sections { Blocked, Sections }
-import ./strips { Estimate, Survey }
+import ./strips { Estimate, Strips, Survey }
 import ./weight
 
 // These areas leave no room for the seams, with the pile in one direction or another.
@@ -66,7 +66,7 @@ fn cheapest(job: Job, candidates: [Candidate]) -> Candidate {
   claim every found in candidates { price(result, job.seam_cost) <= price(found, job.seam_cost) }
 
   best = candidates.min_by(found => {
-    cost = weight.cost(job, found.plan.length, found.weight)
+    cost = weight.cost(job.seam_cost, found.plan.length, found.weight)
     (cost, found.weight, (found.trial_cost - job.seam_cost).abs())
   })
 
@@ -104,24 +104,23 @@ fn candidates_for(job: Job, pile: Pile) -> List<Candidate> {
   turned = job.turned_to_roll(pile)
   divided = sections.divide(turned)
   surveys = divided.floors.map(floor => Survey(turned, floor))
-  searches = trial_costs.flat_map(cost => Estimate.all.map(estimate => (cost, estimate)))
-  parallel.map(searches, ((trial_cost, estimate)) => {
-    search(Job { ..turned, seam_cost: trial_cost }, pile, divided, surveys, estimate)
+  by_estimate = parallel.map(Estimate.all, estimate => {
+    by_section = surveys.map(survey => survey.best_strips(turned, estimate, trial_costs))
+    parallel.filled_by(trial_costs.size, i => {
+      strips = by_section.map(by_cost => by_cost[i] else panic("strips can cover a section"))
+      candidate_from(Job { ..turned, seam_cost: trial_costs[i] }, pile, divided, strips)
+    })
   })
+
+  by_estimate.flat_map(candidates => candidates)
 }
 
-fn search(
-  trial: Job,
-  pile: Pile,
-  divided: Sections,
-  surveys: [Survey],
-  estimate: Estimate,
-) -> Candidate {
+// Cuts each section into its strips, and lays them out on the roll.
+fn candidate_from(trial: Job, pile: Pile, divided: Sections, by_section: [Strips]) -> Candidate {
   claim result.plan.pile == pile
 
   var pieces = List<Region>(), seam_weight = divided.weight
-  for i, survey in surveys {
-    strips = survey.best_strips(trial, estimate) else panic("strips can cover a section")
+  for i, strips in by_section {
     pieces.append(strips.pieces(divided.floors[i]))
     seam_weight += strips.weight
   }

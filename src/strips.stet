@@ -1,7 +1,7 @@
 // Chooses the seam lines across a floor whose pile runs down, by dynamic programming. A line may be
 // at any centimeter, and runs from one end of the floor to the other. Some line meets each hole in
 // the floor, because a piece that went all the way round one couldn't be laid.
-import ./job { Job }
+import ./job { Job, SeamCost }
 import ./rect { Rect }
 import ./region { Region, x_edges }
 import ./weight
@@ -75,32 +75,68 @@ fn Route.is_better_than(self, other: Route) -> Bool {
   (@cost, @weight, -@unevenness) < (other.cost, other.weight, -other.unevenness)
 }
 
-// Returns the strips with the lowest estimated cost, or none if the allowed lines are too far
-// apart.
-pub fn Survey.best_strips(self, job: Job, estimate: Estimate) -> Strips? {
-  var routes: List<Route?> = List.filled(@line_weights.size, none)
-  routes[0] = Route { cost: 0, weight: 0, unevenness: 0, previous: 0 }
-  for to in 1..routes.size {
+// A strip that may end at some line, and what it adds to a route.
+type Step { from: Int, area: Int, weight: Int }
+
+// Returns the strips with the lowest estimated cost at each of the seam costs, or none if the
+// allowed lines are too far apart. Most of the work is in the steps, which they all share.
+pub fn Survey.best_strips(
+  self,
+  job: Job,
+  estimate: Estimate,
+  seam_costs: [SeamCost],
+) -> List<Strips?> {
+  var start: List<Route?> = List.filled(@line_weights.size, none)
+  start[0] = Route { cost: 0, weight: 0, unevenness: 0, previous: 0 }
+
+  var routes_by_cost = List.filled(seam_costs.size, start), steps = List<Step>()
+  for to in 1..@line_weights.size {
     line_weight = @line_weights[to] else continue
+    steps.clear()
     for from in @earliest_start(job, to)..to {
-      so_far = routes[from] else continue
-      added_weight = line_weight + weight.between_lines(@floor, @left + from, @left + to)
+      steps.push(Step {
+        from,
+        area: @charged_area(job, estimate, from, to),
+        weight: line_weight + weight.between_lines(@floor, @left + from, @left + to),
+      })
+    }
 
-      // Both terms are scaled by the roll's width, which spares dividing the area by it.
-      area = @charged_area(job, estimate, from, to)
-      route = Route {
-        cost: so_far.cost + weight.cost(job, area, added_weight * job.roll_width),
-        weight: so_far.weight + added_weight,
-        unevenness: so_far.unevenness + (to - from) * (to - from),
-        previous: from,
-      }
-
-      if routes[to] is some(best) and not route.is_better_than(best) { continue }
-
-      routes[to] = route
+    for i, edit routes in routes_by_cost {
+      routes[to] = best_route(routes, steps, to, seam_costs[i], job.roll_width)
     }
   }
 
+  routes_by_cost.map(routes => @trace_back(routes))
+}
+
+fn best_route(
+  routes: [Route?],
+  steps: [Step],
+  to: Int,
+  seam_cost: SeamCost,
+  roll_width: Int,
+) -> Route? {
+  var best: Route? = none
+  for step in steps {
+    so_far = routes[step.from] else continue
+
+    // Both terms are scaled by the roll's width, which spares dividing the area by it.
+    route = Route {
+      cost: so_far.cost + weight.cost(seam_cost, step.area, step.weight * roll_width),
+      weight: so_far.weight + step.weight,
+      unevenness: so_far.unevenness + (to - step.from) * (to - step.from),
+      previous: step.from,
+    }
+
+    if best is some(other) and not route.is_better_than(other) { continue }
+
+    best = route
+  }
+
+  best
+}
+
+fn Survey.trace_back(self, routes: [Route?]) -> Strips? {
   var at = routes.size - 1
   whole = try routes[at]
   var lines: List<Int> = [@left + at]

@@ -13,9 +13,14 @@ fn job_for(rooms: [Rect], areas: [(AreaKind, Rect)]) -> Job {
   }
 }
 
+// The searches at other seam costs are there to show that they don't disturb the job's own.
+fn strips_for(job: Job, estimate: Estimate) -> Strips? {
+  Survey(job, job.floor).best_strips(job, estimate, [0, job.seam_cost, 1000])[1]
+}
+
 fn lines_for(width: Int, areas: [(AreaKind, Rect)], estimate: Estimate = :alone) -> List<Int>? {
   job = job_for([Rect(0, 0, width, 500)], areas)
-  Survey(job, job.floor).best_strips(job, estimate)?.lines
+  strips_for(job, estimate)?.lines
 }
 
 test "a room that one strip covers has no seam" {
@@ -92,7 +97,7 @@ test "no other choice of lines is cheaper" (
     if price(job, estimate, lines) is some(cost) { prices.push(cost) }
   }
 
-  if Survey(job, job.floor).best_strips(job, estimate) is some(found) {
+  if strips_for(job, estimate) is some(found) {
     expect not prices.is_empty() and price(job, estimate, found.lines) == prices.min()
   } else {
     expect prices.is_empty()
@@ -106,7 +111,7 @@ test "in a house, moving or dropping a line is no cheaper" (
 ) {
   set_time_limit(120s)
   job = job_file.parse(house.describe().0)
-  found = Survey(job, job.floor).best_strips(job, estimate) else return
+  found = strips_for(job, estimate) else return
   lines = found.lines
   best = price(job, estimate, lines) else panic("the lines that were found aren't allowed")
   without_seams = price(Job { ..job, seam_cost: 0 }, estimate, lines)

@@ -1,6 +1,6 @@
 // How unwelcome a seam is. Its weight is its length in centimeters, plus more if it's near a
 // doorway, where it would wear, or leaves a sliver of carpet, which would be hard to hold down.
-import ./job { Area, Job }
+import ./job { Area, SeamCost }
 import ./rect { Rect, bounds_of }
 import ./region { Region }
 
@@ -9,8 +9,8 @@ const weight_per_cm_nearer = 5
 const sliver_width = 20
 
 // Returns the cost of some roll and some seams together, in hundredths of a centimeter of roll.
-pub fn cost(job: Job, roll_length: Int, weight: Int) -> Int {
-  100 * roll_length + job.seam_cost * weight
+pub fn cost(seam_cost: SeamCost, roll_length: Int, weight: Int) -> Int {
+  100 * roll_length + seam_cost * weight
 }
 
 // Returns the weight of the seams along one line, or none if they aren't allowed.
