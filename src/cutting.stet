@@ -8,7 +8,13 @@ import ./roll { Roll }
 import ./weight
 
 pub data Placed { floor: Region, shift: Point }
-pub data Layout { pieces: List<Placed>, length: Int, join_weight: Int }
+
+pub data Layout {
+  pieces: List<Placed>,
+  length: Int,
+  join_weight: Int,
+  needed_limit: Int,  // any limit on joins from this to the one that was set gives this layout
+}
 
 fn Layout.cost(self, job: Job) -> (Int, Int) {
   (weight.cost(job.seam_cost, @length, @join_weight), @join_weight)
@@ -38,20 +44,30 @@ pub fn best_layout(job: Job, pieces: [Region]) -> Layout {
 
     // A join that pays when it's made may be needless once later pieces have lengthened the order,
     // so lower limits are tried too.
-    for max_joins in 0..=job.joins { layouts.push(lay_out(job, wanted, max_joins)) }
+    var by_limit = List<Layout>(), max_joins: Int = job.joins
+    while max_joins >= 0 {
+      layout = lay_out(job, wanted, max_joins)
+      max_joins = layout.needed_limit - 1
+      by_limit.insert(0, layout)
+    }
+
+    layouts.append(by_limit)
   }
 
   layouts.min_by(layout => layout.cost(job)) else panic("there's a layout for each order")
 }
 
 fn lay_out(job: Job, wanted: [Wanted], max_joins: Int) -> Layout {
-  var roll = Roll(job.roll_width), pieces = List<Placed>(), join_weight = 0
+  var roll = Roll(job.roll_width), pieces = List<Placed>(), join_weight = 0, needed_limit = 0
   for piece in wanted {
     var best = try_cutting(job, roll, piece, :evenly, 0)
     for joins in 1..=min(max_joins, piece.joins.size) {
       for method in Method.all {
         trial = try_cutting(job, roll, piece, method, joins)
-        if trial.cost(job) < best.cost(job) { best = trial }
+        if trial.cost(job) < best.cost(job) {
+          best = trial
+          needed_limit = max(needed_limit, joins)
+        }
       }
     }
 
@@ -60,7 +76,7 @@ fn lay_out(job: Job, wanted: [Wanted], max_joins: Int) -> Layout {
     roll = take best.roll
   }
 
-  Layout { pieces, length: roll.length, join_weight }
+  Layout { pieces, length: roll.length, join_weight, needed_limit }
 }
 
 // How to choose the lengths that make up a fill piece.

@@ -31,9 +31,10 @@ pub fn allowed_joins(job: Job, piece: Region) -> List<Join> {
 }
 
 // Returns the best join in `lowest..=highest`. Each centimeter from the target counts as one of
-// roll.
+// roll. The joins are in order from top to bottom.
 pub fn join_near(job: Job, joins: [Join], target: Int, lowest: Int, highest: Int) -> Join? {
-  in_reach = joins.filter(join => lowest <= join.y <= highest)
+  above = joins[..joins.partition_point(join => join.y <= highest)]
+  in_reach = above[above.partition_point(join => join.y < lowest)..]
   in_reach.min_by(join => weight.cost(job.seam_cost, (join.y - target).abs(), join.weight))
 }
 
