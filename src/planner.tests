@@ -102,6 +102,19 @@ test "a job is refused if no seam may reach a pillar" {
   expect plan_for([round_a_pillar, "forbid rug 100,100 300,300"]) fails NoPlan { names: ["rug"] }
 }
 
+test "a seam meets each of two pillars, though one strip is wide enough for the room" {
+  plan = plan_for([
+    "pile down",
+    "room top 0,0 360,0 360,130 280,130 280,100 250,100 250,130 0,130",
+    "room middle 0,130 360,350",
+    "room bottom 0,350 80,350 80,380 110,380 110,350 360,350 360,500 0,500",
+  ])
+
+  pillar = each(Rect(250, 100, 280, 130), Rect(80, 350, 110, 380))
+  expect seam_list.seams_for(plan.pieces).any(seam => seam.line.touches(pillar))
+  expect plan.length == 510
+}
+
 test "two rooms that interlock are cut off their hall, and each takes one strip" {
   plan = plan_for([
     "pile down",
