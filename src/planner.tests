@@ -4,7 +4,7 @@ import ./fitter { Site, expect_can_be_fitted }
 import ./houses { House }
 import ./job { Area, AreaKind, SeamCost }
 import ./job_file
-import ./rect { Rect }
+import ./rect { Point, Rect, bounds_of }
 import ./report
 import ./seam_list
 
@@ -409,6 +409,66 @@ test "the same goes for crowded rooms, with a wall that winds between them" (
     trim: 1,
     pile: turn,
   })
+}
+
+type HallPlace = Int where 1 <= it <= 20
+type HallLength = Int where 1 <= it <= 8
+type HallStrip = Int where 1 <= it <= 30
+
+// Something that stands in a hall of 24 by 24. A wall has a way past each end, unless it reaches
+// the hall's side or another obstacle.
+type Shape = pillar | wall_across(HallLength) | wall_along(HallLength)
+data Obstacle { x: HallPlace, y: HallPlace, shape: Shape }
+
+fn Obstacle.rect(self) -> Rect {
+  match @shape {
+    :pillar => Rect(@x, @y, @x + 1, @y + 1)
+    :wall_across(length) => Rect(@x, @y, @x + length, @y + 1)
+    :wall_along(length) => Rect(@x, @y, @x + 1, @y + length)
+  }
+}
+
+test "the same goes for a hall with many pillars and walls" (
+  obstacles: [Obstacle; 3],
+  more_obstacles: List<Obstacle>,
+  forbidden: [Obstacle?; 4],
+  corner: (Place, Place),
+  strip_width: HallStrip,
+  pile: Pile,
+  seam_cost: SeamCost,
+) {
+  set_time_limit(120s)
+  shift = Point { x: corner.0, y: corner.1 }
+  var floor = Region([Rect(0, 0, 24, 24).moved(shift)])
+  for obstacle in more_obstacles + obstacles { floor = floor.without(obstacle.rect().moved(shift)) }
+
+  expect_planned_if_possible(Job {
+    floor,
+    areas: forbidden
+      .filter_map(area => area)
+      .map(area => Area { kind: :forbid, name: "area", rect: area.rect().moved(shift) }),
+    roll_width: strip_width + 2,
+    trim: 1,
+    pile,
+    seam_cost,
+    min_length: 2,
+  })
+}
+
+test "a seam meets each of 30 pillars or walls, though no two are in line" {
+  set_time_limit(120s)
+  (width, depth) = each((10, 10), (90, 12), (12, 90))
+  obstacles = List.filled_by(30, i => {
+    (x, y) = (50 + i * (width + 5), 50 + (7 * i % 30) * (depth + 5))
+    Rect(x, y, x + width, y + depth)
+  })
+
+  var floor = Region([bounds_of(obstacles).grown(50)])
+  for obstacle in obstacles { floor = floor.without(obstacle) }
+
+  plan = make_plan(Job { floor, areas: [], roll_width: 400, trim: 5, pile: each(:down, :up) })
+  seams = seam_list.seams_for(plan.pieces)
+  for obstacle in obstacles { expect seams.any(seam => seam.line.touches(obstacle)) }
 }
 
 // Returns whether the areas, between them, block every line along the pile for a strip's width.
