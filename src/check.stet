@@ -1,10 +1,12 @@
 // Checks a finished plan against the rules. It works on rectangles, so it's quick enough for every
 // run, and its claims say that what it accepts keeps the rules for every cell.
+part proofs/check
+
 import ./job { Job }
 import ./pile { Pile }
 import ./plan { Piece, Plan }
-import ./rect { Rect }
-import ./rules { covers, has_cell }
+import ./rect { Rect, bounds_of }
+import ./rules { are_solid, covers, goes_round, has_cell, is_solid }
 
 pub type Fault =
   | bare_floor
@@ -13,6 +15,7 @@ pub type Fault =
   | short_allowance
   | excess_carpet
   | forbidden_seam
+  | closed_ring
   | off_the_roll
   | overlapping_cuts
   | interlocking_cuts
@@ -28,6 +31,7 @@ pub fn find_fault(job: Job, plan: Plan) -> Fault? {
   if not pieces.all(piece => has_allowance(piece, plan.pile, job.trim)) { return :short_allowance }
   if not pieces.all(piece => has_no_excess(piece, plan.pile, job.trim)) { return :excess_carpet }
   if not seams_keep_out(job, pieces) { return :forbidden_seam }
+  if not pieces.all(piece => goes_round_nothing(piece)) { return :closed_ring }
   if not cuts_are_on_roll(job, plan) { return :off_the_roll }
   if not cuts_are_apart(pieces) { return :overlapping_cuts }
   if not no_cuts_interlock(pieces) { return :interlocking_cuts }
@@ -82,8 +86,10 @@ fn has_no_excess(piece: Piece, pile: Pile, trim: Int) -> Bool {
 
 fn without_all(rects: [Rect], holes: [Rect]) -> List<Rect> {
   claim every x: Int, y: Int {
-    if covers(rects, x, y) { covers(result, x, y) or covers(holes, x, y) }
+    covers(result, x, y) == (covers(rects, x, y) and not covers(holes, x, y))
   }
+
+  claim if are_solid(rects) { are_solid(result) }
 
   var rest = copy rects
   for hole in holes { rest = without(rest, hole) }
@@ -93,8 +99,10 @@ fn without_all(rects: [Rect], holes: [Rect]) -> List<Rect> {
 
 fn without(rects: [Rect], hole: Rect) -> List<Rect> {
   claim every x: Int, y: Int {
-    if covers(rects, x, y) { covers(result, x, y) or has_cell(hole, x, y) }
+    covers(result, x, y) == (covers(rects, x, y) and not has_cell(hole, x, y))
   }
+
+  claim if are_solid(rects) { are_solid(result) }
 
   var rest = List<Rect>()
   for rect in rects {
@@ -107,8 +115,10 @@ fn without(rects: [Rect], hole: Rect) -> List<Rect> {
 fn frame_around(rect: Rect, hole: Rect) -> List<Rect> {
   require rect.overlaps(hole)
   claim every x: Int, y: Int {
-    if has_cell(rect, x, y) { covers(result, x, y) or has_cell(hole, x, y) }
+    covers(result, x, y) == (has_cell(rect, x, y) and not has_cell(hole, x, y))
   }
+
+  claim are_solid(result)
 
   (top, bottom) = (max(rect.top, hole.top), min(rect.bottom, hole.bottom))
   var sides = List<Rect>()
@@ -179,6 +189,41 @@ fn join_keeps_out(job: Job, first: [Rect], second: [Rect]) -> Bool {
     seam = a.contact(b) else return true
     job.areas.all(area => not seam.touches(area.rect))
   }))
+}
+
+// Spreads inward from outside the piece, and returns whether that reaches all that it leaves bare.
+fn goes_round_nothing(piece: Piece) -> Bool {
+  require not piece.floor.is_empty()
+  claim if result { rules.goes_round_nothing(piece) }
+
+  floor = piece.floor
+  bounds = bounds_of(floor)
+  bare = without_all([bounds.grown(1)], floor)
+  var reached = bare.filter(rect => not bounds.contains(rect))
+  var shut_in = bare.filter(rect => bounds.contains(rect))
+  prove every rect in reached { is_open(floor, rect) } by { edge_is_open(floor, bounds, rect) }
+  while reached.pop() is some(way_out) {
+    invariant every rect in reached { is_open(floor, rect) }
+    invariant every rect in shut_in { is_bare(floor, rect) }
+    invariant every rect in bare { shut_in.has(rect) or is_open(floor, rect) }
+
+    prove every rect in shut_in {
+      if rect.touches(way_out) { is_open(floor, rect) }
+    } by {
+      neighbor_is_open(floor, way_out, rect)
+    }
+
+    reached.append(shut_in.filter(rect => rect.touches(way_out)))
+    shut_in.retain(rect => not rect.touches(way_out))
+  }
+
+  prove every inside: List<Rect> {
+    if shut_in.is_empty() { not goes_round(floor, inside) }
+  } by {
+    nothing_is_shut_in(floor, bounds, bare, inside)
+  }
+
+  shut_in.is_empty()
 }
 
 fn order_is_exact(plan: Plan) -> Bool {

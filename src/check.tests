@@ -1,3 +1,4 @@
+import ./cells { Place, cells_of, encloses_nothing }
 import ./job { Area }
 import ./rect { Point }
 import ./region { Region }
@@ -87,4 +88,29 @@ test "refuses two L-shapes that reach into each other's rectangles" {
   job = Job { ..room(), floor: Region(shapes[0] + shapes[1]), trim: 0 }
   pieces = shapes.map(floor => Piece { floor, cut: floor, shift: Point { x: 0, y: 0 } })
   expect find_fault(job, Plan { pile: :down, pieces, length: 201 }) == :interlocking_cuts
+}
+
+fn fault_in_one_piece(floor: Region) -> Fault? {
+  bounds = floor.bounds()
+  shift = Point { x: -bounds.left, y: -bounds.top }
+  whole = Piece { floor: floor.rects, cut: floor.rects.map(rect => rect.moved(shift)), shift }
+  find_fault(
+    Job { ..room(), floor, trim: 0 },
+    Plan { pile: :down, pieces: [whole], length: bounds.height() },
+  )
+}
+
+test "refuses a piece that goes round a pillar, unless there's a way out, if only by a corner" {
+  ring = Region([Rect(0, 0, 300, 300)]).without(Rect(100, 100, 130, 130))
+  expect fault_in_one_piece(ring) == :closed_ring
+  expect fault_in_one_piece(ring.without(Rect(0, 0, 100, 99))) == :closed_ring
+  expect fault_in_one_piece(ring.without(Rect(0, 0, 100, 100))) is none
+}
+
+test "refuses just the pieces that go round something" (pillars: List<(Place, Place)>) {
+  var floor = Region([Rect(-3, -3, 8, 8)])
+  for (x, y) in pillars { floor = floor.without(Rect(x, y, x + 1, y + 1)) }
+
+  expected: Fault? = if encloses_nothing(cells_of(floor.rects)) { none } else { :closed_ring }
+  expect fault_in_one_piece(floor) == expected
 }

@@ -12,6 +12,10 @@ pub spec fn has_cell(rect: Rect, x: Int, y: Int) -> Bool {
 
 pub spec fn is_solid(rect: Rect) -> Bool { rect.left < rect.right and rect.top < rect.bottom }
 
+pub spec fn are_solid(rects: [Rect]) -> Bool {
+  every rect in rects { is_solid(rect) }
+}
+
 pub spec fn is_near(rect: Rect, margin: Int, x: Int, y: Int) -> Bool {
   rect.left - margin <= x < rect.right + margin and rect.top - margin <= y < rect.bottom + margin
 }
@@ -152,6 +156,21 @@ pub spec fn seams_keep_out(job: Job, pieces: [Piece]) -> Bool {
   }
 }
 
+// The floor covers none of `inside`, but shuts it in: no step leads out of it, even a diagonal one,
+// except onto the floor.
+pub spec fn goes_round(floor: [Rect], inside: [Rect]) -> Bool {
+  inside.size > 0 and share_no_cell(floor, inside) and every part in inside {
+    is_solid(part) and is_in_range(part, 1) and every x: Int, y: Int {
+      if is_near(part, 1, x, y) { covers(inside, x, y) or covers(floor, x, y) }
+    }
+  }
+}
+
+// The piece goes all the way round no pillar or wall, of any shape.
+pub spec fn goes_round_nothing(piece: Piece) -> Bool {
+  every inside: List<Rect> { not goes_round(piece.floor, inside) }
+}
+
 // Every piece lies within the ordered carpet.
 pub spec fn cuts_are_on_roll(job: Job, plan: Plan) -> Bool {
   every piece in plan.pieces {
@@ -201,8 +220,20 @@ pub spec fn keeps_every_rule(job: Job, plan: Plan) -> Bool {
     and (every piece in plan.pieces { has_allowance(piece, plan.pile, job.trim) })
     and (every piece in plan.pieces { has_no_excess(piece, plan.pile, job.trim) })
     and seams_keep_out(job, plan.pieces)
+    and (every piece in plan.pieces { goes_round_nothing(piece) })
     and cuts_are_on_roll(job, plan)
     and cuts_are_apart(plan.pieces)
     and no_cuts_interlock(plan.pieces)
     and order_is_exact(plan)
+}
+
+// Beside any rectangle that isn't floor, there's a cell that a given piece doesn't cover.
+pub proof fn no_pillar_is_surrounded(job: Job, plan: Plan, piece: Piece, pillar: Rect) {
+  require keeps_every_rule(job, plan), plan.pieces.has(piece)
+  require is_solid(pillar), is_in_range(pillar, 1), share_no_cell(job.floor.rects, [pillar])
+  claim any x: Int, y: Int {
+    is_near(pillar, 1, x, y) and not has_cell(pillar, x, y) and not covers(piece.floor, x, y)
+  }
+
+  prove not goes_round(piece.floor, [pillar])
 }

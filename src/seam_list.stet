@@ -1,7 +1,7 @@
 // The seams that the fitter makes.
 import ./plan { Piece }
 import ./rect { Rect }
-import ./rules { covers, has_cell, is_solid }
+import ./rules { are_solid, covers, has_cell }
 import ./table_rules { has_edge, is_line, is_real, lists_join, meet_at, runs_between }
 
 // A straight seam between two pieces, which are given by their positions in the plan.
@@ -113,10 +113,6 @@ fn add_bit(edit lines: List<Rect>, bit: Rect) {
   } else {
     lines.push(bit)
   }
-}
-
-pub spec fn are_solid(rects: [Rect]) -> Bool {
-  every rect in rects { is_solid(rect) }
 }
 
 spec fn are_apart(a: [Rect], b: [Rect]) -> Bool {
