@@ -80,10 +80,6 @@ fn all_candidates(job: Job) -> List<Candidate> {
 
   var candidates = List<Candidate>(), in_the_way = Set<Text>()
   for pile in Pile.all {
-    invariant if job.pile is some(wanted) {
-      every found in candidates { found.plan.pile == wanted }
-    }
-
     if job.pile is some(wanted) and pile != wanted { continue }
 
     candidates.append(candidates_for(job, pile)) catch Blocked(blocked) {

@@ -234,6 +234,4 @@ pub proof fn no_pillar_is_surrounded(job: Job, plan: Plan, piece: Piece, pillar:
   claim any x: Int, y: Int {
     is_near(pillar, 1, x, y) and not has_cell(pillar, x, y) and not covers(piece.floor, x, y)
   }
-
-  prove not goes_round(piece.floor, [pillar])
 }

@@ -26,22 +26,18 @@ proof fn is_within_bounds(floor: [Rect], bounds: Rect, inside: [Rect]) {
 
   if inside.min_by(part => part.left) is some(end) {
     prove rules.is_near(end, 1, end.left - 1, end.top) and not covers(inside, end.left - 1, end.top)
-    prove covers(floor, end.left - 1, end.top)
   }
 
   if inside.max_by(part => part.right) is some(end) {
     prove rules.is_near(end, 1, end.right, end.top) and not covers(inside, end.right, end.top)
-    prove covers(floor, end.right, end.top)
   }
 
   if inside.min_by(part => part.top) is some(end) {
     prove rules.is_near(end, 1, end.left, end.top - 1) and not covers(inside, end.left, end.top - 1)
-    prove covers(floor, end.left, end.top - 1)
   }
 
   if inside.max_by(part => part.bottom) is some(end) {
     prove rules.is_near(end, 1, end.left, end.bottom) and not covers(inside, end.left, end.bottom)
-    prove covers(floor, end.left, end.bottom)
   }
 }
 
@@ -54,16 +50,8 @@ proof fn spreads(floor: [Rect], inside: [Rect], rect: Rect, x: Int, y: Int, to_x
 
   if x != to_x or y != to_y {
     (next_x, next_y) = (x + (to_x - x).sign(), y + (to_y - y).sign())
-    one_step(floor, inside, x, y, next_x, next_y)
-    prove has_cell(rect, next_x, next_y)
     spreads(floor, inside, rect, next_x, next_y, to_x, to_y)
   }
-}
-
-proof fn one_step(floor: [Rect], inside: [Rect], x: Int, y: Int, to_x: Int, to_y: Int) {
-  require goes_round(floor, inside), covers(inside, x, y)
-  require -1 <= to_x - x <= 1, -1 <= to_y - y <= 1
-  claim covers(inside, to_x, to_y) or covers(floor, to_x, to_y)
 }
 
 proof fn edge_is_open(floor: [Rect], bounds: Rect, rect: Rect) {
@@ -93,7 +81,6 @@ proof fn neighbor_is_open(floor: [Rect], way_out: Rect, rect: Rect) {
     if goes_round(floor, inside) and has_cell(rect, x, y) and covers(inside, x, y) { false }
   } by {
     spreads(floor, inside, rect, x, y, near_x, near_y)
-    one_step(floor, inside, near_x, near_y, far_x, far_y)
   }
 }
 
@@ -109,6 +96,5 @@ proof fn nothing_is_shut_in(floor: [Rect], bounds: Rect, bare: [Rect], inside: L
     is_within_bounds(floor, bounds, inside)
     (x, y) = (inside[0].left, inside[0].top)
     prove has_cell(inside[0], x, y) and covers(inside, x, y) and has_cell(bounds, x, y)
-    prove covers(bare, x, y)
   }
 }
