@@ -49,6 +49,25 @@ test "a job with no plan exits with 1, and prints no order" with scenarios {
   })
 }
 
+test "a pillar that no seam can reach is refused, even if seams cost nothing" with scenarios {
+  with_tool(() => {
+    job = """
+      roll 400
+      trim 5
+      seam-cost 0
+      room a 0,0 360,200
+      room b 0,230 360,500
+      room c 0,200 100,230
+      room d 130,200 360,230
+      forbid stove 50,150 180,280
+      """
+    expect run_command("", input: job) == CommandResult {
+      exit_code: 1,
+      stderr: "seams: found no way to keep the seams out of: stove\n",
+    }
+  })
+}
+
 test "a reader that goes away ends the tool with 141" with scenarios {
   with_tool(() => {
     process = start_command("box.job")

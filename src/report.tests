@@ -17,6 +17,20 @@ test "an L-shaped room, whose fill piece comes from the spare corner" {
   expect report_for(job) == l_shape_report.utf8_lossy()
 }
 
+const thin_wall_report: [u8] = embed "../test/thin_wall.out"
+
+test "at a thin wall, the seam stays out of the doorway and the sides share the carpet" {
+  rooms = "room a 0,0 380,300\nroom b 0,307 380,600\ndoorway d 150,300 230,307"
+  expect report_for("roll 400\ntrim 10\npile down\n{rooms}") == thin_wall_report.utf8_lossy()
+}
+
+const full_width_report: [u8] = embed "../test/full_width.out"
+
+test "the cheapest order for a room of the roll's width ends where its one piece does" {
+  job = "roll 400\ntrim 5\npile down\nseam-cost 0\nroom box 0,0 390,450"
+  expect report_for(job) == full_width_report.utf8_lossy()
+}
+
 test "an area that only borders the floor can be drawn" {
   area = each("100,0 500,5", "-50,0 0,5", "0,-9 20,0", "0,7 20,9")
   expect report_for("roll 40\ntrim 5\nroom a 0,0 100,7\nforbid g {area}").contains("ORDER")
