@@ -1,26 +1,5 @@
 # Notes
 
-## Open questions about the spec
-
-- **Does a seam need the trimming allowance too?** The spec doesn't say. Here it does: every piece
-  has the allowance on every side. So a 400 cm roll with 5 cm of trim covers at most 390 cm.
-- **What about a wall that's thinner than two allowances?** The piece that runs through a doorway
-  lies on both sides of its wall. Each side then has half of the wall's thickness to trim, and not
-  the full allowance that the spec promises. Only a seam in the doorway could give it that. Here the
-  seam stays out, and the report lists each such wall.
-- **May a piece be slit, to get it round a pillar or the wall between two doorways?** Here it may
-  not, since a slit is a seam with no allowance. A whole seam line meets each such place instead. In
-  drawn houses that have one, that takes 3% more carpet than a slit would, and at worst half as much
-  again. It also makes longer seams, which may have to pass close to a doorway.
-- **Are "unwelcome" areas and "forbidden" areas the same?** Here they are. No seam may enter one,
-  run along its edge or touch it. A doorway is such an area, and seams also prefer to stay well
-  away from it.
-- **Does "exact" mean the shortest possible order?** Here it means that the order ends exactly where
-  the last piece ends. The planner searches for a short order, but a shorter one may exist. Even
-  `seam-cost 0` orders more than the default does for about one drawn house in 30, by up to 120 cm.
-- **May a seam step sideways to get past the areas?** Here it may not. So a crowded job that only
-  such a seam could cover is refused, which happened to one drawn house in 3,000.
-
 ## Rules that must always hold
 
 1. No bit of my floor is left bare, and none gets two pieces. No piece is for anywhere else.
@@ -35,14 +14,28 @@
    its allowance, and I need no carpet twice.
 8. The printed seams are just where the pieces meet, with their true lengths, and the arrow shows
    which way the pile runs.
-9. I can lay every piece with just the printed seams. None goes all the way round a pillar or a wall.
+9. I can lay every piece with just the printed seams. None goes all the way round a pillar or a wall,
+   however many my floor has.
+10. With the rest of my job the same, lowering `seam-cost` never lengthens the order.
+11. No other `seam-cost` prints a plan that's better than mine, when its roll and seams are counted
+    at my setting.
 
 ## Other rules
 
+- A seam has the trimming allowance on both sides. So a 400 cm roll with 5 cm of trim covers at most
+  390 cm.
+- At a wall that's thinner than two allowances, the seam stays out of the doorway, the two sides
+  share the carpet, and the report lists the wall.
+- Unwelcome and forbidden areas are the same. No seam may enter one, run along its edge or touch it.
+- "Exact" means that the order ends where the last piece does. A shorter plan may exist, but no other
+  seam cost prints one shorter than 0 does.
 - Seams are straight, and parallel to the walls. A seam line runs from one end of a connected floor
   to the other. Only if no such lines avoid the forbidden areas is the floor first divided by cross
   seams, which may then cross wide pieces, whatever `joins` says.
-- A job is refused if no straight seam can reach a pillar, as when a forbidden area surrounds it.
+- Seams don't step sideways. A crowded job that only such a seam could cover is refused.
+- No piece is slit. A whole seam line meets each pillar, and each wall between two doorways. A job is
+  refused if no seam can reach one, as when a forbidden area surrounds it.
+- Pillars or walls that touch, if only at a corner, count as one.
 - Floors that aren't connected get their own seam lines, but share the roll and the pile direction.
 - A seam within 60 cm of a doorway counts as 5 cm longer for each centimeter that it's nearer.
 - A seam that leaves a sliver under 20 cm wide counts as up to four more times its length. Slivers

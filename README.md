@@ -144,8 +144,14 @@ under THIN WALLS, before the order.
 For each pile direction, dynamic programming chooses seam lines across the floor, to the centimeter.
 It does so for three estimates of how well the offcuts will be used. Each set of pieces is then laid
 out on the roll, where a fill piece (one that's no wider than half the roll) may be joined from
-shorter lengths. The plan whose roll and seams cost least wins. It's a good plan, and not always the
-best possible. A house takes well under a second, and 400 rooms take about 15 seconds.
+shorter lengths.
+
+All that is done at seam costs of 0, 10, 25, 100 and 1000, whatever yours is. So every setting chooses
+among the same plans, and the one whose roll and seams cost least at yours wins. A seam counts as
+longer if it's near a doorway or leaves a sliver. It's a good plan, and not always the best possible.
+
+A house takes under a second, even on one core. 400 rooms take about 20 seconds on four cores, or 35
+on one.
 
 Carpet can't be dropped over a pillar, or over a wall that has a doorway at each end. So a seam
 leads to each of those, even where the roll is wide enough to do without.
@@ -161,8 +167,9 @@ a plan that passes is proved to keep these rules for every square centimeter (sr
   none beyond that. Where one piece lies on both sides of a wall that's thinner than two allowances,
   the sides share it.
 - That holds with every piece laid in the plan's one pile direction, and none mirrored.
-- No seam between two pieces touches a doorway or a forbidden area. That the fitter needs no other
-  seam, such as a slit to a pillar, is only tested.
+- No seam between two pieces touches a doorway or a forbidden area.
+- No piece goes all the way round a pillar or a wall, however many there are. Two that touch at a
+  corner count as one.
 - Every piece lies within the ordered carpet, and no two share any of it. No two reach into each
   other's rectangles.
 - Some piece uses each centimeter of the order's length, from the first to the last. A different
@@ -180,6 +187,10 @@ stop at the values in each row, before they're turned into text.
 
 **Also proved.**
 
+- Of two plans for jobs that differ only in `seam-cost`, the lower setting's order is no longer. So
+  none is shorter than 0's.
+- Nor does either plan cost more than the other, when both are counted at its own setting. That goes
+  by the planner's count of each plan's seams, and that the count is right is only tested.
 - If the job names a pile direction, the plan has that direction.
 - Once each line of the job is read and each room is a set of rectangles, the floor that's checked
   is just those and the doorways, and no doorway or forbidden area is dropped.
@@ -192,8 +203,9 @@ stop at the values in each row, before they're turned into text.
   (src/fitter.tests), for tiny odd floors and for houses of a real size that start as a job's text.
 - That the report lists just the thin walls at which a piece has less than its allowance.
 - That a plan is found, and passes the check, whenever straight cuts across the floor allow one.
-  That's tested exactly on tiny floors. A house with no pillars may be refused only if its areas
-  block a whole strip's width.
-- That each piece's floor is connected, and doesn't go all the way round a pillar or a wall.
+  That's tested exactly on tiny floors, some with many pillars. A house with no pillars may be
+  refused only if its areas block a whole strip's width.
+- That `seam-cost` never decides whether a job is refused.
+- That each piece's floor is connected.
 - That the seam lines are the cheapest for each estimate, and that offcuts are found and used.
 - Keeping seams at a distance from doorways, avoiding slivers, and the limits on cross joins.
