@@ -8,8 +8,8 @@
 3. The pile runs the same way in every piece. None is turned or mirrored.
 4. No seam touches a doorway or an area that I forbade.
 5. Every piece can really be cut: it lies within the roll, and shares no carpet with another.
-6. The length that I order is exactly what the pieces take, to the centimeter. No stretch of it goes
-   unused.
+6. I buy no carpet before the first piece or after the last, to the centimeter. Between them, no
+   stretch of a plain roll goes unused, and no whole repeat of a patterned roll's length.
 7. If I cut the printed rectangles, and pass on spare carpet as the notes say, every piece still has
    its allowance, and I need no carpet twice.
 8. The printed seams are just where the pieces meet, with their true lengths, and the arrow shows
@@ -19,6 +19,8 @@
 10. With the rest of my job the same, lowering `seam-cost` never lengthens the order.
 11. No other `seam-cost` prints a plan that's better than mine, when its roll and seams are counted
     at my setting.
+12. If I cut each piece where the table says, and lay it where the plan says, the pattern matches
+    along every seam.
 
 ## Other rules
 
@@ -41,7 +43,12 @@
 - A seam that leaves a sliver under 20 cm wide counts as up to four more times its length. Slivers
   are avoided, and not forbidden.
 - With `seam-cost 0`, the two rules above only choose between plans that order the same length.
-- The carpet is plain. No pattern is matched, and the order isn't rounded up to a shop's step.
+- The order isn't rounded up to a shop's step, or to a whole repeat.
+- The pattern may lie anywhere on the floor. Floors that aren't connected, or that meet only at a
+  corner, needn't match each other.
+- A patterned job may be refused only if it would be in plain carpet, on a roll that's ACROSS − 1 cm
+  narrower.
+- `pattern 1 1` gives the same plan as plain carpet.
 - An outline that crosses or touches itself is refused. To go round a pillar, use several rooms.
 - A doorway that meets no room, or a forbidden area that meets no floor, is refused as a likely slip.
 - A setting may be given only once. Names needn't be unique, and appear only in error messages.
