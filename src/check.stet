@@ -20,6 +20,7 @@ pub type Fault =
   | overlapping_cuts
   | interlocking_cuts
   | inexact_order
+  | unmatched_pattern
 
 pub fn find_fault(job: Job, plan: Plan) -> Fault? {
   claim if result is none { rules.keeps_every_rule(job, plan) }
@@ -35,7 +36,8 @@ pub fn find_fault(job: Job, plan: Plan) -> Fault? {
   if not cuts_are_on_roll(job, plan) { return :off_the_roll }
   if not cuts_are_apart(pieces) { return :overlapping_cuts }
   if not no_cuts_interlock(pieces) { return :interlocking_cuts }
-  if not order_is_exact(plan) { return :inexact_order }
+  if not order_is_exact(job, plan) { return :inexact_order }
+  if not pattern_matches(job, pieces) { return :unmatched_pattern }
 
   none
 }
@@ -226,31 +228,56 @@ fn goes_round_nothing(piece: Piece) -> Bool {
   shut_in.is_empty()
 }
 
-fn order_is_exact(plan: Plan) -> Bool {
-  claim if result { rules.order_is_exact(plan) }
+fn order_is_exact(job: Job, plan: Plan) -> Bool {
+  claim if result { rules.order_is_exact(job, plan) }
 
+  repeat = job.pattern_or_plain().along
   var reached = 0
   while reached < plan.length {
-    // The roll is in use all the way from its start to here.
-    invariant every y in 0..reached { rules.uses_row(plan.pieces, y) }
+    // No unused repeat begins before here.
+    invariant every y in 0..reached { rules.uses_stretch(plan.pieces, y, repeat) }
 
-    reached = end_of_cut_at(plan.pieces, reached) else return false
+    reached = end_of_cut_in(plan.pieces, reached, repeat) else return false
   }
 
   plan.length > 0
+    and end_of_cut_in(plan.pieces, 0, 1) is not none
+    and end_of_cut_in(plan.pieces, plan.length - 1, 1) is not none
 }
 
-// Returns where some part of a cut that uses this row of the roll ends.
-fn end_of_cut_at(pieces: [Piece], row: Int) -> Int? {
+// Returns where some part of a cut that uses this stretch of the roll ends.
+fn end_of_cut_in(pieces: [Piece], start: Int, length: Int) -> Int? {
+  require length > 0
   claim if result is some(end) {
-    every y in row..end { rules.uses_row(pieces, y) }
+    start < end and every y in start..end { rules.uses_stretch(pieces, y, length) }
   }
 
   for piece in pieces {
     for part in piece.cut {
-      if part.has_area() and part.top <= row < part.bottom { return part.bottom }
+      if part.has_area() and part.top - length < start < part.bottom {
+        prove every y in start..part.bottom { rules.uses_stretch(pieces, y, length) } by {
+          prove rules.uses_row(pieces, max(y, part.top))
+        }
+
+        return part.bottom
+      }
     }
   }
 
   none
+}
+
+fn pattern_matches(job: Job, pieces: [Piece]) -> Bool {
+  claim if result { rules.pattern_matches(job, pieces) }
+
+  pattern = job.pattern else return true
+  pieces.all(a => pieces.all(b => pattern.looks_alike(a.shift, b.shift) or share_no_seam(a, b)))
+}
+
+fn share_no_seam(first: Piece, second: Piece) -> Bool {
+  claim if result {
+    every x: Int, y: Int { not rules.is_past_seam(first, second, x, y) }
+  }
+
+  first.floor.all(a => second.floor.all(b => a.contact(b) is none))
 }

@@ -1,5 +1,6 @@
 import ./cells { Place, cells_of, encloses_nothing }
 import ./job { Area }
+import ./pattern { Pattern }
 import ./rect { Point }
 import ./region { Region }
 
@@ -113,4 +114,49 @@ test "refuses just the pieces that go round something" (pillars: List<(Place, Pl
 
   expected: Fault? = if encloses_nothing(cells_of(floor.rects)) { none } else { :closed_ring }
   expect fault_in_one_piece(floor) == expected
+}
+
+const straight = Pattern { across: 40, along: 64 }
+
+// Takes the fill piece from this place on a patterned roll.
+fn fault_with_fill_at(pattern: Pattern, place: (Int, Int)) -> Fault? {
+  (x, y) = place
+  find_fault(Job { ..room(), pattern }, plan_with(piece(fill.floor[0], x, y), y + 310))
+}
+
+test "refuses a pattern that's a centimeter out at a seam" {
+  expect fault_with_fill_at(straight, each((30, 320), (70, 320))) is none
+  expect fault_with_fill_at(straight, each((29, 320), (31, 320), (30, 319), (30, 321), (30, 352)))
+    == :unmatched_pattern
+}
+
+test "refuses a half drop that's matched as if it were straight" {
+  half_drop = Pattern { ..straight, is_half_drop: true }
+  expect fault_with_fill_at(half_drop, each((30, 352), (70, 320))) is none
+  expect fault_with_fill_at(half_drop, each((30, 320), (70, 352))) == :unmatched_pattern
+}
+
+test "the pattern has to match at a cross join, but not at a corner or over a wall" {
+  (second, expected) = each<(Rect, Fault?)>(
+    (Rect(0, 100, 100, 200), :unmatched_pattern),
+    (Rect(99, -100, 199, 0), :unmatched_pattern),
+    (Rect(100, 100, 200, 200), none),
+    (Rect(0, 101, 100, 201), none),
+  )
+
+  first = Rect(0, 0, 100, 100)
+  job = Job { ..room(), floor: Region([first, second]), pattern: straight }
+  pieces: List<Piece> = [piece(first, 0, 0), piece(second, 0, 110)]
+  expect find_fault(job, Plan { pile: :down, pieces, length: 220 }) == expected
+}
+
+test "less than a repeat may go unused between two pieces, and nothing at either end" {
+  expect fault_with_fill_at(Pattern { across: 39, along: 309 }, (0, 618)) is none
+  expect fault_with_fill_at(Pattern { across: 39, along: 310 }, (0, 620)) == :inexact_order
+
+  job = Job { ..room(), pattern: straight }
+  expect find_fault(job, plan_with(piece(fill.floor[0], 30, 320), 631)) == :inexact_order
+
+  pieces: List<Piece> = [piece(Rect(0, 0, 390, 300), 0, 1), piece(fill.floor[0], 30, 321)]
+  expect find_fault(job, Plan { pile: :down, pieces, length: 631 }) == :inexact_order
 }

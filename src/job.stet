@@ -1,4 +1,5 @@
 // What the fitter asks for.
+import ./pattern { Pattern, plain }
 import ./pile { Pile }
 import ./rect { Rect }
 import ./region { Region }
@@ -35,10 +36,14 @@ pub data Job {
   seam_cost: SeamCost = default_seam_cost,
   joins: Joins = default_joins,             // the most cross joins in one fill piece
   min_length: Length = default_min_length,  // the least floor that each of its lengths covers
+  pattern: Pattern? = none,
 } where 2 * trim < roll_width
 
 // Returns the most floor that one strip can cover from side to side.
 pub fn Job.strip_width(self) -> Int { @roll_width - 2 * @trim }
+
+// The search treats plain carpet as a pattern that repeats every centimeter.
+pub fn Job.pattern_or_plain(self) -> Pattern { @pattern else plain }
 
 // Returns the same job, rotated so that this pile runs down.
 pub fn Job.turned_to_roll(self, pile: Pile) -> Job {

@@ -2,6 +2,7 @@
 // cells. The cell (x, y) has the point x,y as its top left corner. Nothing here calls the geometry
 // that the planner uses, so that a slip there can't hide.
 import ./job { Job }
+import ./pattern { Pattern }
 import ./pile { Pile }
 import ./plan { Piece, Plan }
 import ./rect { Rect }
@@ -208,9 +209,50 @@ pub spec fn uses_row(pieces: [Piece], y: Int) -> Bool {
   }
 }
 
-// No centimeter of the order goes unused, at either end or between two pieces.
-pub spec fn order_is_exact(plan: Plan) -> Bool {
-  plan.length > 0 and every y in 0..plan.length { uses_row(plan.pieces, y) }
+// Some piece takes carpet from the stretch of the roll that begins at y, and has this length.
+pub spec fn uses_stretch(pieces: [Piece], y: Int, length: Int) -> Bool {
+  any row in y..y + length { uses_row(pieces, row) }
+}
+
+// The order begins and ends with a piece. Between them, no whole repeat of a pattern goes unused,
+// and no centimeter of plain carpet.
+pub spec fn order_is_exact(job: Job, plan: Plan) -> Bool {
+  repeat = if job.pattern is some(pattern) { pattern.along } else { 1 }
+  plan.length > 0
+    and uses_row(plan.pieces, 0)
+    and uses_row(plan.pieces, plan.length - 1)
+    and every y in 0..plan.length { uses_stretch(plan.pieces, y, repeat) }
+}
+
+// Two points of the roll that are this far apart look alike.
+pub spec fn look_alike(pattern: Pattern, across: Int, along: Int) -> Bool {
+  is_dropped = pattern.is_half_drop and across / pattern.across % 2 != 0
+  across % pattern.across == 0
+    and (if is_dropped { along - pattern.along / 2 } else { along }) % pattern.along == 0
+}
+
+// The cell is in b, and has a centimeter of seam with a on its left or above it.
+pub spec fn is_past_seam(a: Piece, b: Piece, x: Int, y: Int) -> Bool {
+  covers(b.floor, x, y) and (covers(a.floor, x - 1, y) or covers(a.floor, x, y - 1))
+}
+
+// Just past a seam, b looks as a would if it ran on uncut. The two cells of the roll that they'd
+// put there are as far apart as their shifts.
+pub spec fn runs_on(pattern: Pattern, a: Piece, b: Piece) -> Bool {
+  every x: Int, y: Int {
+    if is_past_seam(a, b, x, y) {
+      look_alike(pattern, a.shift.x - b.shift.x, a.shift.y - b.shift.y)
+    }
+  }
+}
+
+// The pattern matches along every seam.
+pub spec fn pattern_matches(job: Job, pieces: [Piece]) -> Bool {
+  if job.pattern is some(pattern) {
+    every a in pieces {
+      every b in pieces { runs_on(pattern, a, b) }
+    }
+  }
 }
 
 pub spec fn keeps_every_rule(job: Job, plan: Plan) -> Bool {
@@ -224,7 +266,8 @@ pub spec fn keeps_every_rule(job: Job, plan: Plan) -> Bool {
     and cuts_are_on_roll(job, plan)
     and cuts_are_apart(plan.pieces)
     and no_cuts_interlock(plan.pieces)
-    and order_is_exact(plan)
+    and order_is_exact(job, plan)
+    and pattern_matches(job, plan.pieces)
 }
 
 // Beside any rectangle that isn't floor, there's a cell that a given piece doesn't cover.

@@ -50,7 +50,7 @@ proof fn cuts_are_right(job: Job, plan: Plan, cuts: [Cut]) {
 
 proof fn blanks_match_order(job: Job, plan: Plan, cuts: [Cut]) {
   require rules.cuts_are_on_roll(job, plan),
-    rules.order_is_exact(plan),
+    rules.order_is_exact(job, plan),
     cuts.size == plan.pieces.size
   require every i, piece in plan.pieces {
     is_bounds(cuts[i].blank, piece.cut) and every part in piece.cut { rules.is_solid(part) }
