@@ -2,10 +2,14 @@
 // The floor has been turned so that the pile runs down.
 import ./fill { Join }
 import ./job { Job }
+import ./pattern { Alignment }
 import ./rect { Point }
 import ./region { Region }
 import ./roll { Roll }
 import ./weight
+
+// The pieces of one connected floor, and the phases at which they may be cut, in order.
+pub data Covering { pieces: List<Region>, phases: List<Int> }
 
 pub data Placed { floor: Region, shift: Point }
 
@@ -20,8 +24,8 @@ fn Layout.cost(self, job: Job) -> (Int, Int) {
   (weight.cost(job.seam_cost, @length, @join_weight), @join_weight)
 }
 
-// A piece that's waiting for its place on the roll.
-type Wanted { floor: Region, joins: List<Join> }
+// A piece that's waiting for its place on the roll, with the position of its covering.
+type Wanted { floor: Region, joins: List<Join>, covering: Int }
 
 // The order in which pieces are placed. None is always best, so each is tried.
 type Order = widest_first | longest_first | largest_first
@@ -35,8 +39,15 @@ fn Order.key(self, piece: Region) -> (Int, Int) {
   }
 }
 
-pub fn best_layout(job: Job, pieces: [Region]) -> Layout {
-  var wanted = pieces.map(floor => Wanted { floor, joins: fill.allowed_joins(job, floor) })
+pub fn best_layout(job: Job, coverings: [Covering]) -> Layout {
+  var wanted = List<Wanted>()
+  for at, covering in coverings {
+    for floor in covering.pieces {
+      wanted.push(Wanted { floor, joins: fill.allowed_joins(job, floor), covering: at })
+    }
+  }
+
+  alignments = coverings.map(covering => Alignment.open(Frozen.of(covering.phases)))
   var layouts = List<Layout>()
   for order in Order.all {
     // The fill pieces go last, when the offcuts are known.
@@ -46,7 +57,7 @@ pub fn best_layout(job: Job, pieces: [Region]) -> Layout {
     // so lower limits are tried too.
     var by_limit = List<Layout>(), max_joins: Int = job.joins
     while max_joins >= 0 {
-      layout = lay_out(job, wanted, max_joins)
+      layout = lay_out(job, wanted, alignments, max_joins)
       max_joins = layout.needed_limit - 1
       by_limit.insert(0, layout)
     }
@@ -57,13 +68,15 @@ pub fn best_layout(job: Job, pieces: [Region]) -> Layout {
   layouts.min_by(layout => layout.cost(job)) else panic("there's a layout for each order")
 }
 
-fn lay_out(job: Job, wanted: [Wanted], max_joins: Int) -> Layout {
-  var roll = Roll(job.roll_width), pieces = List<Placed>(), join_weight = 0, needed_limit = 0
+fn lay_out(job: Job, wanted: [Wanted], take alignments: List<Alignment>, max_joins: Int) -> Layout {
+  var roll = Roll(job.roll_width, job.pattern_or_plain())
+  var pieces = List<Placed>(), join_weight = 0, needed_limit = 0
   for piece in wanted {
-    var best = try_cutting(job, roll, piece, :evenly, 0)
+    start = Trial { roll, alignment: alignments[piece.covering] }
+    var best = try_cutting(job, start, piece, :evenly, 0)
     for joins in 1..=min(max_joins, piece.joins.size) {
       for method in Method.all {
-        trial = try_cutting(job, roll, piece, method, joins)
+        trial = try_cutting(job, start, piece, method, joins)
         if trial.cost(job) < best.cost(job) {
           best = trial
           needed_limit = max(needed_limit, joins)
@@ -73,6 +86,7 @@ fn lay_out(job: Job, wanted: [Wanted], max_joins: Int) -> Layout {
 
     pieces.extend(best.lengths)
     join_weight += best.join_weight
+    alignments[piece.covering] = best.alignment
     roll = take best.roll
   }
 
@@ -83,26 +97,28 @@ fn lay_out(job: Job, wanted: [Wanted], max_joins: Int) -> Layout {
 type Method = evenly | to_suit_offcuts
 
 // One way to cut one piece, and the roll that it leaves.
-type Trial { roll: Roll, lengths: List<Placed> = [], join_weight: Int = 0 }
+type Trial { roll: Roll, alignment: Alignment, lengths: List<Placed> = [], join_weight: Int = 0 }
 
 fn Trial.cost(self, job: Job) -> (Int, Int) {
   (weight.cost(job.seam_cost, @roll.length, @join_weight), @join_weight)
 }
 
 fn Trial.place(edit self, take floor: Region, trim: Int) {
-  shift = @roll.cut_out(floor.grown(trim))
+  shift = @roll.cut_out(floor.grown(trim), @alignment)
+  @alignment = :settled(shift)
   @lengths.push(Placed { floor, shift })
 }
 
 // Cuts the piece with this many joins, or with fewer if there's no place for more.
-fn try_cutting(job: Job, take roll: Roll, piece: Wanted, method: Method, joins: Int) -> Trial {
-  var trial = Trial { roll }, rest = piece.floor
+fn try_cutting(job: Job, take trial: Trial, piece: Wanted, method: Method, joins: Int) -> Trial {
+  var rest = piece.floor
   for lengths_left in reverse 2..joins + 2 {
     bounds = rest.bounds()
     (target, highest) = match method {
       :evenly => (bounds.top + bounds.height() / lengths_left, bounds.bottom)
       :to_suit_offcuts => {
-        end = bounds.top + trial.roll.longest_offcut(bounds.width() + 2 * job.trim) - 2 * job.trim
+        longest = trial.roll.longest_offcut(bounds.grown(job.trim), trial.alignment)
+        end = bounds.top + longest - 2 * job.trim
         (end, end)
       }
     }

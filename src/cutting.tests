@@ -1,5 +1,6 @@
 import ./houses { RealLength, RealTrim, Side }
 import ./job { Joins, SeamCost }
+import ./pattern { Pattern }
 import ./rect { Rect }
 
 type PieceWidth = Int where 1 <= it <= 360
@@ -24,7 +25,8 @@ test "only fill pieces are joined, within the job's limits" (
     min_length,
   }
 
-  layout = best_layout(job, job.floor.parts())
+  coverings = job.floor.parts().map(floor => Covering { pieces: [floor], phases: [0] })
+  layout = best_layout(job, coverings)
   var seam_length = 0
   for rect in rects {
     lengths = layout.pieces.map(piece => piece.floor.bounds()).filter(part => rect.contains(part))
@@ -41,6 +43,28 @@ test "only fill pieces are joined, within the job's limits" (
     and (min_length < 20 or layout.join_weight == seam_length)
 
   // The joins save at least the roll that the fitter would pay to do without them.
-  unjoined = best_layout(Job { ..job, joins: 0 }, job.floor.parts())
+  unjoined = best_layout(Job { ..job, joins: 0 }, coverings)
   expect 100 * (unjoined.length - layout.length) >= seam_cost * seam_length
+}
+
+// Lays out floors on a roll of 400 with a trim of 5. Each has its pieces and its phases.
+fn patterned_layout(pattern: Pattern, floors: [(List<Rect>, List<Int>)]) -> Layout {
+  floor = Region(floors.flat_map(((rects, _)) => rects))
+  coverings =
+    floors.map(((rects, phases)) => Covering { pieces: rects.map(rect => Region([rect])), phases })
+  best_layout(Job { floor, areas: [], roll_width: 400, trim: 5, pile: :down, pattern }, coverings)
+}
+
+const straight = Pattern { across: 40, along: 64 }
+
+test "only the pieces of one floor have to match" {
+  (left, right) = (Rect(0, 0, 390, 300), Rect(390, 0, 750, 300))
+  expect patterned_layout(straight, [([left, right], [5])]).length == 320 + 310
+  expect patterned_layout(straight, [([left], [5]), ([right], [5])]).length == 310 + 310
+}
+
+test "the lengths of a fill piece match each other, even if it's the first of its floor" {
+  layout = patterned_layout(straight, [([Rect(0, 0, 100, 576)], [5])])
+  expect layout.pieces.map(piece => (piece.shift.x, piece.shift.y))
+    == [(5, 5), (125, 5 - 192), (245, 5 - 384)]
 }

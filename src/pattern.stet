@@ -1,5 +1,8 @@
 // How a carpet's pattern repeats. On the roll, x goes across and y goes along.
-import ./rect { Point }
+//
+// Two pieces match if the shifts that take them from the floor to the roll look alike. So all the
+// pieces of a connected floor have one *phase*, which is their shift across, less whole repeats.
+import ./rect { Point, Rect }
 import ./rules
 
 pub const max_repeat = 1000
@@ -22,4 +25,40 @@ pub fn Pattern.looks_alike(self, a: Point, b: Point) -> Bool {
 // Returns how much further along the pattern is, a whole number of repeats to one side.
 fn Pattern.drop(self, sideways: Int) -> Int {
   if @is_half_drop and sideways / @across % 2 != 0 { @along / 2 } else { 0 }
+}
+
+// Where the pattern lies on a connected floor. The first piece that's cut for it settles that.
+pub type Alignment =
+  | open(phases: Frozen<List<Int>>)  // those that suit all its pieces, in order
+  | settled(shift: Point)
+
+// Returns the first of the places on the roll, in reading order, that may lie on a point of the
+// floor. They include the edges of `places`.
+pub fn Pattern.first_match(self, alignment: Alignment, point: Point, places: Rect) -> Point? {
+  match alignment {
+    :open(phases) => {
+      at_edge = (places.left - point.x).floor_mod(@across)
+      next = phases[phases.partition_point(phase => phase < at_edge) % phases.size]
+      x = places.left + (next - at_edge).floor_mod(@across)
+      if x <= places.right { Point { x, y: places.top } } else { none }
+    }
+    :settled(shift) => @first_alike(Point { x: point.x + shift.x, y: point.y + shift.y }, places)
+  }
+}
+
+fn Pattern.first_alike(self, point: Point, places: Rect) -> Point? {
+  x = places.left + (point.x - places.left).floor_mod(@across)
+  if x > places.right { return none }
+
+  var first = @alike_in_column(point, x, places.top)
+  if @is_half_drop and x + @across <= places.right {
+    beside = @alike_in_column(point, x + @across, places.top)
+    if beside.y < first.y { first = beside }
+  }
+
+  if first.y <= places.bottom { first } else { none }
+}
+
+fn Pattern.alike_in_column(self, point: Point, x: Int, top: Int) -> Point {
+  Point { x, y: top + (point.y + @drop(x - point.x) - top).floor_mod(@along) }
 }

@@ -2,7 +2,7 @@
 // costs least.
 import parallel
 import ./check
-import ./cutting { Layout }
+import ./cutting { Covering, Layout }
 import ./job { Job, SeamCost }
 import ./pile { Pile }
 import ./plan { Piece, Plan }
@@ -121,7 +121,7 @@ fn candidate_from(trial: Job, pile: Pile, divided: Sections, by_section: [Strips
     seam_weight += strips.weight
   }
 
-  layout = cutting.best_layout(trial, pieces)
+  layout = cutting.best_layout(trial, [Covering { pieces, phases: [0] }])
   Candidate {
     plan: to_plan(layout, pile, trial.trim),
     weight: seam_weight + layout.join_weight,

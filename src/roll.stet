@@ -1,40 +1,54 @@
 // Finds room on the roll for pieces, which it only ever slides, and never turns.
+import ./pattern { Alignment, Pattern }
 import ./rect { Point, Rect }
 import ./region { Region }
 
 // The offcuts are the largest rectangles of unused carpet, so they may overlap each other. They
 // include the spare corners of L-shaped pieces, and the rest of the roll.
-pub type Roll { offcuts: List<Rect>, pub readonly length: Int }
+pub type Roll { pattern: Pattern, offcuts: List<Rect>, pub readonly length: Int }
 
 const endless = Int.max_value()
 
-pub fn Roll.new(width: Int) -> Roll { Roll { offcuts: [Rect(0, 0, width, endless)], length: 0 } }
+pub fn Roll.new(width: Int, pattern: Pattern) -> Roll {
+  Roll { pattern, offcuts: [Rect(0, 0, width, endless)], length: 0 }
+}
 
-// Cuts the shape out as near the start of the roll as it fits, and returns how far it was moved.
-pub fn Roll.cut_out(edit self, shape: Region) -> Point {
+// Cuts the shape out as near the start of the roll as it fits and matches, and returns how far it
+// was moved.
+pub fn Roll.cut_out(edit self, shape: Region, alignment: Alignment) -> Point {
   bounds = shape.bounds()
-  fitting = @offcuts.filter(offcut => {
-    bounds.width() <= offcut.width() and bounds.height() <= offcut.height()
-  })
+  places = @offcuts.filter_map(offcut => @first_place(offcut, bounds, alignment))
+  place = places.min_by(corner => (corner.y, corner.x))
+    else panic("every piece fits across the roll at its floor's phases")
 
-  place = fitting.min_by(offcut => (offcut.top, offcut.left))
-    else panic("no piece is wider than the roll")
-
-  shift = Point { x: place.left - bounds.left, y: place.top - bounds.top }
+  shift = Point { x: place.x - bounds.left, y: place.y - bounds.top }
   for rect in shape.rects { @use_up(rect.moved(shift)) }
   shift
 }
 
-// Returns the longest cut of this width that an offcut can give without lengthening the order.
-pub fn Roll.longest_offcut(self, width: Int) -> Int {
+// Returns the longest cut that an offcut can give without lengthening the order, if it begins as
+// these bounds do.
+pub fn Roll.longest_offcut(self, bounds: Rect, alignment: Alignment) -> Int {
   var longest = 0
   for offcut in @offcuts {
-    if offcut.width() >= width {
-      longest = max(longest, min(offcut.bottom, @length) - offcut.top)
-    }
+    place = @first_place(offcut, Rect { ..bounds, bottom: bounds.top }, alignment) else continue
+    longest = max(longest, min(offcut.bottom, @length) - place.y)
   }
 
   longest
+}
+
+// Returns where in an offcut to put the top left corner of these bounds.
+fn Roll.first_place(self, offcut: Rect, bounds: Rect, alignment: Alignment) -> Point? {
+  if bounds.width() > offcut.width() or bounds.height() > offcut.height() { return none }
+
+  places = Rect {
+    ..offcut,
+    right: offcut.right - bounds.width(),
+    bottom: offcut.bottom - bounds.height(),
+  }
+
+  @pattern.first_match(alignment, Point { x: bounds.left, y: bounds.top }, places)
 }
 
 fn Roll.use_up(edit self, used: Rect) {
