@@ -45,6 +45,17 @@ pub fn Job.strip_width(self) -> Int { @roll_width - 2 * @trim }
 // The search treats plain carpet as a pattern that repeats every centimeter.
 pub fn Job.pattern_or_plain(self) -> Pattern { @pattern else plain }
 
+// Returns how near the roll's left edge a piece can be cut at this phase, if its floor begins at x.
+pub fn Job.indent(self, phase: Int, x: Int) -> Int {
+  pattern = @pattern else return 0
+  (x - @trim + phase).floor_mod(pattern.across)
+}
+
+// Returns whether one strip can cover the floor between two lines, at this phase.
+pub fn Job.can_span(self, phase: Int, left: Int, right: Int) -> Bool {
+  @indent(phase, left) + right - left <= @strip_width()
+}
+
 // Returns the same job, rotated so that this pile runs down.
 pub fn Job.turned_to_roll(self, pile: Pile) -> Job {
   Job {

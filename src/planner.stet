@@ -101,7 +101,7 @@ fn candidates_for(job: Job, pile: Pile) -> List<Candidate> {
   divided = sections.divide(turned)
   surveys = divided.floors.map(floor => Survey(turned, floor))
   by_estimate = parallel.map(Estimate.all, estimate => {
-    by_section = surveys.map(survey => survey.best_strips(turned, estimate, trial_costs))
+    by_section = surveys.map(survey => survey.best_strips(turned, 0, estimate, trial_costs))
     parallel.filled_by(trial_costs.size, i => {
       strips = by_section.map(by_cost => by_cost[i] else panic("strips can cover a section"))
       candidate_from(Job { ..turned, seam_cost: trial_costs[i] }, pile, divided, strips)
@@ -118,7 +118,7 @@ fn candidate_from(trial: Job, pile: Pile, divided: Sections, by_section: [Strips
   var pieces = List<Region>(), seam_weight = divided.weight
   for i, strips in by_section {
     pieces.append(strips.pieces(divided.floors[i]))
-    seam_weight += strips.weight
+    seam_weight += strips.score.weight
   }
 
   layout = cutting.best_layout(trial, [Covering { pieces, phases: [0] }])

@@ -13,17 +13,41 @@ pub type Estimate =
   | side_by_side  // pieces of its own width do
   | no_waste      // every offcut is used
 
-// Returns how much of the roll's width a cut of this width is charged for.
-fn Estimate.charged_width(self, width: Int, roll_width: Int) -> Int {
+// Returns how much of the roll's width a piece is charged for, if its floor has these sides.
+pub fn Estimate.charged_width(self, job: Job, phase: Int, left: Int, right: Int) -> Int {
+  width = right - left + 2 * job.trim
   match self {
-    :alone => roll_width
-    :side_by_side => roll_width / (roll_width / width)
+    :alone => job.roll_width
+    :side_by_side => {
+      spacing = if job.pattern is some(pattern) { width.round_up(pattern.across) } else { width }
+      job.roll_width / (1 + (job.roll_width - job.indent(phase, left) - width) / spacing)
+    }
     :no_waste => width
   }
 }
 
+pub data Score {
+  cost: Int = 0,
+  weight: Int = 0,
+  unevenness: Int = 0,  // the sum of the widths' squares
+}
+
+pub fn Score.plus(self, other: Score) -> Score {
+  Score {
+    cost: @cost + other.cost,
+    weight: @weight + other.weight,
+    unevenness: @unevenness + other.unevenness,
+  }
+}
+
+// Of two choices that cost the same, the one with full strips and a narrow fill piece is better,
+// since that piece may fit in an offcut.
+pub fn Score.is_better_than(self, other: Score) -> Bool {
+  (@cost, @weight, -@unevenness) < (other.cost, other.weight, -other.unevenness)
+}
+
 // `lines` has the x of the floor's left edge, of each seam line and of its right edge.
-pub data Strips { lines: List<Int>, weight: Int }
+pub data Strips { lines: List<Int>, score: Score }
 
 // What the search needs to know about a floor. Positions are counted from its left edge.
 pub type Survey {
@@ -31,6 +55,7 @@ pub type Survey {
   left: Int,
   holes: List<Rect>,  // the bounds of each, on the floor plan
   line_weights: List<Int?>,  // for each position, or none if no line is allowed there
+  landmarks: List<Int>,  // the allowed positions at which a column ends or the weight dips
   column_of: List<Int>,  // for each centimeter. The floor's shape is the same all across a column.
   // `piece_bounds[first][more]` is for a strip that begins in column `first`, and reaches into
   // `more` further columns.
@@ -57,100 +82,129 @@ pub fn Survey.new(job: Job, floor: Region) -> Survey {
 
   line_weights =
     List.filled_by(bounds.width() + 1, at => { weight.of_line(floor, job.areas, bounds.left + at) })
+  var landmarks = edges.map(x => x - bounds.left).filter(at => line_weights[at] is not none)
+  for at in 0..line_weights.size {
+    if is_dip(line_weights, at) { landmarks.push(at) }
+  }
+
   holes = floor.holes().map(hole => hole.bounds())
-  Survey { floor, left: bounds.left, holes, line_weights, column_of, piece_bounds }
+  Survey { floor, left: bounds.left, holes, line_weights, landmarks, column_of, piece_bounds }
 }
 
-// The best way to cover the floor as far as some line.
-type Route {
-  cost: Int,
-  weight: Int,
-  unevenness: Int,  // the sum of the widths' squares
-  previous: Int,    // the position of the line before
+// Returns whether the weight is lowest here among its neighbors, and this ends a level stretch.
+fn is_dip(line_weights: [Int?], at: Int) -> Bool {
+  here = line_weights[at] else return false
+  beside = line_weights[max(at - 1, 0)..min(at + 2, line_weights.size)]
+  beside.any(other => other != here) and not beside.any(other => other is some(w) and w < here)
 }
 
-// Of two routes that cost the same, the one with full strips and a narrow fill piece is better,
-// since that piece may fit in an offcut.
-fn Route.is_better_than(self, other: Route) -> Bool {
-  (@cost, @weight, -@unevenness) < (other.cost, other.weight, -other.unevenness)
+// Returns the positions that are worth trying at this phase, in order. A strip can reach from the
+// roll's left edge to its right, once in each repeat. Between two such ends, a line suits the same
+// strips wherever it is, so it only has to be tried at the landmarks. In plain carpet, every
+// position is an end.
+fn Survey.positions(self, job: Job, phase: Int) -> List<Int> {
+  repeat = job.pattern_or_plain().across
+  left_end = -job.indent(phase, @left)
+  var positions = copy @landmarks
+  for end in [left_end, left_end + job.strip_width()] {
+    for at in end.floor_mod(repeat)..@line_weights.size by repeat {
+      if @line_weights[at] is not none { positions.push(at) }
+    }
+  }
+
+  positions.sort()
+  positions.dedup()
+  positions
 }
 
-// A strip that may end at some line, and what it adds to a route.
-type Step { from: Int, area: Int, weight: Int }
+// The best way to cover the floor as far as some line. `previous` is the route to the line before.
+type Route { score: Score, previous: Int }
+
+// A strip that may end at some line, the route that it extends, and what it adds to that.
+type Step { route: Int, width: Int, area: Int, weight: Int }
 
 // Returns the strips with the lowest estimated cost at each of the seam costs, or none if the
-// allowed lines are too far apart. Most of the work is in the steps, which they all share.
+// allowed lines are too far apart for this phase. Most of the work is in the steps, which they all
+// share.
 pub fn Survey.best_strips(
   self,
   job: Job,
+  phase: Int,
   estimate: Estimate,
   seam_costs: [SeamCost],
 ) -> List<Strips?> {
-  var start: List<Route?> = List.filled(@line_weights.size, none)
-  start[0] = Route { cost: 0, weight: 0, unevenness: 0, previous: 0 }
+  positions = @positions(job, phase)
+  var start: List<Route?> = List.filled(positions.size, none)
+  start[0] = Route { score: Score {}, previous: 0 }
 
-  var routes_by_cost = List.filled(seam_costs.size, start), steps = List<Step>()
-  for to in 1..@line_weights.size {
-    line_weight = @line_weights[to] else continue
+  var routes_by_cost = List.filled(seam_costs.size, start), steps = List<Step>(), first = 0
+  for last in 1..positions.size {
+    to = positions[last]
+    line_weight = @line_weights[to] else panic("only allowed lines are tried")
+    earliest = @earliest_start(to)
+    while first < last
+        and not (positions[first] >= earliest
+          and job.can_span(phase, @left + positions[first], @left + to)) {
+      first += 1
+    }
+
+    // If no strip can end at this line, none can pass it.
+    if first == last { break }
+
     steps.clear()
-    for from in @earliest_start(job, to)..to {
+    for route in first..last {
+      from = positions[route]
       steps.push(Step {
-        from,
-        area: @charged_area(job, estimate, from, to),
+        route,
+        width: to - from,
+        area: @charged_area(job, phase, estimate, from, to),
         weight: line_weight + weight.between_lines(@floor, @left + from, @left + to),
       })
     }
 
     for i, edit routes in routes_by_cost {
-      routes[to] = best_route(routes, steps, to, seam_costs[i], job.roll_width)
+      routes[last] = best_route(routes, steps, seam_costs[i], job.roll_width)
     }
   }
 
-  routes_by_cost.map(routes => @trace_back(routes))
+  routes_by_cost.map(routes => @trace_back(positions, routes))
 }
 
-fn best_route(
-  routes: [Route?],
-  steps: [Step],
-  to: Int,
-  seam_cost: SeamCost,
-  roll_width: Int,
-) -> Route? {
+fn best_route(routes: [Route?], steps: [Step], seam_cost: SeamCost, roll_width: Int) -> Route? {
   var best: Route? = none
   for step in steps {
-    so_far = routes[step.from] else continue
+    so_far = routes[step.route] else continue
 
     // Both terms are scaled by the roll's width, which spares dividing the area by it.
-    route = Route {
-      cost: so_far.cost + weight.cost(seam_cost, step.area, step.weight * roll_width),
-      weight: so_far.weight + step.weight,
-      unevenness: so_far.unevenness + (to - step.from) * (to - step.from),
-      previous: step.from,
-    }
+    score = so_far.score.plus(Score {
+      cost: weight.cost(seam_cost, step.area, step.weight * roll_width),
+      weight: step.weight,
+      unevenness: step.width * step.width,
+    })
 
-    if best is some(other) and not route.is_better_than(other) { continue }
+    if best is some(other) and not score.is_better_than(other.score) { continue }
 
-    best = route
+    best = Route { score, previous: step.route }
   }
 
   best
 }
 
-fn Survey.trace_back(self, routes: [Route?]) -> Strips? {
+fn Survey.trace_back(self, positions: [Int], routes: [Route?]) -> Strips? {
   var at = routes.size - 1
   whole = try routes[at]
-  var lines: List<Int> = [@left + at]
+  var lines: List<Int> = [@left + positions[at]]
   while at > 0 {
     at = (routes[at] else panic("a route extends one that was found")).previous
-    lines.push(@left + at)
+    lines.push(@left + positions[at])
   }
 
-  Strips { lines: lines.reversed(), weight: whole.weight }
+  Strips { lines: lines.reversed(), score: whole.score }
 }
 
-// Returns the first position at which a strip that ends at `to` may begin.
-fn Survey.earliest_start(self, job: Job, to: Int) -> Int {
-  var start = max(to - job.strip_width(), 0)
+// Returns the first position at which a strip that ends at `to` may begin, and go round no hole.
+fn Survey.earliest_start(self, to: Int) -> Int {
+  var start = 0
   for hole in @holes {
     if hole.right < @left + to { start = max(start, hole.left - @left) }
   }
@@ -159,11 +213,11 @@ fn Survey.earliest_start(self, job: Job, to: Int) -> Int {
 }
 
 // Returns the area of roll that the pieces between two positions are charged for.
-fn Survey.charged_area(self, job: Job, estimate: Estimate, from: Int, to: Int) -> Int {
+fn Survey.charged_area(self, job: Job, phase: Int, estimate: Estimate, from: Int, to: Int) -> Int {
   first = @column_of[from]
   @piece_bounds[first][@column_of[to - 1] - first].sum(piece => {
-    width = min(piece.right, @left + to) - max(piece.left, @left + from) + 2 * job.trim
-    estimate.charged_width(width, job.roll_width) * (piece.height() + 2 * job.trim)
+    (left, right) = (max(piece.left, @left + from), min(piece.right, @left + to))
+    estimate.charged_width(job, phase, left, right) * (piece.height() + 2 * job.trim)
   })
 }
 

@@ -2,6 +2,8 @@ import ./cells { Block }
 import ./houses { House }
 import ./job { Area, AreaKind }
 import ./job_file
+import ./pattern { Pattern }
+import ./repeats { Repeats }
 
 fn job_for(rooms: [Rect], areas: [(AreaKind, Rect)]) -> Job {
   Job {
@@ -14,8 +16,8 @@ fn job_for(rooms: [Rect], areas: [(AreaKind, Rect)]) -> Job {
 }
 
 // The searches at other seam costs are there to show that they don't disturb the job's own.
-fn strips_for(job: Job, estimate: Estimate) -> Strips? {
-  Survey(job, job.floor).best_strips(job, estimate, [0, job.seam_cost, 1000])[1]
+fn strips_for(job: Job, estimate: Estimate, phase: Int = 0) -> Strips? {
+  Survey(job, job.floor).best_strips(job, phase, estimate, [0, job.seam_cost, 1000])[1]
 }
 
 fn lines_for(width: Int, areas: [(AreaKind, Rect)], estimate: Estimate = :alone) -> List<Int>? {
@@ -45,20 +47,22 @@ test "a forbidden area can force an extra seam, or leave no way at all" {
 }
 
 // Prices the lines from the pieces that they really give, or returns none if they aren't allowed.
-fn price(job: Job, estimate: Estimate, lines: [Int]) -> Int? {
+fn price(job: Job, estimate: Estimate, lines: [Int], phase: Int = 0) -> Int? {
   var seams = 0, area = 0
   for i in 1..lines.size {
-    if lines[i] - lines[i - 1] + 2 * job.trim > job.roll_width { return none }
+    indent = (lines[i - 1] - job.trim + phase).floor_mod(job.pattern?.across else 1)
+    if indent + lines[i] - lines[i - 1] + 2 * job.trim > job.roll_width { return none }
 
     seams += try weight.of_line(job.floor, job.areas, lines[i])
     seams += weight.between_lines(job.floor, lines[i - 1], lines[i])
   }
 
-  for piece in (Strips { lines, weight: 0 }).pieces(job.floor) {
+  for piece in (Strips { lines, score: Score {} }).pieces(job.floor) {
     if not piece.holes().is_empty() { return none }
 
-    cut = piece.bounds().grown(job.trim)
-    area += estimate.charged_width(cut.width(), job.roll_width) * cut.height()
+    bounds = piece.bounds()
+    area += estimate.charged_width(job, phase, bounds.left, bounds.right)
+      * bounds.grown(job.trim).height()
   }
 
   100 * area + job.seam_cost * job.roll_width * seams
@@ -66,12 +70,7 @@ fn price(job: Job, estimate: Estimate, lines: [Int]) -> Int? {
 
 type SmallRoll = Int where 3 <= it <= 8
 
-test "no other choice of lines is cheaper" (
-  blocks: [Block; 4],
-  forbidden: Block?,
-  roll_width: SmallRoll,
-  estimate: Estimate,
-) {
+fn small_job(blocks: [Block], forbidden: Block?, roll_width: SmallRoll) -> Job {
   // Halving the widths keeps the number of choices small.
   narrow = blocks.map(
     block => Rect(
@@ -83,9 +82,12 @@ test "no other choice of lines is cheaper" (
   )
   var areas = List<(AreaKind, Rect)>()
   if forbidden is some(block) { areas.push((:forbid, block.rect())) }
-  job = Job { ..job_for(narrow, areas), roll_width, trim: 1 }
-  bounds = job.floor.bounds()
+  Job { ..job_for(narrow, areas), roll_width, trim: 1 }
+}
 
+// Returns the price of every choice of lines that's allowed.
+fn all_prices(job: Job, estimate: Estimate, phase: Int = 0) -> List<Int> {
+  bounds = job.floor.bounds()
   var prices = List<Int>()
   for choice in 0..1 << (bounds.width() - 1) {
     var lines: List<Int> = [bounds.left]
@@ -94,9 +96,20 @@ test "no other choice of lines is cheaper" (
     }
 
     lines.push(bounds.right)
-    if price(job, estimate, lines) is some(cost) { prices.push(cost) }
+    if price(job, estimate, lines, phase) is some(cost) { prices.push(cost) }
   }
 
+  prices
+}
+
+test "no other choice of lines is cheaper" (
+  blocks: [Block; 4],
+  forbidden: Block?,
+  roll_width: SmallRoll,
+  estimate: Estimate,
+) {
+  job = small_job(blocks, forbidden, roll_width)
+  prices = all_prices(job, estimate)
   if strips_for(job, estimate) is some(found) {
     expect not prices.is_empty() and price(job, estimate, found.lines) == prices.min()
   } else {
@@ -115,7 +128,7 @@ test "in a house, moving or dropping a line is no cheaper" (
   lines = found.lines
   best = price(job, estimate, lines) else panic("the lines that were found aren't allowed")
   without_seams = price(Job { ..job, seam_cost: 0 }, estimate, lines)
-  expect without_seams == best - job.seam_cost * job.roll_width * found.weight
+  expect without_seams == best - job.seam_cost * job.roll_width * found.score.weight
   if lines.size == 2 { return }
 
   at = 1 + Int(choice) % (lines.size - 2)
@@ -123,5 +136,56 @@ test "in a house, moving or dropping a line is no cheaper" (
     var others = lines[..at] + [x] + lines[at + 1..]
     others.dedup()
     if price(job, estimate, others) is some(cost) { expect best <= cost }
+  }
+}
+
+fn patterned(job: Job, across: Int) -> Job { Job { ..job, pattern: Pattern { across, along: 64 } } }
+
+// At this phase, a piece whose floor begins at 0 is cut from the roll's edge.
+const flush = 5
+
+test "a full strip leaves its neighbor what the repeat allows" {
+  (across, widest) = each((39, 780), (40, 750), (200, 590))
+  expect strips_for(
+    patterned(job_for([Rect(0, 0, widest, 500)], []), across),
+    :alone,
+    flush,
+  )?.lines.size == 3
+  expect strips_for(
+    patterned(job_for([Rect(0, 0, widest + 1, 500)], []), across),
+    :alone,
+    flush,
+  )?.lines.size == 4
+}
+
+test "a seam in a pattern moves away from doorways, to the centimeter" {
+  job = job_for(
+    [Rect(0, 0, 500, 500)],
+    [(:doorway, Rect(20, -10, 103, 0)), (:doorway, Rect(223, 500, 460, 510))],
+  )
+  expect strips_for(patterned(job, 40), :alone, flush)?.lines == [0, 163, 500]
+}
+
+test "patterned pieces lie side by side only at whole repeats" {
+  job = patterned(job_for([Rect(0, 0, 500, 500)], []), 70)
+  expect Estimate.side_by_side.charged_width(job, flush, 10, 110) == 400 / 3
+  expect Estimate.side_by_side.charged_width(job, flush, 11, 111) == 400 / 2
+}
+
+test "lines are found for a pattern if any will do" (
+  blocks: [Block; 4],
+  forbidden: Block?,
+  roll_width: SmallRoll,
+  estimate: Estimate,
+  repeats: Repeats,
+  drawn_phase: u8,
+) {
+  pattern = repeats.within(roll_width - 2, 8)
+  job = Job { ..small_job(blocks, forbidden, roll_width), pattern }
+  phase = Int(drawn_phase) % pattern.across
+  if strips_for(job, estimate, phase) is some(found) {
+    expect price(job, estimate, found.lines, phase) == found.score.cost
+  } else {
+    expect all_prices(job, estimate, phase).is_empty()
   }
 }
