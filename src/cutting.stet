@@ -1,5 +1,6 @@
 // Lays out a set of pieces on the roll, and joins fill pieces from shorter lengths where that pays.
 // The floor has been turned so that the pile runs down.
+import ./covering { Covering }
 import ./fill { Join }
 import ./job { Job }
 import ./pattern { Alignment }
@@ -7,9 +8,6 @@ import ./rect { Point }
 import ./region { Region }
 import ./roll { Roll }
 import ./weight
-
-// The pieces of one connected floor, and the phases at which they may be cut, in order.
-pub data Covering { pieces: List<Region>, phases: List<Int> }
 
 pub data Placed { floor: Region, shift: Point }
 

@@ -3,11 +3,19 @@
 // Real rooms have too many cells to visit. So the floor is divided into tiles, along the lines of
 // all its walls and seams.
 import ./cells { Cell, encloses_nothing }
+import ./pattern { Pattern }
 import ./printout { CutRow, Drawing, Printout, SeamRow }
 import ./rect { Point, Rect, bounds_of }
+import ./repeats { look_alike }
 
 // What the fitter knows of the job.
-pub data Site { floor: List<Rect>, areas: List<Rect>, roll_width: Int, trim: Int }
+pub data Site {
+  floor: List<Rect>,
+  areas: List<Rect>,
+  roll_width: Int,
+  trim: Int,
+  pattern: Pattern? = none,
+}
 
 // `owner` is the label of the piece that covers it.
 data Tile { rect: Rect, owner: Text }
@@ -18,14 +26,19 @@ pub fn expect_can_be_fitted(site: Site, report: Str) {
   expect_seams_part_the_pieces(site, printed.seams, tiles)
   expect_no_carpet_is_used_twice(printed.cuts)
   expect_short_trim_is_listed(site, printed, tiles)
+  if site.pattern is some(pattern) { expect_seams_match(pattern, printed) }
 
   var needed = List<Rect>()
   for cut in printed.cuts { needed.append(carpet_needed(site, printed, cut, tiles)) }
 
-  // The carpet that's needed runs from the start of the order to its end, with no gap.
+  // The carpet that's needed runs from the start of the order to its end, with no gap of a
+  // whole repeat. Plain carpet has no gap at all.
+  expect needed.any(rect => rect.top == 0)
+
   var reached = 0
   for rect in needed.sorted_by(rect => rect.top) {
-    expect 0 <= rect.top <= reached and 0 <= rect.left and rect.right <= site.roll_width
+    expect 0 <= rect.top < reached + (site.pattern?.along else 1)
+    expect 0 <= rect.left and rect.right <= site.roll_width
     reached = max(reached, rect.bottom)
   }
 
@@ -221,6 +234,19 @@ fn carpet_needed(site: Site, printed: Printout, cut: CutRow, tiles: Map<Cell, Ti
   }
 
   needed
+}
+
+// The two edges that meet at each seam come from places on the roll that look alike.
+fn expect_seams_match(pattern: Pattern, printed: Printout) {
+  for seam in printed.seams {
+    line = turned(seam.line, printed.pile)
+    edges = printed.cuts.filter(cut => seam.labels.has(cut.label)).map(cut => {
+      whole = turned(cut.lies_on.grown(printed.trim), printed.pile)
+      (cut.blank.left + line.left - whole.left, cut.blank.top + line.top - whole.top)
+    })
+
+    expect look_alike(pattern, edges[0], edges[1])
+  }
 }
 
 // The drawing's rulers put the label inside these bounds.

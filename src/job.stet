@@ -37,13 +37,16 @@ pub data Job {
   joins: Joins = default_joins,             // the most cross joins in one fill piece
   min_length: Length = default_min_length,  // the least floor that each of its lengths covers
   pattern: Pattern? = none,
-} where 2 * trim < roll_width
+} where 2 * trim + (pattern?.across else 1) <= roll_width
 
 // Returns the most floor that one strip can cover from side to side.
 pub fn Job.strip_width(self) -> Int { @roll_width - 2 * @trim }
 
 // The search treats plain carpet as a pattern that repeats every centimeter.
 pub fn Job.pattern_or_plain(self) -> Pattern { @pattern else plain }
+
+// Returns every phase that a floor might have. pattern.stet says what that is.
+pub fn Job.phases(self) -> List<Int> { List.filled_by(@pattern_or_plain().across, phase => phase) }
 
 // Returns how near the roll's left edge a piece can be cut at this phase, if its floor begins at x.
 pub fn Job.indent(self, phase: Int, x: Int) -> Int {

@@ -2,14 +2,15 @@
 // costs least.
 import parallel
 import ./check
-import ./cutting { Covering, Layout }
+import ./covering { Covering, SurveyedFloor }
+import ./cutting { Layout }
 import ./job { Job, SeamCost }
 import ./pile { Pile }
 import ./plan { Piece, Plan }
 import ./region { Region }
 import ./rules
-import ./sections { Blocked, Sections }
-import ./strips { Estimate, Strips, Survey }
+import ./sections { Blocked }
+import ./strips { Estimate }
 import ./weight
 
 // These areas leave no room for the seams, with the pile in one direction or another.
@@ -98,33 +99,26 @@ fn candidates_for(job: Job, pile: Pile) -> List<Candidate> {
   }
 
   turned = job.turned_to_roll(pile)
-  divided = sections.divide(turned)
-  surveys = divided.floors.map(floor => Survey(turned, floor))
+  floors = sections.divide(turned).map(divided => SurveyedFloor(turned, divided))
   by_estimate = parallel.map(Estimate.all, estimate => {
-    by_section = surveys.map(survey => survey.best_strips(turned, 0, estimate, trial_costs))
+    by_floor = floors.map(floor => floor.best_coverings(turned, estimate, trial_costs))
     parallel.filled_by(trial_costs.size, i => {
-      strips = by_section.map(by_cost => by_cost[i] else panic("strips can cover a section"))
-      candidate_from(Job { ..turned, seam_cost: trial_costs[i] }, pile, divided, strips)
+      coverings = by_floor.map(by_cost => by_cost[i])
+      candidate_from(Job { ..turned, seam_cost: trial_costs[i] }, pile, coverings)
     })
   })
 
   by_estimate.flat_map(candidates => candidates)
 }
 
-// Cuts each section into its strips, and lays them out on the roll.
-fn candidate_from(trial: Job, pile: Pile, divided: Sections, by_section: [Strips]) -> Candidate {
+// Lays out the pieces of all the floors on the roll.
+fn candidate_from(trial: Job, pile: Pile, coverings: [Covering]) -> Candidate {
   claim result.plan.pile == pile
 
-  var pieces = List<Region>(), seam_weight = divided.weight
-  for i, strips in by_section {
-    pieces.append(strips.pieces(divided.floors[i]))
-    seam_weight += strips.score.weight
-  }
-
-  layout = cutting.best_layout(trial, [Covering { pieces, phases: [0] }])
+  layout = cutting.best_layout(trial, coverings)
   Candidate {
     plan: to_plan(layout, pile, trial.trim),
-    weight: seam_weight + layout.join_weight,
+    weight: coverings.sum(floor => floor.weight) + layout.join_weight,
     trial_cost: trial.seam_cost,
   }
 }

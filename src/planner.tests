@@ -4,7 +4,9 @@ import ./fitter { Site, expect_can_be_fitted }
 import ./houses { House }
 import ./job { Area, AreaKind, SeamCost }
 import ./job_file
+import ./pattern { Pattern }
 import ./rect { Point, Rect, bounds_of }
+import ./repeats { Repeats, look_alike }
 import ./report
 import ./seam_list
 
@@ -209,7 +211,11 @@ fn expect_sound(job: Job, plan: Plan) {
 
   expect Set.of(owners.keys()) == cells_of(job.floor.rects)
   expect used.all(((x, _)) => 0 <= x < job.roll_width)
-  expect Set.of(used.map(((_, y)) => y)) == Set.of(List.filled_by(plan.length, y => y))
+
+  rows = Set.of(used.map(((_, y)) => y)).keys().sorted()
+  expect rows.first() == 0 and rows.last() == plan.length - 1
+  for i in 1..rows.size { expect rows[i] - rows[i - 1] <= (job.pattern?.along else 1) }
+  if job.pattern is some(pattern) { expect_pattern_runs_on(pattern, plan, owners) }
   for area in job.areas {
     // The four cells around each point of the area meet at it.
     for (x, y) in cells_of([
@@ -221,6 +227,17 @@ fn expect_sound(job: Job, plan: Plan) {
         (a, b) = (around[i], around[(i + 1) % 4])
         expect a == b or a == -1 or b == -1
       }
+    }
+  }
+}
+
+// Each cell looks as it would if the piece next to it ran on.
+fn expect_pattern_runs_on(pattern: Pattern, plan: Plan, owners: Map<Cell, Int>) {
+  for (x, y), owner in owners {
+    for beside in [(x - 1, y), (x, y - 1)] {
+      other = owners.get(beside) else continue
+      laid = roll_cell(plan.pieces[owner], plan.pile, (x, y))
+      expect look_alike(pattern, laid, roll_cell(plan.pieces[other], plan.pile, (x, y)))
     }
   }
 }
@@ -353,9 +370,14 @@ fn has_a_plan(job: Job) -> Bool {
   piles.any(pile => parts.all(part => can_be_seamed(job, part, pile is :up | :down)))
 }
 
+// A job may be refused only if this one would be.
+fn in_narrower_plain(job: Job) -> Job {
+  Job { ..job, pattern: none, roll_width: job.roll_width - ((job.pattern?.across else 1) - 1) }
+}
+
 fn expect_planned_if_possible(job: Job) {
   plan = make_plan(job) catch NoPlan(refusal) {
-    expect not has_a_plan(job) and not refusal.names.is_empty()
+    expect not has_a_plan(in_narrower_plain(job)) and not refusal.names.is_empty()
     return
   }
 
@@ -367,7 +389,14 @@ fn expect_planned_if_possible(job: Job) {
   expect text.contains("Order {plan.length} cm") and text.contains("The pile runs {plan.pile} ")
 
   areas = job.areas.map(area => area.rect)
-  site = Site { floor: job.floor.rects, areas, roll_width: job.roll_width, trim: job.trim }
+  site = Site {
+    floor: job.floor.rects,
+    areas,
+    roll_width: job.roll_width,
+    trim: job.trim,
+    pattern: job.pattern,
+  }
+
   expect_can_be_fitted(site, text)
 }
 
@@ -375,6 +404,14 @@ test "every plan can be laid, and a job is refused only if straight cuts can't d
   small: SmallJob,
 ) {
   expect_planned_if_possible(small.job())
+}
+
+fn SmallJob.patterned(self, repeats: Repeats) -> Job {
+  Job { ..@job(), pattern: repeats.within(@strip_width, 12) }
+}
+
+test "every patterned plan can be laid too, and matches" (small: SmallJob, repeats: Repeats) {
+  expect_planned_if_possible(small.patterned(repeats))
 }
 
 type WallPlace = Int where 1 <= it <= 7
@@ -524,6 +561,14 @@ test "a lower seam cost orders no more, and no other gives a better plan" (
   low: LowSeamCost,
 ) {
   expect_seam_cost_can_be_trusted(small.job(), [0, low, low + 1, small.seam_cost, 1000])
+}
+
+test "the same goes for the seam costs of a patterned job" (
+  small: SmallJob,
+  repeats: Repeats,
+  low: LowSeamCost,
+) {
+  expect_seam_cost_can_be_trusted(small.patterned(repeats), [0, low, small.seam_cost])
 }
 
 test "the same goes for the seam costs of a house" (house: House, low: LowSeamCost) {

@@ -3,15 +3,19 @@
 // Usually each connected floor is one section. But forbidden areas in different rooms may, between
 // them, block every line for more than a strip's width. A seam across the floor then parts them, so
 // that each side can have lines of its own. The same goes if they block every line that meets a
-// hole in the floor.
+// hole in the floor. With a pattern, how far a strip reaches depends on the floor's phase.
 import ./job { Area, Job }
 import ./pile { Pile }
 import ./rect { Rect }
 import ./region { Region }
 import ./weight
 
-// `weight` is that of the seams between the sections.
-pub data Sections { floors: List<Region>, weight: Int }
+// The sections of one connected floor.
+pub data Sections {
+  floors: List<Region>,
+  weight: Int,        // of the seams between them
+  phases: List<Int>,  // those at which strips can cover them all
+}
 
 // These areas are in the way.
 pub data Blocked { names: List<Text> }
@@ -27,12 +31,59 @@ fn Division.parts_of(self, floor: Region) -> List<Region> {
 // holes.
 type Gap { rect: Rect, holes: List<Region> }
 
-pub fn divide(job: Job) -> Sections {
-  var sections = Sections { floors: [], weight: 0 }, waiting = job.floor.parts().reversed()
+// No seam can part the areas that are in this gap.
+type Stuck { gap: Rect, names: List<Text> }
+
+// Returns the sections of each connected floor.
+pub fn divide(job: Job) -> List<Sections> {
+  job.floor.parts().map(floor => {
+    divide_at_full_width(job, floor) catch blocked {
+      // A strip that gives up this much fits at every phase, so what plain carpet can do with such
+      // strips is never refused.
+      lost = job.pattern_or_plain().across - 1
+      if lost == 0 { fail blocked }
+
+      divide_until(job, floor, (left, right) => right - left <= job.strip_width() - lost) catch _ {
+        fail blocked
+      }
+    }
+  })
+}
+
+// Divides the floor as for plain carpet. If no phase suits those sections, it's divided to suit
+// one, beginning with the phase that leaves the fewest gaps.
+fn divide_at_full_width(job: Job, floor: Region) -> Sections {
+  as_plain = divide_until(
+    job,
+    floor,
+    (left, right) => right - left <= job.strip_width(),
+  ) catch stuck {
+    fail Blocked { names: stuck.names }
+  }
+
+  if not as_plain.phases.is_empty() { return as_plain }
+
+  spans = seamless_spans(job, as_plain.floors)
+  var phases = job.phases().sorted_by(phase => -count_gaps(job, phase, spans))
+  var in_the_way = Set<Text>()
+  while phases.pop() is some(phase) {
+    return divide_until(job, floor, (left, right) => job.can_span(phase, left, right)) catch stuck {
+      in_the_way.extend(stuck.names)
+      phases.retain(other => job.can_span(other, stuck.gap.left, stuck.gap.right))
+      continue
+    }
+  }
+
+  fail Blocked { names: in_the_way.keys() }
+}
+
+// Divides a connected floor until a strip can span from each allowed line to the next.
+fn divide_until(job: Job, whole: Region, can_span: fn(Int, Int) -> Bool) -> Sections {
+  var floors = List<Region>(), seam_weight = 0, waiting: List<Region> = [whole]
   while waiting.pop() is some(floor) {
     areas = weight.areas_near(floor.bounds(), job.areas)
-    gap = first_gap(floor, areas, job.strip_width()) else {
-      sections.floors.push(floor)
+    gap = first_gap(floor, areas, can_span) else {
+      floors.push(floor)
       continue
     }
 
@@ -41,17 +92,45 @@ pub fn divide(job: Job) -> Sections {
       else beside_gap(floor, areas, gap.rect)
       else past_obstacles(floor, areas, gap) else {
         in_the_way = areas.filter(area => not spots_in_gap(floor, area, gap.rect).is_empty())
-        fail Blocked { names: in_the_way.map(area => area.name) }
+        fail Stuck { gap: gap.rect, names: in_the_way.map(area => area.name) }
       }
 
-    sections.weight += division.weight
+    seam_weight += division.weight
     waiting.append(division.parts_of(floor))
   }
 
-  sections
+  if job.pattern is none {
+    return Sections { floors, weight: seam_weight, phases: job.phases() }
+  }
+
+  spans = seamless_spans(job, floors)
+  phases = job.phases().filter(phase => count_gaps(job, phase, spans) == 0)
+  Sections { floors, weight: seam_weight, phases }
 }
 
-fn first_gap(floor: Region, areas: [Area], strip_width: Int) -> Gap? {
+// Returns the allowed lines on the two sides of each stretch in which none is allowed.
+fn seamless_spans(job: Job, floors: [Region]) -> List<(Int, Int)> {
+  var spans = List<(Int, Int)>()
+  for floor in floors {
+    bounds = floor.bounds()
+    areas = weight.areas_near(bounds, job.areas)
+    var left = bounds.left
+    for x in bounds.left + 1..=bounds.right {
+      if weight.of_line(floor, areas, x) is none { continue }
+      if x - left > 1 { spans.push((left, x)) }
+
+      left = x
+    }
+  }
+
+  spans
+}
+
+fn count_gaps(job: Job, phase: Int, spans: [(Int, Int)]) -> Int {
+  spans.count(((left, right)) => not job.can_span(phase, left, right))
+}
+
+fn first_gap(floor: Region, areas: [Area], can_span: fn(Int, Int) -> Bool) -> Gap? {
   bounds = floor.bounds()
   all_holes = floor.holes()
   var left = bounds.left
@@ -59,7 +138,7 @@ fn first_gap(floor: Region, areas: [Area], strip_width: Int) -> Gap? {
     if weight.of_line(floor, areas, x) is none { continue }
 
     holes = all_holes.filter(hole => hole.rects.all(rect => left < rect.left and rect.right < x))
-    if x - left > strip_width or not holes.is_empty() {
+    if not can_span(left, x) or not holes.is_empty() {
       return Gap { rect: Rect { ..bounds, left, right: x }, holes }
     }
 

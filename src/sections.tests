@@ -1,8 +1,10 @@
 import ./job_file
+import ./pattern { Pattern }
 
-fn sections_of(lines: [Str]) -> List<Rect> {
+fn sections_of(lines: [Str], pattern: Pattern? = none) -> List<Rect> {
   job = job_file.parse("roll 400\ntrim 5\n" + lines.join("\n"))
-  divide(job).floors.map(floor => floor.bounds()).sorted_by(rect => (rect.left, rect.top))
+  floors = divide(Job { ..job, pattern }).flat_map(divided => divided.floors)
+  floors.map(floor => floor.bounds()).sorted_by(rect => (rect.left, rect.top))
 }
 
 test "a floor that straight lines can cover stays whole" {
@@ -62,4 +64,28 @@ test "a seam across the floor meets a pillar that's in line with a doorway" {
     "room east 200,0 380,500",
     "doorway door 150,-10 230,0",
   ]) == [Rect(0, -10, 380, 200), Rect(0, 200, 380, 500)]
+}
+
+const wide_repeat = Pattern { across: 100, along: 64 }
+
+test "a patterned floor stays whole if some phase suits all its areas" {
+  lines = ["room hall 0,0 900,700", "forbid sofa 1,50 389,200", "forbid table 401,500 789,650"]
+  expect sections_of(lines, wide_repeat) == [Rect(0, 0, 900, 700)]
+}
+
+test "areas that no one phase suits are parted, though plain carpet could span them" {
+  lines = [
+    "room hall 0,0 800,700",
+    "forbid rug 1,50 389,200",
+    "forbid sofa 451,50 650,200",
+    "forbid table 600,500 799,650",
+  ]
+
+  expect sections_of(lines) == [Rect(0, 0, 800, 700)]
+  expect sections_of(lines, wide_repeat) == [Rect(0, 0, 800, 201), Rect(0, 201, 800, 700)]
+}
+
+test "names the areas that need different phases" {
+  lines = ["room hall 0,0 900,700", "forbid sofa 1,50 389,200", "forbid table 402,500 790,650"]
+  expect sections_of(lines, wide_repeat) fails Blocked { names: ["table", "sofa"] }
 }
