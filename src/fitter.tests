@@ -26,6 +26,7 @@ pub fn expect_can_be_fitted(site: Site, report: Str) {
   expect_seams_part_the_pieces(site, printed.seams, tiles)
   expect_no_carpet_is_used_twice(printed.cuts)
   expect_short_trim_is_listed(site, printed, tiles)
+  expect printed.pattern == site.pattern
   if site.pattern is some(pattern) { expect_seams_match(pattern, printed) }
 
   var needed = List<Rect>()

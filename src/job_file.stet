@@ -1,6 +1,7 @@
 // Reads a job from its text. README.md describes the format.
 import ./job { Area, AreaKind, Job, max_coordinate }
 import ./outline
+import ./pattern { Pattern, Repeat, max_repeat }
 import ./pile { Pile }
 import ./rect { Point, Rect }
 import ./region { Region }
@@ -22,6 +23,7 @@ type Draft {
   seam_cost: Int = job.default_seam_cost,
   joins: Int = job.default_joins,
   min_length: Int = job.default_min_length,
+  pattern: (Int, Pattern)? = none,  // with the number of its line
 }
 
 pub fn parse(text: Str) -> Job {
@@ -44,11 +46,11 @@ fn Draft.read_line(edit self, line: Int, keyword: Str, values: [Str]) {
   } else if AreaKind.from_name(keyword) is some(kind) {
     @areas.push((line, read_area(kind, values)))
   } else {
-    @read_setting(keyword, values)
+    @read_setting(line, keyword, values)
   }
 }
 
-fn Draft.read_setting(edit self, keyword: Str, values: [Str]) {
+fn Draft.read_setting(edit self, line: Int, keyword: Str, values: [Str]) {
   if @settings_given.has(keyword) { fail InvalidLine { message: "{keyword} is given twice" } }
 
   @settings_given.add(keyword)
@@ -59,6 +61,7 @@ fn Draft.read_setting(edit self, keyword: Str, values: [Str]) {
     "seam-cost" => @seam_cost = read_number(keyword, values, 0, job.max_seam_cost)
     "joins" => @joins = read_number(keyword, values, 0, job.max_joins)
     "min-length" => @min_length = read_number(keyword, values, 1, max_coordinate)
+    "pattern" => @pattern = (line, read_pattern(values))
     else => fail InvalidLine { message: "unknown keyword '{keyword}'" }
   }
 }
@@ -79,6 +82,14 @@ fn Draft.finish(self) -> Job {
   trim = @trim else fail invalid_file("there's no trimming allowance, such as 'trim 5'")
   if 2 * trim >= roll_width {
     fail invalid_file("the trim takes up the roll's whole width")
+  }
+
+  widest = roll_width - 2 * trim
+  if @pattern is some((line, pattern)) and pattern.across > widest {
+    fail InvalidJob {
+      line,
+      message: "with this roll and trim, a pattern can be at most {widest} cm across",
+    }
   }
 
   if @room_floor.is_empty() { fail invalid_file("there are no rooms") }
@@ -104,6 +115,7 @@ fn Draft.finish(self) -> Job {
     seam_cost: @seam_cost,
     joins: @joins,
     min_length: @min_length,
+    pattern: @pattern.map(((_, pattern)) => pattern),
   }
 }
 
@@ -120,6 +132,21 @@ fn read_pile(values: [Str]) -> Pile? {
   if values is [word] and Pile.from_name(word) is some(pile) { return pile }
 
   fail InvalidLine { message: "pile takes one of up, down, left, right and any" }
+}
+
+fn read_pattern(values: [Str]) -> Pattern {
+  is_half_drop = values is [_, _, "half-drop"]
+  numbers = if is_half_drop { values[..2] } else { values }
+  [some(across), some(along)] = numbers.map(word => Repeat.of(try word.to_int()))
+    else fail InvalidLine {
+      message: "pattern takes two whole numbers from 1 to {max_repeat}, and then half-drop or nothing",
+    }
+
+  if is_half_drop and along % 2 != 0 {
+    fail InvalidLine { message: "a half-drop pattern needs an even repeat along the roll" }
+  }
+
+  Pattern { across, along, is_half_drop }
 }
 
 fn read_room(values: [Str]) -> List<Rect> {

@@ -110,3 +110,38 @@ test "each setting has the default and the range that the README gives" {
   expect problem_with("seam-cost 1001") == "seam-cost takes one whole number from 0 to 1000"
   expect problem_with("joins 11") == "joins takes one whole number from 0 to 10"
 }
+
+test "reads a pattern, before the roll and the trim or after them" {
+  job = "roll 400\ntrim 5\nroom a 0,0 1,1"
+  expect parse(job).pattern is none
+  expect parse("pattern 390 1000\n{job}").pattern == Pattern { across: 390, along: 1000 }
+  expect parse("{job}\npattern 1 2 half-drop").pattern
+    == Pattern { across: 1, along: 2, is_half_drop: true }
+}
+
+test "says what's wrong with a pattern" {
+  values = each(
+    "",
+    "40",
+    "0 64",
+    "40 0",
+    "40 1001",
+    "-40 64",
+    "40 6.5",
+    "40 half-drop",
+    "40 64 64",
+    "40 64 drop",
+    "half-drop 40 64",
+    "40 64 half-drop half-drop",
+  )
+  expect problem_with("pattern {values}")
+    == "pattern takes two whole numbers from 1 to 1000, and then half-drop or nothing"
+  expect problem_with("pattern 40 65 half-drop")
+    == "a half-drop pattern needs an even repeat along the roll"
+  expect problem_with("pattern 391 64")
+    == "with this roll and trim, a pattern can be at most 390 cm across"
+  expect parse("pattern 1 1\npattern 1 1") fails InvalidJob {
+    line: 2,
+    message: "pattern is given twice",
+  }
+}

@@ -39,6 +39,18 @@ test "a job that can't be read exits with 2" with scenarios {
   })
 }
 
+test "so does a pattern that can't be right" with scenarios {
+  with_tool(() => {
+    for settings in [
+      "roll 400\ntrim 5\npattern 40 65 half-drop",
+      "pattern 391 64\nroll 400\ntrim 5",
+    ] {
+      refusal = run_command("", input: "{settings}\nroom box 0,0 300,300\n")
+      expect refusal.exit_code == 2 and refusal.stdout == "" and refusal.stderr.contains("pattern")
+    }
+  })
+}
+
 test "a job with no plan exits with 1, and prints no order" with scenarios {
   with_tool(() => {
     job = "roll 400\ntrim 5\nroom a 0,0 700,700\nforbid rug 100,100 500,500"

@@ -614,3 +614,64 @@ test "where it costs no carpet, no piece is a sliver" {
   plan = plan_for(["pile down", "joins 0", "seam-cost {each(0, 25, 1000)}", room])
   expect plan.pieces.all(piece => piece.floor[0].width() >= 20)
 }
+
+test "a full strip leaves its neighbor less than the full width, and one seam still does" {
+  plan = plan_for(["pile down", "pattern 40 64", "room lounge 0,0 750,500"])
+  expect plan.length <= 1022 and seam_list.seams_for(plan.pieces).size == 1
+}
+
+test "a patterned fill piece is still joined where that pays" {
+  expect plan_for(["pile down", "pattern 40 64", "room lounge 0,0 490,500"]).length <= 730
+}
+
+test "floors that aren't connected needn't match, along the roll or across it" {
+  settings = "pile down\npattern 40 64"
+  expect plan_for([settings, "room front 0,0 390,300", "room back 403,17 793,317"]).length == 620
+  expect plan_for([settings, "room a 0,0 280,500", "room b 1003,0 1103,500"]).length == 510
+}
+
+test "the pattern may move sideways, so that a full strip covers a forbidden area" {
+  plan = plan_for([
+    "pile down",
+    "pattern 100 64",
+    "joins 0",
+    "room a 0,0 700,500",
+    "forbid rug 138,100 526,200",
+  ])
+  expect seam_list.seams_for(plan.pieces).map(seam => seam.line.left) == [137, 527]
+}
+
+test "the pile is chosen by what it costs with the pattern" {
+  room = "room a 0,0 740,700"
+  expect plan_for([room, "joins 0"]) is Plan { pile: :down, length: 1420, .. }
+  expect plan_for([room, "pattern 80 10", "joins 0"]) is Plan { pile: :right, length: 1500, .. }
+}
+
+test "a patterned house goes from its text to a report that matches at every seam" (
+  house: House,
+  repeats: Repeats,
+) {
+  set_time_limit(120s)
+  (text, site) = house.describe()
+  pattern = repeats.within(house.roll_width - 2 * house.trim, 1000)
+  drop = if pattern.is_half_drop { "half-drop" } else { "" }
+  job = job_file.parse("{text}pattern {pattern.across} {pattern.along} {drop}")
+  plan = make_plan(job) catch NoPlan(refusal) {
+    expect not refusal.names.is_empty()
+    expect make_plan(in_narrower_plain(job)) fails NoPlan { .. }
+    return
+  }
+
+  expect_can_be_fitted(Site { ..site, pattern }, report.write(job, plan))
+}
+
+fn report_or_refusal(job: Job) -> Text? {
+  plan = make_plan(job) catch _ { return none }
+  report.write(job, plan)
+}
+
+test "a pattern of 1 by 1 only adds its line" (small: SmallJob) {
+  line = "The pattern repeats every 1 cm across and 1 cm along, and matches at every seam.\n"
+  expect report_or_refusal(Job { ..small.job(), pattern: Pattern { across: 1, along: 1 } })
+    == report_or_refusal(small.job()).map(text => text + line)
+}

@@ -1,4 +1,5 @@
 // Reads a report back from its text, which is all that the fitter has.
+import ./pattern { Pattern }
 import ./rect { Rect }
 
 pub data SeamRow { labels: List<Text>, line: Rect, length: Int }
@@ -33,6 +34,7 @@ pub data Printout {
   promises_trim_everywhere: Bool,
   carpet_area: Int,  // in square centimeters
   floor_area: Int,
+  pattern: Pattern?,
 }
 
 pub fn read(report: Str) -> Printout {
@@ -58,10 +60,19 @@ pub fn read(report: Str) -> Printout {
     length: number(length),
     roll_width: number(width),
     trim: number(trim),
-    promises_trim_everywhere: order.ends_with("round each piece.\n"),
+    promises_trim_everywhere: order.contains("round each piece.\n"),
     carpet_area: square_cm(carpet),
     floor_area: square_cm(floor),
+    pattern: read_pattern(order.lines()[2..]),
   }
+}
+
+fn read_pattern(last_lines: [Str]) -> Pattern? {
+  line = try last_lines.first()
+  expect last_lines.size == 1
+  ["The", "pattern", "repeats", "every", across, "cm", "across", "and", along, "cm", "along,", ..] =
+    line.words().list() else panic("not a pattern: {line}")
+  Pattern { across: number(across), along: number(along), is_half_drop: line.contains("half drop") }
 }
 
 // Returns a part's heading, drawing and table. The drawing may have blank lines of its own.

@@ -3,6 +3,7 @@ import unicode
 import ./cut_list { Cut }
 import ./drawing { Picture, Shape }
 import ./job { Job }
+import ./pattern { Pattern }
 import ./plan { Plan }
 import ./rect { Rect }
 import ./rules
@@ -18,7 +19,7 @@ pub fn write(job: Job, plan: Plan) -> Text {
   var parts: List<Text> = [seam_plan(job, plan, seams), cutting_diagram(job, plan)]
   if not walls.is_empty() { parts.push(wall_warning(job, walls)) }
   parts.push(order(job, plan, walls))
-  parts.join("\n")
+  parts.join("\n") + if job.pattern is some(pattern) { pattern_line(pattern) } else { "" }
 }
 
 // Names the pieces A to Z, and then AA, AB and so on.
@@ -120,6 +121,12 @@ fn order(job: Job, plan: Plan, walls: [ThinWall]) -> Text {
     That's {square_meters(ordered)} of carpet for {square_meters(job.floor.area())} of floor, with {job.trim} cm to trim round each piece{exception}.
 
     """
+}
+
+fn pattern_line(pattern: Pattern) -> Text {
+  repeat = "{pattern.across} cm across and {pattern.along} cm along"
+  drop = if pattern.is_half_drop { ", with a half drop" } else { "" }
+  "The pattern repeats every {repeat}{drop}, and matches at every seam.\n"
 }
 
 fn square_meters(square_cm: Int) -> Text {

@@ -31,6 +31,28 @@ test "the cheapest order for a room of the roll's width ends where its one piece
   expect report_for(job) == full_width_report.utf8_lossy()
 }
 
+const straight_report: [u8] = embed "../test/pattern_straight.out"
+const patterned_job: [u8] = embed "../examples/patterned.job"
+
+test "two full strips match if the repeat goes into their width" {
+  expect report_for(patterned_job.utf8_lossy()) == straight_report.utf8_lossy()
+}
+
+const half_drop_report: [u8] = embed "../test/pattern_half_drop.out"
+
+test "a half drop turns with the pile, and moves the second strip by half a repeat" {
+  room = "room lounge 0,0 500,0 500,390 300,390 300,780 0,780"
+  expect report_for("roll 400\ntrim 5\npile right\npattern 78 64 half-drop\n{room}")
+    == half_drop_report.utf8_lossy()
+}
+
+const one_piece_report: [u8] = embed "../test/pattern_one_piece.out"
+
+test "a pattern adds nothing to the order for one piece of the roll's width" {
+  job = "roll 400\ntrim 5\npile down\npattern 40 64\nroom box 17,23 407,473"
+  expect report_for(job) == one_piece_report.utf8_lossy()
+}
+
 test "an area that only borders the floor can be drawn" {
   area = each("100,0 500,5", "-50,0 0,5", "0,-9 20,0", "0,7 20,9")
   expect report_for("roll 40\ntrim 5\nroom a 0,0 100,7\nforbid g {area}").contains("ORDER")
