@@ -3,8 +3,8 @@
 import ./covering { Covering }
 import ./fill { Join }
 import ./job { Job }
-import ./pattern { Alignment }
-import ./rect { Point }
+import ./pattern { Alignment, Column }
+import ./rect { Point, Rect }
 import ./region { Region }
 import ./roll { Roll }
 import ./weight
@@ -67,14 +67,15 @@ pub fn best_layout(job: Job, coverings: [Covering]) -> Layout {
 }
 
 fn lay_out(job: Job, wanted: [Wanted], take alignments: List<Alignment>, max_joins: Int) -> Layout {
+  ways = ways_to_join(job)
   var roll = Roll(job.roll_width, job.pattern_or_plain())
   var pieces = List<Placed>(), join_weight = 0, needed_limit = 0
   for piece in wanted {
     start = Trial { roll, alignment: alignments[piece.covering] }
-    var best = try_cutting(job, start, piece, :evenly, 0)
+    var best = try_cutting(job, start, piece, :evenly, :soonest, 0)
     for joins in 1..=min(max_joins, piece.joins.size) {
-      for method in Method.all {
-        trial = try_cutting(job, start, piece, method, joins)
+      for (method, column) in ways {
+        trial = try_cutting(job, start, piece, method, column, joins)
         if trial.cost(job) < best.cost(job) {
           best = trial
           needed_limit = max(needed_limit, joins)
@@ -92,7 +93,15 @@ fn lay_out(job: Job, wanted: [Wanted], take alignments: List<Alignment>, max_joi
 }
 
 // How to choose the lengths that make up a fill piece.
-type Method = evenly | to_suit_offcuts
+type Method = evenly | to_suit_offcuts | in_whole_repeats
+
+// Leaves out the ways that can make no difference with this carpet.
+fn ways_to_join(job: Job) -> List<(Method, Column)> {
+  pattern = job.pattern_or_plain()
+  methods = Method.all.filter(method => method != :in_whole_repeats or pattern.along > 1)
+  columns = Column.all.filter(column => column != :leftmost or pattern.is_half_drop)
+  columns.flat_map(column => methods.map(method => (method, column)))
+}
 
 // One way to cut one piece, and the roll that it leaves.
 type Trial { roll: Roll, alignment: Alignment, lengths: List<Placed> = [], join_weight: Int = 0 }
@@ -101,33 +110,57 @@ fn Trial.cost(self, job: Job) -> (Int, Int) {
   (weight.cost(job.seam_cost, @roll.length, @join_weight), @join_weight)
 }
 
-fn Trial.place(edit self, take floor: Region, trim: Int) {
-  shift = @roll.cut_out(floor.grown(trim), @alignment)
+fn Trial.place(edit self, take floor: Region, trim: Int, column: Column) {
+  shift = @roll.cut_out(floor.grown(trim), @alignment, column)
   @alignment = :settled(shift)
   @lengths.push(Placed { floor, shift })
 }
 
 // Cuts the piece with this many joins, or with fewer if there's no place for more.
-fn try_cutting(job: Job, take trial: Trial, piece: Wanted, method: Method, joins: Int) -> Trial {
+fn try_cutting(
+  job: Job,
+  take trial: Trial,
+  piece: Wanted,
+  method: Method,
+  column: Column,
+  joins: Int,
+) -> Trial {
+  roll_end = trial.roll.length
   var rest = piece.floor
   for lengths_left in reverse 2..joins + 2 {
     bounds = rest.bounds()
     (target, highest) = match method {
       :evenly => (bounds.top + bounds.height() / lengths_left, bounds.bottom)
       :to_suit_offcuts => {
-        longest = trial.roll.longest_offcut(bounds.grown(job.trim), trial.alignment)
+        longest = trial.roll.longest_offcut(bounds.grown(job.trim), trial.alignment, column)
         end = bounds.top + longest - 2 * job.trim
         (end, end)
       }
+      :in_whole_repeats =>
+        (level_join(job, trial.alignment, roll_end, bounds, lengths_left), bounds.bottom)
     }
 
     join = fill.join_near(job, piece.joins, target, bounds.top + job.min_length, highest) else break
     (above, below) = fill.split(rest, join)
-    trial.place(above, job.trim)
+    trial.place(above, job.trim, column)
     trial.join_weight += join.weight
     rest = below
   }
 
-  trial.place(rest, job.trim)
+  trial.place(rest, job.trim, column)
   trial
+}
+
+// Returns where to end the first of some lengths that will lie side by side, so that the next can
+// begin right at `roll_end`, and not part of a repeat further on.
+fn level_join(job: Job, alignment: Alignment, roll_end: Int, bounds: Rect, lengths: Int) -> Int {
+  pattern = job.pattern_or_plain()
+  step = if pattern.is_half_drop { pattern.along / 2 } else { pattern.along }
+  start = match alignment {
+    :open(_) => bounds.top
+    :settled(shift) => bounds.top - (bounds.top - job.trim + shift.y - roll_end).floor_mod(step)
+  }
+
+  share = (bounds.bottom - start) / lengths
+  start + max((share + step / 2) / step, 1) * step
 }

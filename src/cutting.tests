@@ -68,3 +68,17 @@ test "the lengths of a fill piece match each other, even if it's the first of it
   expect layout.pieces.map(piece => (piece.shift.x, piece.shift.y))
     == [(5, 5), (125, 5 - 192), (245, 5 - 384)]
 }
+
+test "a fill piece is joined where its lengths can begin level on the roll" {
+  // Three even lengths would end at 728.
+  layout = patterned_layout(straight, [([Rect(0, 0, 390, 500), Rect(390, 0, 490, 500)], [5])])
+  expect layout.length == 510 + 3 * 64 + 10
+}
+
+test "with a half drop, a length doesn't skip a column if the next needs the room" {
+  // Two lengths fit side by side only if the first is at the roll's edge, where it begins at 544.
+  // A join at 254 then lets the second begin at 510.
+  half_drop = Pattern { across: 78, along: 64, is_half_drop: true }
+  layout = patterned_layout(half_drop, [([Rect(0, 0, 390, 500), Rect(390, 0, 540, 500)], [5])])
+  expect layout.pieces.size == 3 and layout.length <= 544 + 254 + 10
+}

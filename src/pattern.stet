@@ -32,9 +32,18 @@ pub type Alignment =
   | open(phases: Frozen<List<Int>>)  // those that suit all its pieces, in order
   | settled(shift: Point)
 
-// Returns the first of the places on the roll, in reading order, that may lie on a point of the
-// floor. They include the edges of `places`.
-pub fn Pattern.first_match(self, alignment: Alignment, point: Point, places: Rect) -> Point? {
+// With a half drop, a piece may match sooner if it skips a column. But less then fits beside it.
+pub type Column = soonest | leftmost
+
+// Returns the first of the places on the roll that may lie on a point of the floor. They
+// include the edges of `places`.
+pub fn Pattern.first_match(
+  self,
+  alignment: Alignment,
+  point: Point,
+  places: Rect,
+  column: Column,
+) -> Point? {
   match alignment {
     :open(phases) => {
       at_edge = (places.left - point.x).floor_mod(@across)
@@ -42,18 +51,19 @@ pub fn Pattern.first_match(self, alignment: Alignment, point: Point, places: Rec
       x = places.left + (next - at_edge).floor_mod(@across)
       if x <= places.right { Point { x, y: places.top } } else { none }
     }
-    :settled(shift) => @first_alike(Point { x: point.x + shift.x, y: point.y + shift.y }, places)
+    :settled(shift) =>
+      @first_alike(Point { x: point.x + shift.x, y: point.y + shift.y }, places, column)
   }
 }
 
-fn Pattern.first_alike(self, point: Point, places: Rect) -> Point? {
+fn Pattern.first_alike(self, point: Point, places: Rect, column: Column) -> Point? {
   x = places.left + (point.x - places.left).floor_mod(@across)
   if x > places.right { return none }
 
   var first = @alike_in_column(point, x, places.top)
   if @is_half_drop and x + @across <= places.right {
     beside = @alike_in_column(point, x + @across, places.top)
-    if beside.y < first.y { first = beside }
+    if beside.y < first.y and (column == :soonest or first.y > places.bottom) { first = beside }
   }
 
   if first.y <= places.bottom { first } else { none }

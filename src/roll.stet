@@ -1,5 +1,5 @@
 // Finds room on the roll for pieces, which it only ever slides, and never turns.
-import ./pattern { Alignment, Pattern }
+import ./pattern { Alignment, Column, Pattern }
 import ./rect { Point, Rect }
 import ./region { Region }
 
@@ -15,9 +15,14 @@ pub fn Roll.new(width: Int, pattern: Pattern) -> Roll {
 
 // Cuts the shape out as near the start of the roll as it fits and matches, and returns how far it
 // was moved.
-pub fn Roll.cut_out(edit self, shape: Region, alignment: Alignment) -> Point {
+pub fn Roll.cut_out(
+  edit self,
+  shape: Region,
+  alignment: Alignment,
+  column: Column = :soonest,
+) -> Point {
   bounds = shape.bounds()
-  places = @offcuts.filter_map(offcut => @first_place(offcut, bounds, alignment))
+  places = @offcuts.filter_map(offcut => @first_place(offcut, bounds, alignment, column))
   place = places.min_by(corner => (corner.y, corner.x))
     else panic("every piece fits across the roll at its floor's phases")
 
@@ -28,10 +33,16 @@ pub fn Roll.cut_out(edit self, shape: Region, alignment: Alignment) -> Point {
 
 // Returns the longest cut that an offcut can give without lengthening the order, if it begins as
 // these bounds do.
-pub fn Roll.longest_offcut(self, bounds: Rect, alignment: Alignment) -> Int {
+pub fn Roll.longest_offcut(
+  self,
+  bounds: Rect,
+  alignment: Alignment,
+  column: Column = :soonest,
+) -> Int {
   var longest = 0
   for offcut in @offcuts {
-    place = @first_place(offcut, Rect { ..bounds, bottom: bounds.top }, alignment) else continue
+    place =
+      @first_place(offcut, Rect { ..bounds, bottom: bounds.top }, alignment, column) else continue
     longest = max(longest, min(offcut.bottom, @length) - place.y)
   }
 
@@ -39,7 +50,13 @@ pub fn Roll.longest_offcut(self, bounds: Rect, alignment: Alignment) -> Int {
 }
 
 // Returns where in an offcut to put the top left corner of these bounds.
-fn Roll.first_place(self, offcut: Rect, bounds: Rect, alignment: Alignment) -> Point? {
+fn Roll.first_place(
+  self,
+  offcut: Rect,
+  bounds: Rect,
+  alignment: Alignment,
+  column: Column,
+) -> Point? {
   if bounds.width() > offcut.width() or bounds.height() > offcut.height() { return none }
 
   places = Rect {
@@ -48,7 +65,7 @@ fn Roll.first_place(self, offcut: Rect, bounds: Rect, alignment: Alignment) -> P
     bottom: offcut.bottom - bounds.height(),
   }
 
-  @pattern.first_match(alignment, Point { x: bounds.left, y: bounds.top }, places)
+  @pattern.first_match(alignment, Point { x: bounds.left, y: bounds.top }, places, column)
 }
 
 fn Roll.use_up(edit self, used: Rect) {
