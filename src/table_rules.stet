@@ -53,14 +53,49 @@ pub spec fn no_carpet_is_used_twice(cuts: [Cut]) -> Bool {
   }
 }
 
-// Every blank lies within the ordered carpet, and one ends just where that does.
+// Every blank lies within the ordered carpet. One begins just where that does, and one ends there.
 pub spec fn blanks_match_order(job: Job, length: Int, cuts: [Cut]) -> Bool {
   (every cut in cuts {
     0 <= cut.blank.left
       and cut.blank.right <= job.roll_width
       and 0 <= cut.blank.top
       and cut.blank.bottom <= length
-  }) and any cut in cuts { cut.blank.bottom == length }
+  })
+    and (any cut in cuts { cut.blank.top == 0 })
+    and any cut in cuts { cut.blank.bottom == length }
+}
+
+// The cell of the roll that lands on a cell of the floor, going only by a cut's row in the table.
+// The blank's first cell lies at whichever corner of `lies_on` the pile turns to the top left.
+pub spec fn taken_from(cut: Cut, pile: Pile, trim: Int, x: Int, y: Int) -> (Int, Int) {
+  floor = cut.lies_on
+  (across, along) = match pile {
+    :down => (x - floor.left, y - floor.top)
+    :right => (floor.bottom - 1 - y, x - floor.left)
+    :up => (floor.right - 1 - x, floor.bottom - 1 - y)
+    :left => (y - floor.top, floor.right - 1 - x)
+  }
+
+  (cut.blank.left + trim + across, cut.blank.top + trim + along)
+}
+
+// Cut and laid as the table says, a piece looks just past each seam as its neighbor would if that
+// ran on uncut.
+pub spec fn cuts_match(job: Job, plan: Plan, cuts: [Cut]) -> Bool {
+  cuts.size == plan.pieces.size
+    and if job.pattern is some(pattern) {
+      every i, a in plan.pieces {
+        every j, b in plan.pieces {
+          every x: Int, y: Int {
+            if rules.is_past_seam(a, b, x, y) {
+              uncut = taken_from(cuts[i], plan.pile, job.trim, x, y)
+              laid = taken_from(cuts[j], plan.pile, job.trim, x, y)
+              rules.look_alike(pattern, uncut.0 - laid.0, uncut.1 - laid.1)
+            }
+          }
+        }
+      }
+    }
 }
 
 pub spec fn cuts_are_right(job: Job, plan: Plan, cuts: [Cut]) -> Bool {
@@ -69,6 +104,7 @@ pub spec fn cuts_are_right(job: Job, plan: Plan, cuts: [Cut]) -> Bool {
     and (every i, piece in plan.pieces { keeps_allowance(cuts, i, piece, plan.pile, job.trim) })
     and no_carpet_is_used_twice(cuts)
     and blanks_match_order(job, plan.length, cuts)
+    and cuts_match(job, plan, cuts)
 }
 
 // The line includes the centimeter of edge above the cell, or else the one to its left.

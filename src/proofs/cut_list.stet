@@ -46,6 +46,24 @@ proof fn cuts_are_right(job: Job, plan: Plan, cuts: [Cut]) {
   prove table_rules.blanks_match_order(job, plan.length, cuts) by {
     blanks_match_order(job, plan, cuts)
   }
+
+  prove every i, piece in plan.pieces { gives_shift(cuts[i], piece, plan.pile, job.trim) } by {
+    blank_fits(cuts[i], piece, plan.pile, job.trim)
+  }
+
+  prove table_rules.cuts_match(job, plan, cuts) by { cuts_match(job, plan, cuts) }
+}
+
+// The cut's row in the table takes the floor to the roll just as the piece's shift does.
+spec fn gives_shift(cut: Cut, piece: Piece, pile: Pile, trim: Int) -> Bool {
+  table_rules.taken_from(cut, pile, trim, 0, 0)
+    == (across_roll(pile, 0, 0) + piece.shift.x, along_roll(pile, 0, 0) + piece.shift.y)
+}
+
+proof fn cuts_match(job: Job, plan: Plan, cuts: [Cut]) {
+  require rules.pattern_matches(job, plan.pieces), cuts.size == plan.pieces.size
+  require every i, piece in plan.pieces { gives_shift(cuts[i], piece, plan.pile, job.trim) }
+  claim table_rules.cuts_match(job, plan, cuts)
 }
 
 proof fn blanks_match_order(job: Job, plan: Plan, cuts: [Cut]) {
@@ -70,6 +88,7 @@ proof fn blank_fits(cut: Cut, piece: Piece, pile: Pile, trim: Int) {
   require rules.has_allowance(piece, pile, trim), rules.has_no_excess(piece, pile, trim)
   require is_bounds(cut.blank, piece.cut), is_bounds(cut.lies_on, piece.floor)
   claim table_rules.blank_fits(cut, piece, pile, trim)
+  claim gives_shift(cut, piece, pile, trim)
 
   // Each side of the blank is set by a corner of some part, on the floor and on the roll.
   prove every part in piece.floor {
