@@ -70,16 +70,17 @@ fn lay_out(job: Job, wanted: [Wanted], take alignments: List<Alignment>, max_joi
   ways = ways_to_join(job)
   var roll = Roll(job.roll_width, job.pattern_or_plain())
   var pieces = List<Placed>(), join_weight = 0, needed_limit = 0
-  for piece in wanted {
+  smallest = smallest_cuts(job, wanted)
+  for at, piece in wanted {
+    roll.forget_smaller_than(smallest[at].0, smallest[at].1)
     start = Trial { roll, alignment: alignments[piece.covering] }
-    var best = try_cutting(job, start, piece, :evenly, :soonest, 0)
+    var best = copy start
+    best.place(piece.floor, job.trim, :soonest)
     for joins in 1..=min(max_joins, piece.joins.size) {
       for (method, column) in ways {
-        trial = try_cutting(job, start, piece, method, column, joins)
-        if trial.cost(job) < best.cost(job) {
-          best = trial
-          needed_limit = max(needed_limit, joins)
-        }
+        best =
+          try_cutting(job, copy start, piece, method, column, joins, best.cost(job)) else continue
+        needed_limit = max(needed_limit, joins)
       }
     }
 
@@ -90,6 +91,23 @@ fn lay_out(job: Job, wanted: [Wanted], take alignments: List<Alignment>, max_joi
   }
 
   Layout { pieces, length: roll.length, join_weight, needed_limit }
+}
+
+// Returns, for each piece, the least width and length that any cut from there on can have.
+fn smallest_cuts(job: Job, wanted: [Wanted]) -> List<(Int, Int)> {
+  var sizes = List<(Int, Int)>(), width = Int.max_value(), length = Int.max_value()
+  for piece in reverse wanted {
+    bounds = piece.floor.bounds()
+    (width, length) = (min(width, bounds.width()), min(length, bounds.height()))
+    if not piece.joins.is_empty() {
+      for rect in piece.floor.rects { width = min(width, rect.width()) }
+      length = min(length, job.min_length)
+    }
+
+    sizes.push((width + 2 * job.trim, length + 2 * job.trim))
+  }
+
+  sizes.reversed()
 }
 
 // How to choose the lengths that make up a fill piece.
@@ -116,7 +134,8 @@ fn Trial.place(edit self, take floor: Region, trim: Int, column: Column) {
   @lengths.push(Placed { floor, shift })
 }
 
-// Cuts the piece with this many joins, or with fewer if there's no place for more.
+// Cuts the piece with this many joins, or with fewer if there's no place for more. Returns none as
+// soon as that can't cost less than `to_beat`.
 fn try_cutting(
   job: Job,
   take trial: Trial,
@@ -124,7 +143,8 @@ fn try_cutting(
   method: Method,
   column: Column,
   joins: Int,
-) -> Trial {
+  to_beat: (Int, Int),
+) -> Trial? {
   roll_end = trial.roll.length
   var rest = piece.floor
   for lengths_left in reverse 2..joins + 2 {
@@ -141,14 +161,16 @@ fn try_cutting(
     }
 
     join = fill.join_near(job, piece.joins, target, bounds.top + job.min_length, highest) else break
+    trial.join_weight += join.weight
+    if trial.cost(job) >= to_beat { return none }
+
     (above, below) = fill.split(rest, join)
     trial.place(above, job.trim, column)
-    trial.join_weight += join.weight
     rest = below
   }
 
   trial.place(rest, job.trim, column)
-  trial
+  if trial.cost(job) < to_beat { trial } else { none }
 }
 
 // Returns where to end the first of some lengths that will lie side by side, so that the next can

@@ -33,9 +33,22 @@ pub fn allowed_joins(job: Job, piece: Region) -> List<Join> {
 // Returns the best join in `lowest..=highest`. Each centimeter from the target counts as one of
 // roll. The joins are in order from top to bottom.
 pub fn join_near(job: Job, joins: [Join], target: Int, lowest: Int, highest: Int) -> Join? {
+  in_reach = between(joins, lowest, highest)
+
+  // No join can win if its distance alone costs more than one that's next to the target.
+  nearest =
+    try in_reach.get(min(in_reach.partition_point(join => join.y < target), in_reach.size - 1))
+  farthest = nearest.cost(job, target) / weight.cost(job.seam_cost, 1, 0)
+  between(in_reach, target - farthest, target + farthest).min_by(join => join.cost(job, target))
+}
+
+fn Join.cost(self, job: Job, target: Int) -> Int {
+  weight.cost(job.seam_cost, (@y - target).abs(), @weight)
+}
+
+fn between(joins: [Join], lowest: Int, highest: Int) -> [Join] {
   above = joins[..joins.partition_point(join => join.y <= highest)]
-  in_reach = above[above.partition_point(join => join.y < lowest)..]
-  in_reach.min_by(join => weight.cost(job.seam_cost, (join.y - target).abs(), join.weight))
+  above[above.partition_point(join => join.y < lowest)..]
 }
 
 // Returns the lengths above and below a join.

@@ -1,4 +1,4 @@
-import ./job { Area }
+import ./job { Area, SeamCost }
 
 fn joins_in(rects: [Rect], forbidden: [Rect] = []) -> List<Int> {
   areas = forbidden.map(rect => Area { kind: :forbid, name: "area", rect })
@@ -33,4 +33,17 @@ test "a join weighs more near a doorway, or if it leaves a sliver" {
   // It moves clear of the doorway, unless the fitter only cares for the length of the order.
   expect join_near(job, joins, 300, 0, 600)?.y == 340
   expect join_near(Job { ..job, seam_cost: 0 }, joins, 300, 0, 600)?.y == 300
+}
+
+test "the join that's chosen is the best of all those in reach" (
+  drawn: List<(u8, u8)>,
+  target: u8,
+  reach: (u8, u8),
+  seam_cost: SeamCost,
+) {
+  job = Job { floor: Region([]), areas: [], roll_width: 400, trim: 5, pile: none, seam_cost }
+  joins = drawn.sorted().map(((y, seam)) => Join { y, weight: seam })
+  in_reach = joins.filter(join => reach.0 <= join.y <= reach.1)
+  expect join_near(job, joins, target, reach.0, reach.1)
+    == in_reach.min_by(join => 100 * (join.y - target).abs() + seam_cost * join.weight)
 }

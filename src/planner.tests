@@ -69,6 +69,16 @@ test "a fill piece is cut to suit two short offcuts" {
   expect plan.length == 510 + 410 and plan.pieces.size == 4
 }
 
+test "an offcut is used even if it only just holds the shortest length" {
+  plan = plan_for([
+    "pile down",
+    "room a 0,0 390,0 390,200 300,200 300,270 390,270 390,500 0,500",
+    "room b 500,0 890,0 890,200 800,200 800,270 890,270 890,500 500,500",
+    "room fill 1000,0 1080,100",
+  ])
+  expect plan.length == 510 + 510 and plan.pieces.size == 4
+}
+
 test "the pile turns if that's the only way past a forbidden area" {
   lines = ["room a 0,0 700,700", "forbid bay 100,0 600,100"]
   expect plan_for(lines).pile is :left | :right

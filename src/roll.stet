@@ -22,10 +22,17 @@ pub fn Roll.cut_out(
   column: Column = :soonest,
 ) -> Point {
   bounds = shape.bounds()
-  places = @offcuts.filter_map(offcut => @first_place(offcut, bounds, alignment, column))
-  place = places.min_by(corner => (corner.y, corner.x))
-    else panic("every piece fits across the roll at its floor's phases")
+  var first: Point? = none
+  for offcut in @offcuts {
+    if first is some(best) and offcut.top > best.y { continue }
 
+    corner = @first_place(offcut, bounds, alignment, column) else continue
+    if first is some(best) and (best.y, best.x) < (corner.y, corner.x) { continue }
+
+    first = corner
+  }
+
+  place = first else panic("every piece fits across the roll at its floor's phases")
   shift = Point { x: place.x - bounds.left, y: place.y - bounds.top }
   for rect in shape.rects { @use_up(rect.moved(shift)) }
   shift
@@ -49,6 +56,11 @@ pub fn Roll.longest_offcut(
   longest
 }
 
+// Matching leaves a scrap beside nearly every cut, and those would slow the search.
+pub fn Roll.forget_smaller_than(edit self, width: Int, length: Int) {
+  @offcuts.retain(offcut => offcut.width() >= width and offcut.height() >= length)
+}
+
 // Returns where in an offcut to put the top left corner of these bounds.
 fn Roll.first_place(
   self,
@@ -69,12 +81,18 @@ fn Roll.first_place(
 }
 
 fn Roll.use_up(edit self, used: Rect) {
-  remains = @offcuts.filter(offcut => offcut.overlaps(used)).flat_map(offcut => offcut.around(used))
+  // What remains of an offcut touches the cut, and so does any other offcut that holds it.
+  var nearby = @offcuts.filter(offcut => offcut.touches(used))
+  remains = nearby.filter(offcut => offcut.overlaps(used)).flat_map(offcut => offcut.around(used))
+  nearby.retain(offcut => not offcut.overlaps(used))
   @offcuts.retain(offcut => not offcut.overlaps(used))
   for i, rest in remains {
-    is_within_another = @offcuts.any(other => other.contains(rest))
+    is_within_another = nearby.any(other => other.contains(rest))
       or remains[i + 1..].any(other => other.contains(rest))
-    if not is_within_another { @offcuts.push(rest) }
+    if is_within_another { continue }
+
+    nearby.push(rest)
+    @offcuts.push(rest)
   }
 
   @length = max(@length, used.bottom)
