@@ -434,6 +434,7 @@ test "the same goes for crowded rooms, with a wall that winds between them" (
   has_halls: (Bool, Bool),
   strip_width: StripWidth,
   turn: Pile,
+  repeats: Repeats,
 ) {
   var floor = Region([Rect(0, 0, 9, 9)]), forbidden = List<Rect>()
   for i, row in rows {
@@ -449,13 +450,16 @@ test "the same goes for crowded rooms, with a wall that winds between them" (
   if has_halls.0 { rooms.push(Rect(0, -2, 9, 0)) }
   if has_halls.1 { rooms.push(Rect(0, 9, 9, 11)) }
 
-  expect_planned_if_possible(Job {
+  job = Job {
     floor: Region(rooms.map(room => turn.to_floor(room))),
     areas: forbidden.map(rect => Area { kind: :forbid, name: "area", rect: turn.to_floor(rect) }),
     roll_width: strip_width + 2,
     trim: 1,
     pile: turn,
-  })
+  }
+
+  expect_planned_if_possible(job)
+  expect_planned_if_possible(Job { ..job, pattern: repeats.within(strip_width, 12) })
 }
 
 type HallPlace = Int where 1 <= it <= 20
@@ -483,13 +487,14 @@ test "the same goes for a hall with many pillars and walls" (
   strip_width: HallStrip,
   pile: Pile,
   seam_cost: SeamCost,
+  repeats: Repeats,
 ) {
   set_time_limit(120s)
   shift = Point { x: corner.0, y: corner.1 }
   var floor = Region([Rect(0, 0, 24, 24).moved(shift)])
   for obstacle in more_obstacles + obstacles { floor = floor.without(obstacle.rect().moved(shift)) }
 
-  expect_planned_if_possible(Job {
+  job = Job {
     floor,
     areas: forbidden
       .filter_map(area => area)
@@ -499,7 +504,10 @@ test "the same goes for a hall with many pillars and walls" (
     pile,
     seam_cost,
     min_length: 2,
-  })
+  }
+
+  expect_planned_if_possible(job)
+  expect_planned_if_possible(Job { ..job, pattern: repeats.within(strip_width, 12) })
 }
 
 test "a seam meets each of 30 pillars or walls, though no two are in line" {
@@ -649,6 +657,25 @@ test "the pattern may move sideways, so that a full strip covers a forbidden are
     "forbid rug 138,100 526,200",
   ])
   expect seam_list.seams_for(plan.pieces).map(seam => seam.line.left) == [137, 527]
+}
+
+test "a patterned job gets a plan if plain carpet does on the narrower roll" {
+  // The only way in is a seam between the desk and the chair, which a full strip has no need of.
+  crowded = """
+    trim 5
+    pile up
+    room top 0,0 700,200
+    room body 100,200 1100,900
+    room arm 0,220 50,220 50,800 100,800 100,900 0,900
+    forbid radiator -10,220 0,520
+    forbid sofa 1,50 340,100
+    forbid stool 200,100 340,225
+    forbid table 300,500 640,650
+    forbid desk 721,600 900,700
+    forbid chair 850,750 1099,800
+    """
+  roll = each("roll 361", "roll 400\npattern 40 64")
+  expect make_plan(job_file.parse("{roll}\n{crowded}")).length > 0
 }
 
 test "the pile is chosen by what it costs with the pattern" {
