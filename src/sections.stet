@@ -43,9 +43,7 @@ pub fn divide(job: Job) -> List<Sections> {
       lost = job.pattern_or_plain().across - 1
       if lost == 0 { fail blocked }
 
-      divide_until(job, floor, (left, right) => right - left <= job.strip_width() - lost) catch _ {
-        fail blocked
-      }
+      divide_for_width(job, floor, job.strip_width() - lost) catch _ { fail blocked }
     }
   })
 }
@@ -53,11 +51,7 @@ pub fn divide(job: Job) -> List<Sections> {
 // Divides the floor as for plain carpet. If no phase suits those sections, it's divided to suit
 // one, beginning with the phase that leaves the fewest gaps.
 fn divide_at_full_width(job: Job, floor: Region) -> Sections {
-  as_plain = divide_until(
-    job,
-    floor,
-    (left, right) => right - left <= job.strip_width(),
-  ) catch stuck {
+  as_plain = divide_for_width(job, floor, job.strip_width()) catch stuck {
     fail Blocked { names: stuck.names }
   }
 
@@ -75,6 +69,10 @@ fn divide_at_full_width(job: Job, floor: Region) -> Sections {
   }
 
   fail Blocked { names: in_the_way.keys() }
+}
+
+fn divide_for_width(job: Job, floor: Region, strip_width: Int) -> Sections {
+  divide_until(job, floor, (left, right) => right - left <= strip_width)
 }
 
 // Divides a connected floor until a strip can span from each allowed line to the next.

@@ -19,8 +19,9 @@ pub fn Estimate.charged_width(self, job: Job, phase: Int, left: Int, right: Int)
   match self {
     :alone => job.roll_width
     :side_by_side => {
-      spacing = if job.pattern is some(pattern) { width.round_up(pattern.across) } else { width }
-      job.roll_width / (1 + (job.roll_width - job.indent(phase, left) - width) / spacing)
+      pattern = job.pattern else return job.roll_width / (job.roll_width / width)
+      spare = job.roll_width - job.indent(phase, left) - width
+      job.roll_width / (1 + spare / width.round_up(pattern.across))
     }
     :no_waste => width
   }
@@ -121,7 +122,7 @@ fn Survey.positions(self, job: Job, phase: Int) -> List<Int> {
 type Route { score: Score, previous: Int }
 
 // A strip that may end at some line, the route that it extends, and what it adds to that.
-type Step { route: Int, width: Int, area: Int, weight: Int }
+type Step { route: Int, area: Int, weight: Int, unevenness: Int }
 
 // Returns the strips with the lowest estimated cost at each of the seam costs, or none if the
 // allowed lines are too far apart for this phase. Most of the work is in the steps, which they all
@@ -156,9 +157,9 @@ pub fn Survey.best_strips(
       from = positions[route]
       steps.push(Step {
         route,
-        width: to - from,
         area: @charged_area(job, phase, estimate, from, to),
         weight: line_weight + weight.between_lines(@floor, @left + from, @left + to),
+        unevenness: (to - from) * (to - from),
       })
     }
 
@@ -179,7 +180,7 @@ fn best_route(routes: [Route?], steps: [Step], seam_cost: SeamCost, roll_width: 
     score = so_far.score.plus(Score {
       cost: weight.cost(seam_cost, step.area, step.weight * roll_width),
       weight: step.weight,
-      unevenness: step.width * step.width,
+      unevenness: step.unevenness,
     })
 
     if best is some(other) and not score.is_better_than(other.score) { continue }
