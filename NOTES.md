@@ -44,11 +44,10 @@
   are avoided, and not forbidden.
 - With `seam-cost 0`, the two rules above only choose between plans that order the same length.
 - The order isn't rounded up to a shop's step, or to a whole repeat.
-- The pattern may lie anywhere on the floor. Floors that aren't connected, or that meet only at a
-  corner, needn't match each other.
-- A patterned job may be refused only if it would be in plain carpet, on a roll that's ACROSS − 1 cm
-  narrower.
-- `pattern 1 1` gives the same plan as plain carpet.
+- Floors that meet only at a corner aren't connected, so their patterns needn't match.
+- A pattern isn't centered, or lined up with a wall. It lies wherever the plan costs least.
+- A patterned floor is divided by cross seams only if whole seam lines won't do, wherever the pattern
+  lies.
 - An outline that crosses or touches itself is refused. To go round a pillar, use several rooms.
 - A doorway that meets no room, or a forbidden area that meets no floor, is refused as a likely slip.
 - A setting may be given only once. Names needn't be unique, and appear only in error messages.

@@ -1,8 +1,9 @@
 # Carpet Seam Planner
 
 `seams` plans how to carpet adjoining rooms from one roll. It keeps the pile in one direction, keeps
-seams out of doorways and other areas that you name, and finds narrow fill pieces in the offcuts. It
-prints a seam plan, a cutting diagram and the length to order.
+seams out of doorways and other areas that you name, and finds narrow fill pieces in the offcuts. If
+the carpet has a pattern, it matches that at every seam. It prints a seam plan, a cutting diagram and
+the length to order.
 
     stet release -o out/seams
     out/seams examples/flat.job
@@ -40,6 +41,7 @@ page, up to 100000 from 0,0 either way. A name is one word, and `#` begins a com
 | `seam-cost CM` | How much more roll you'd buy to save a meter of seam: 25 by default, up to 1000. With 0, only the order's length counts. |
 | `joins N` | The most cross joins in one fill piece: 2 by default, up to 10. |
 | `min-length CM` | The shortest length that a fill piece is joined from: 50 by default. |
+| `pattern ACROSS ALONG` | The pattern's repeat across the roll and along it, with `half-drop` after those if it has one. ACROSS is up to the roll's width less two allowances. ALONG is up to 1000, and even for a half drop. The carpet is plain by default. |
 
 Leave a gap between rooms where there's a wall. Rooms that touch or overlap are one open floor.
 
@@ -139,19 +141,58 @@ A piece that runs through a doorway lies on both sides of the wall. If that's th
 allowances, each side has only half of its thickness to trim. The report then lists those places
 under THIN WALLS, before the order.
 
+## Patterned carpet
+
+```
+# An L-shaped lounge, in carpet with a pattern.
+roll 400
+trim 5
+pile down
+pattern 39 64
+
+room lounge 0,0 780,0 780,300 390,300 390,500 0,500
+```
+
+The report for that job ends like this. B begins 2 cm after A ends, at eight repeats along the roll.
+
+```
+Piece  Cut        Across  Along    Lies from
+A      400 x 510  0-400   0-510    0,0 to 390,500
+B      400 x 310  0-400   512-822  390,0 to 780,300
+
+ORDER
+Order 822 cm of the 400 cm roll.
+That's 32.88 m² of carpet for 31.20 m² of floor, with 5 cm to trim round each piece.
+The pattern repeats every 39 cm across and 64 cm along, and matches at every seam.
+```
+
+Each piece is still cut with just its allowance. It matches because of where it's taken from the
+roll, so cut it exactly where the table says, both across and along. A stretch between two pieces may
+go unused, but never a whole repeat. **Nothing is allowed for carpet that has stretched:** the plan
+takes every repeat to be just the size that you gave.
+
+The repeat turns with the pile. With `half-drop`, each column of the pattern is half a repeat further
+along than its neighbor. The pattern may lie anywhere on the floor, so it doesn't matter where in a
+repeat the shop cuts. Floors that aren't connected needn't match each other.
+
+Matching can cost a strip up to ACROSS − 1 cm of its width, so a pattern may need more seams. A job is
+refused only if it would be in plain carpet, on a roll that's narrower by that much.
+
 ## How it plans
 
 For each pile direction, dynamic programming chooses seam lines across the floor, to the centimeter.
 It does so for three estimates of how well the offcuts will be used. Each set of pieces is then laid
 out on the roll, where a fill piece (one that's no wider than half the roll) may be joined from
-shorter lengths.
+shorter lengths. With a pattern, the lines are chosen for each centimeter that it could move sideways
+on a connected floor, and each estimate keeps its best.
 
 All that is done at seam costs of 0, 10, 25, 100 and 1000, whatever yours is. So every setting chooses
 among the same plans, and the one whose roll and seams cost least at yours wins. A seam counts as
 longer if it's near a doorway or leaves a sliver. It's a good plan, and not always the best possible.
 
-A house takes under a second, even on one core. 400 rooms take about 20 seconds on four cores, or 35
-on one.
+A house of 20 rooms takes under a second, even on one core, with a pattern or without. With
+`joins 10`, it can take up to three. 400 rooms take about 12 seconds on four cores, or 14 on one, and
+up to three times that with a very wide repeat.
 
 Carpet can't be dropped over a pillar, or over a wall that has a doorway at each end. So a seam
 leads to each of those, even where the roll is wide enough to do without.
@@ -172,14 +213,18 @@ a plan that passes is proved to keep these rules for every square centimeter (sr
   corner count as one.
 - Every piece lies within the ordered carpet, and no two share any of it. No two reach into each
   other's rectangles.
-- Some piece uses each centimeter of the order's length, from the first to the last. A different
-  plan might still need less.
+- The order begins with one piece and ends with one. Between them, no centimeter of a plain roll's
+  length goes unused, and no whole repeat of a patterned one's. A different plan might still need less.
+- Wherever two pieces meet, the pattern runs on as if the carpet were uncut.
 
 **Proved of the tables' contents, for every plan that passes** (src/table_rules.stet). These proofs
 stop at the values in each row, before they're turned into text.
 
 - Each rectangle to cut is just its "Lies from" rectangle, turned for the pile, with the allowance
-  all round. It lies within the order, and one of them ends exactly where the order does.
+  all round. It lies within the order. One begins exactly where the order does, and one ends where it
+  does.
+- If each rectangle is cut where its row says, and laid where its row says, the pattern matches along
+  every seam.
 - Once spare carpet has gone to others as the notes say, each piece still has its whole allowance,
   and no carpet is in two pieces. The cutting diagram is drawn from just those shapes.
 - A seam is listed wherever two pieces meet. Each listed seam is straight, has its true length, and
@@ -197,15 +242,19 @@ stop at the values in each row, before they're turned into text.
 
 **Only tested.**
 
-- Reading the job's lines, and turning an outline into rectangles.
+- Reading the job's lines, including its pattern, and turning an outline into rectangles.
 - The report's text: its numbers, labels, notes, arrow, square meters and drawings, and that no
   stretch of seam is listed twice. Tests lay the carpet from the printed text alone
   (src/fitter.tests), for tiny odd floors and for houses of a real size that start as a job's text.
 - That the report lists just the thin walls at which a piece has less than its allowance.
 - That a plan is found, and passes the check, whenever straight cuts across the floor allow one.
-  That's tested exactly on tiny floors, some with many pillars. A house with no pillars may be
-  refused only if its areas block a whole strip's width.
+  That's tested exactly on tiny floors, some with many pillars. A plain house with no pillars may be
+  refused only if its areas block a whole strip's width. One crowded floor is known that's refused on
+  a 400 cm roll, though it gets a plan on a narrower one (src/planner.tests).
+- That a patterned job is refused only if plain carpet would be on the narrower roll, and that
+  `pattern 1 1` only adds its line.
 - That `seam-cost` never decides whether a job is refused.
 - That each piece's floor is connected.
-- That the seam lines are the cheapest for each estimate, and that offcuts are found and used.
+- That the seam lines in plain carpet are the cheapest for each estimate, and that offcuts are found
+  and used.
 - Keeping seams at a distance from doorways, avoiding slivers, and the limits on cross joins.

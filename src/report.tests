@@ -103,3 +103,9 @@ const flat_job: [u8] = embed "../examples/flat.job"
 test "the README's example is what's really printed" {
   expect readme.contains(flat_job) and readme.contains(report_for(flat_job.utf8_lossy()))
 }
+
+test "so is its patterned example" {
+  (_, some(ending)) =
+    report_for(patterned_job.utf8_lossy()).cut_text("\nPiece ") else panic("no cuts")
+  expect readme.contains(patterned_job) and readme.contains(ending)
+}
