@@ -45,7 +45,7 @@
 - With `seam-cost 0`, the two rules above only choose between plans that order the same length.
 - The order isn't rounded up to a shop's step, or to a whole repeat.
 - Floors that meet only at a corner aren't connected, so their patterns needn't match.
-- A pattern isn't centered, or lined up with a wall. It lies wherever the plan costs least.
+- A pattern isn't centered, or lined up with a wall. It lies wherever suits the cuts.
 - A patterned floor is divided by cross seams only if whole seam lines won't do, wherever the pattern
   lies.
 - An outline that crosses or touches itself is refused. To go round a pillar, use several rooms.

@@ -100,6 +100,7 @@ proof fn blank_fits(cut: Cut, piece: Piece, pile: Pile, trim: Int) {
     lands_near(cut.lies_on, piece, pile, trim, part.left, part.top)
       and lands_near(cut.lies_on, piece, pile, trim, part.right - 1, part.bottom - 1)
   } by {
+    // The same reason holds for both corners.
     carpet_lands_near(cut, piece, pile, trim, part.left, part.top)
     carpet_lands_near(cut, piece, pile, trim, part.right - 1, part.bottom - 1)
   }
