@@ -1,5 +1,13 @@
 # Notes
 
+## Open question
+
+With `precut`, what should the shop do where a wide piece ends beside a piece that runs on? The ticket
+asks for a cut there, but that would cut the other piece in two, against rules 2, 5 and 7. In
+examples/flat.job, B ends at 1120, and C runs from 850 to 1290. For now that cut is left out, so the
+lengths are 560 and 730 cm. A cut at the next place that's clear of every piece would sometimes give
+shorter lengths, but the ticket doesn't ask for one there.
+
 ## Rules that must always hold
 
 1. No bit of my floor is left bare, and none gets two pieces. No piece is for anywhere else.
@@ -21,6 +29,9 @@
     at my setting.
 12. If I cut each piece where the table says, and lay it where the plan says, the pattern matches
     along every seam.
+13. With `precut`, the lengths add up to my order, to the centimeter, and none is 0.
+14. `precut` adds its line, and changes nothing else in the report.
+15. No cut that I ask of the shop goes through a piece, or through its allowance.
 
 ## Other rules
 
@@ -44,6 +55,8 @@
   are avoided, and not forbidden.
 - With `seam-cost 0`, the two rules above only choose between plans that order the same length.
 - The order isn't rounded up to a shop's step, or to a whole repeat.
+- With `precut`, the shop cuts where each wide piece ends, unless that's the end of the order or is
+  strictly inside another piece's Along. No other cut takes its place, and a length has no limit.
 - Floors that meet only at a corner aren't connected, so their patterns needn't match.
 - A pattern isn't centered, or lined up with a wall. It lies wherever suits the cuts.
 - A patterned floor is divided by cross seams only if whole seam lines won't do, wherever the pattern
