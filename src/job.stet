@@ -37,6 +37,7 @@ pub data Job {
   joins: Joins = default_joins,             // the most cross joins in one fill piece
   min_length: Length = default_min_length,  // the least floor that each of its lengths covers
   pattern: Pattern? = none,
+  is_precut: Bool = false,  // the shop cuts the order into lengths
 } where 2 * trim + (pattern?.across else 1) <= roll_width
 
 // Returns the most floor that one strip can cover from side to side.

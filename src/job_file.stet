@@ -24,6 +24,7 @@ type Draft {
   joins: Int = job.default_joins,
   min_length: Int = job.default_min_length,
   pattern: (Int, Pattern)? = none,  // with the number of its line
+  is_precut: Bool = false,
 }
 
 pub fn parse(text: Str) -> Job {
@@ -62,6 +63,8 @@ fn Draft.read_setting(edit self, line: Int, keyword: Str, values: [Str]) {
     "joins" => @joins = read_number(keyword, values, 0, job.max_joins)
     "min-length" => @min_length = read_number(keyword, values, 1, max_coordinate)
     "pattern" => @pattern = (line, read_pattern(values))
+    "precut" if values.is_empty() => @is_precut = true
+    "precut" => fail InvalidLine { message: "precut takes nothing after it" }
     else => fail InvalidLine { message: "unknown keyword '{keyword}'" }
   }
 }
@@ -116,6 +119,7 @@ fn Draft.finish(self) -> Job {
     joins: @joins,
     min_length: @min_length,
     pattern: @pattern.map(((_, pattern)) => pattern),
+    is_precut: @is_precut,
   }
 }
 

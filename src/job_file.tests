@@ -145,3 +145,16 @@ test "says what's wrong with a pattern" {
     message: "pattern is given twice",
   }
 }
+
+test "reads precut, anywhere in the job" {
+  job = "roll 400\ntrim 5\nroom a 0,0 1,1"
+  expect not parse(job).is_precut
+  expect parse(each("precut\n{job}", "{job}\nprecut", "{job}\n precut# for the stairs"))
+    == Job { ..parse(job), is_precut: true }
+}
+
+test "says what's wrong with precut" {
+  expect problem_with(each("precut 500", "precut no", "precut precut"))
+    == "precut takes nothing after it"
+  expect parse("precut\nprecut") fails InvalidJob { line: 2, message: "precut is given twice" }
+}

@@ -51,6 +51,15 @@ test "so does a pattern that can't be right" with scenarios {
   })
 }
 
+test "so does precut with a value, or given twice" with scenarios {
+  with_tool(() => {
+    expect run_command("", input: "roll 400\ntrim 5\nprecut 500\nroom box 0,0 300,200\n")
+      == CommandResult { exit_code: 2, stderr: "seams: line 3: precut takes nothing after it\n" }
+    expect run_command("", input: "precut\nroll 400\ntrim 5\nprecut\nroom box 0,0 300,200\n")
+      == CommandResult { exit_code: 2, stderr: "seams: line 4: precut is given twice\n" }
+  })
+}
+
 test "a job with no plan exits with 1, and prints no order" with scenarios {
   with_tool(() => {
     job = "roll 400\ntrim 5\nroom a 0,0 700,700\nforbid rug 100,100 500,500"

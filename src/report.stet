@@ -5,6 +5,7 @@ import ./drawing { Picture, Shape }
 import ./job { Job }
 import ./pattern { Pattern }
 import ./plan { Plan }
+import ./precut
 import ./rect { Rect }
 import ./rules
 import ./seam_list { Seam }
@@ -16,9 +17,10 @@ pub fn write(job: Job, plan: Plan) -> Text {
 
   seams = seam_list.seams_for(plan.pieces)
   walls = thin_walls.walls_for(plan.pieces, job.trim)
-  var parts: List<Text> = [seam_plan(job, plan, seams), cutting_diagram(job, plan)]
+  cuts = cut_list.cuts_for(plan)
+  var parts: List<Text> = [seam_plan(job, plan, seams), cutting_diagram(job, plan, cuts)]
   if not walls.is_empty() { parts.push(wall_warning(job, walls)) }
-  parts.push(order(job, plan, walls))
+  parts.push(order(job, plan, cuts, walls))
   parts.join("\n") + if job.pattern is some(pattern) { pattern_line(pattern) } else { "" }
 }
 
@@ -56,8 +58,7 @@ fn seam_table(seams: [Seam]) -> Text {
   unicode.format_table(rows, [:left, :left, :right])
 }
 
-fn cutting_diagram(job: Job, plan: Plan) -> Text {
-  cuts = cut_list.cuts_for(plan)
+fn cutting_diagram(job: Job, plan: Plan, cuts: [Cut]) -> Text {
   var shapes: List<Shape> = [Shape { label: "", rects: [Rect(0, 0, job.roll_width, plan.length)] }]
   for index in 0..cuts.size {
     shapes.push(Shape { label: label(index), rects: cut_list.taken_for(cuts, index).rects })
@@ -112,15 +113,24 @@ fn wall_warning(job: Job, walls: [ThinWall]) -> Text {
 
 fn corners(rect: Rect) -> Text { "{rect.left},{rect.top} to {rect.right},{rect.bottom}" }
 
-fn order(job: Job, plan: Plan, walls: [ThinWall]) -> Text {
+fn order(job: Job, plan: Plan, cuts: [Cut], walls: [ThinWall]) -> Text {
   ordered = job.roll_width * plan.length
   exception = if walls.is_empty() { "" } else { ", except at the thin walls" }
+  shop_line = if job.is_precut { precut_line(job, plan, cuts) } else { "" }
   """
     ORDER
     Order {plan.length} cm of the {job.roll_width} cm roll.
-    That's {square_meters(ordered)} of carpet for {square_meters(job.floor.area())} of floor, with {job.trim} cm to trim round each piece{exception}.
+    {shop_line}That's {square_meters(ordered)} of carpet for {square_meters(job.floor.area())} of floor, with {job.trim} cm to trim round each piece{exception}.
 
     """
+}
+
+fn precut_line(job: Job, plan: Plan, cuts: [Cut]) -> Text {
+  lengths = precut.lengths_for(cuts.map(cut => cut.blank), job.roll_width, plan.length)
+  if lengths.size == 1 { return "Have the shop send it in one length.\n" }
+
+  listed = lengths.map(length => "{length}").join(", ")
+  "Have the shop cut it into {lengths.size} lengths: {listed} cm.\n"
 }
 
 fn pattern_line(pattern: Pattern) -> Text {
