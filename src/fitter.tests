@@ -15,6 +15,7 @@ pub data Site {
   roll_width: Int,
   trim: Int,
   pattern: Pattern? = none,
+  is_precut: Bool = false,
 }
 
 // `owner` is the label of the piece that covers it.
@@ -28,6 +29,8 @@ pub fn expect_can_be_fitted(site: Site, report: Str) {
   expect_short_trim_is_listed(site, printed, tiles)
   expect printed.pattern == site.pattern
   if site.pattern is some(pattern) { expect_seams_match(pattern, printed) }
+  expect (printed.shop_lengths is not none) == site.is_precut
+  if printed.shop_lengths is some(lengths) { expect_lengths_hold_the_pieces(lengths, printed) }
 
   var needed = List<Rect>()
   for cut in printed.cuts { needed.append(carpet_needed(site, printed, cut, tiles)) }
@@ -248,6 +251,28 @@ fn expect_seams_match(pattern: Pattern, printed: Printout) {
 
     expect look_alike(pattern, edges[0], edges[1])
   }
+}
+
+// Each blank comes whole from one of the shop's lengths. The shop has cut only where a wide piece
+// ends, and wherever one does that has nothing running on beside it.
+fn expect_lengths_hold_the_pieces(lengths: [Int], printed: Printout) {
+  var delivered = List<Rect>(), reached = 0
+  for length in lengths {
+    expect length > 0
+    delivered.push(Rect(0, reached, printed.roll_width, reached + length))
+    reached += length
+  }
+
+  expect reached == printed.length
+  for cut in printed.cuts { expect delivered.any(length => is_within(cut.blank, length)) }
+
+  var ends = Set.of([printed.length])
+  for wide in printed.cuts.filter(cut => cut.size.0 > printed.roll_width / 2) {
+    end = wide.blank.bottom
+    if printed.cuts.all(cut => cut.blank.bottom <= end or cut.blank.top >= end) { ends.add(end) }
+  }
+
+  expect Set.of(delivered.map(length => length.bottom)) == ends
 }
 
 // The drawing's rulers put the label inside these bounds.

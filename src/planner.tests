@@ -397,17 +397,17 @@ fn expect_planned_if_possible(job: Job) {
 
   text = report.write(job, plan)
   expect text.contains("Order {plan.length} cm") and text.contains("The pile runs {plan.pile} ")
+  expect_can_be_fitted(site_of(job), text)
+}
 
-  areas = job.areas.map(area => area.rect)
-  site = Site {
+fn site_of(job: Job) -> Site {
+  Site {
     floor: job.floor.rects,
-    areas,
+    areas: job.areas.map(area => area.rect),
     roll_width: job.roll_width,
     trim: job.trim,
     pattern: job.pattern,
   }
-
-  expect_can_be_fitted(site, text)
 }
 
 test "every plan can be laid, and a job is refused only if straight cuts can't do it" (
@@ -711,4 +711,29 @@ test "a pattern of 1 by 1 only adds its line" (small: SmallJob) {
   line = "The pattern repeats every 1 cm across and 1 cm along, and matches at every seam.\n"
   expect report_or_refusal(Job { ..small.job(), pattern: Pattern { across: 1, along: 1 } })
     == report_or_refusal(small.job()).map(text => text + line)
+}
+
+// Returns the report with precut, which has to be the one without it, and one more line.
+fn precut_report(job: Job) -> Text? {
+  precut = report_or_refusal(Job { ..job, is_precut: true })
+  others = precut.map(text => text.lines().filter(line => not line.starts_with("Have the shop ")))
+  expect others.map(lines => lines.join("\n") + "\n") == report_or_refusal(job)
+  precut
+}
+
+test "precut only adds its line, whose lengths hold every piece whole" (
+  small: SmallJob,
+  repeats: Repeats?,
+) {
+  job = if repeats is some(given) { small.patterned(given) } else { small.job() }
+  text = precut_report(job) else return
+  expect_can_be_fitted(Site { ..site_of(job), is_precut: true }, text)
+}
+
+test "the same goes for precut in a house" (house: House, repeats: Repeats?) {
+  set_time_limit(120s)
+  (job_text, site) = house.describe()
+  pattern = repeats.map(given => given.within(house.roll_width - 2 * house.trim, 1000))
+  text = precut_report(Job { ..job_file.parse(job_text), pattern }) else return
+  expect_can_be_fitted(Site { ..site, pattern, is_precut: true }, text)
 }

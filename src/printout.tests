@@ -29,6 +29,7 @@ pub data Printout {
   cuts: List<CutRow>,
   thin_walls: List<WallRow>,
   length: Int,
+  shop_lengths: List<Int>?,
   roll_width: Int,
   trim: Int,
   promises_trim_everywhere: Bool,
@@ -47,8 +48,10 @@ pub fn read(report: Str) -> Printout {
     heading.lines()[1].words().list() else panic("the pile isn't given")
   ["Order", length, "cm", "of", "the", width, "cm", "roll."] =
     order.lines()[0].words().list() else panic("the order isn't given")
+  shop_lengths = read_shop_lengths(order.lines()[1], number(length))
+  last_lines = order.lines()[if shop_lengths is none { 1 } else { 2 }..]
   [_, carpet, "m²", "of", "carpet", "for", floor, "m²", "of", "floor,", "with", trim, ..] =
-    order.lines()[1].words().list() else panic("the areas aren't given")
+    last_lines[0].words().list() else panic("the areas aren't given")
 
   Printout {
     pile: "{way} {arrow}",
@@ -58,13 +61,24 @@ pub fn read(report: Str) -> Printout {
     cuts: read_cuts(cut_table.lines()[1..]),
     thin_walls: if wall_part is some(part) { read_walls(part) } else { [] },
     length: number(length),
+    shop_lengths,
     roll_width: number(width),
     trim: number(trim),
     promises_trim_everywhere: order.contains("round each piece.\n"),
     carpet_area: square_cm(carpet),
     floor_area: square_cm(floor),
-    pattern: read_pattern(order.lines()[2..]),
+    pattern: read_pattern(last_lines[1..]),
   }
+}
+
+fn read_shop_lengths(line: Str, order: Int) -> List<Int>? {
+  if line == "Have the shop send it in one length." { return [order] }
+
+  rest = try line.strip_prefix("Have the shop cut it into ")
+  (count, some(listed)) = rest.cut_text(" lengths: ") else panic("no lengths: {line}")
+  lengths = listed.trim_suffix(" cm.").split_text(", ").map(word => number(word))
+  expect lengths.size == number(count) and lengths.size > 1
+  lengths
 }
 
 fn read_pattern(last_lines: [Str]) -> Pattern? {

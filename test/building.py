@@ -95,5 +95,19 @@ def check_half_drop(across, along, report, pile, cuts):
         reached = max(reached, bottom)
 
 
-check_plan("", most_carpet=1.25)
+def check_precut(report, cuts, report_without):
+    line = re.search(r"^Have the shop cut it into (\d+) lengths: (.*) cm\.\n", report, re.MULTILINE)
+    assert report.replace(line[0], "") == report_without
+
+    ends = list(itertools.accumulate(int(length) for length in line[2].split(", ")))
+    spans = [cut[5:7] for cut in cuts]
+    wide_ends = {cut[6] for cut in cuts if cut[1] > ROLL / 2}
+    clear = {end for end in wide_ends if not any(top < end < bottom for top, bottom in spans)}
+    assert ends == sorted(clear | {max(bottom for _, bottom in spans)}), ends
+    assert len(ends) == int(line[1])
+
+
+plain_report, _, _ = check_plan("", most_carpet=1.25)
+precut_report, _, precut_cuts = check_plan("precut\n", most_carpet=1.25)
+check_precut(precut_report, precut_cuts, plain_report)
 check_half_drop(40, 64, *check_plan("pattern 40 64 half-drop\n", most_carpet=1.4))
