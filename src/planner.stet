@@ -49,6 +49,13 @@ pub proof fn no_other_seam_cost_does_better(job: Job, other: SeamCost) {
   }
 }
 
+pub proof fn precut_keeps_the_plan(job: Job) {
+  claim if make_plan(job) returns mine
+      and make_plan(Job { ..job, is_precut: not job.is_precut }) returns theirs {
+    theirs == mine
+  }
+}
+
 // In hundredths of a centimeter of roll.
 spec fn price(candidate: Candidate, seam_cost: Int) -> Int {
   100 * candidate.plan.length + seam_cost * candidate.weight
@@ -57,8 +64,8 @@ spec fn price(candidate: Candidate, seam_cost: Int) -> Int {
 fn best_candidate(job: Job) -> Candidate {
   claim if succeeds and job.pile is some(wanted) { result.plan.pile == wanted }
 
-  // The search isn't told the job's seam cost, so what it finds can't depend on that.
-  cheapest(job, all_candidates(Job { ..job, seam_cost: 0 }))
+  // The search isn't told the job's seam cost or precut, so what it finds can't depend on those.
+  cheapest(job, all_candidates(Job { ..job, seam_cost: 0, is_precut: false }))
 }
 
 // A tie goes to the lighter seams, and then to the search that was nearest the job's seam cost.
