@@ -42,6 +42,7 @@ page, up to 100000 from 0,0 either way. A name is one word, and `#` begins a com
 | `joins N` | The most cross joins in one fill piece: 2 by default, up to 10. |
 | `min-length CM` | The shortest length that a fill piece is joined from: 50 by default. |
 | `pattern ACROSS ALONG` | The pattern's repeat across the roll and along it, with `half-drop` after those if it has one. ACROSS is up to the roll's width less two allowances. ALONG is up to 1000, and even for a half drop. The carpet is plain by default. |
+| `precut` | Has the shop cut the order into lengths that are easier to carry. It takes nothing after it. |
 
 Leave a gap between rooms where there's a wall. Rooms that touch or overlap are one open floor.
 
@@ -178,6 +179,30 @@ repeat the shop cuts. Floors that aren't connected needn't match each other.
 Matching can cost a strip up to ACROSS − 1 cm of its width, so a pattern may need more seams. A job is
 refused only if it would be in plain carpet, on a roll that's narrower by that much.
 
+## Lengths to carry
+
+With `precut`, the report gets one more line, and nothing else in it changes. For the flat above:
+
+```
+ORDER
+Order 1290 cm of the 400 cm roll.
+Have the shop cut it into 2 lengths: 560, 730 cm.
+```
+
+The shop cuts straight across the roll where each wide piece ends, at the second number of its Along.
+A piece is wide if the first number of its Cut is more than half the roll's width. **A cut is left out
+if it would go through another piece.** So there's none at 1120, where B ends, since C runs from 850
+to 1290. Nothing limits a length, so check that you can carry the longest. If there are no cuts to
+make, the line is:
+
+```
+Have the shop send it in one length.
+```
+
+The lengths are in the order in which they come off the roll. With a pattern, an unused stretch just
+after a cut is part of the next length. The cutting table still measures Along from the start of the
+whole order.
+
 ## How it plans
 
 For each pile direction, dynamic programming chooses seam lines across the floor, to the centimeter.
@@ -236,13 +261,17 @@ stop at the values in each row, before they're turned into text.
   none is shorter than 0's.
 - Nor does either plan cost more than the other, when both are counted at its own setting. That goes
   by the planner's count of each plan's seams, and that the count is right is only tested.
+- The lengths for `precut` add up to the order, and none is 0. No cut between them goes through a
+  rectangle to cut. There's a cut just where a wide piece ends before the order does, and no piece
+  runs on. That they're worked out from the table's rectangles, and printed right, is only tested.
+- Two plans for jobs that differ only in `precut` are the same.
 - If the job names a pile direction, the plan has that direction.
 - Once each line of the job is read and each room is a set of rectangles, the floor that's checked
   is just those and the doorways, and no doorway or forbidden area is dropped.
 
 **Only tested.**
 
-- Reading the job's lines, including its pattern, and turning an outline into rectangles.
+- Reading the job's lines, including its pattern and `precut`, and turning an outline into rectangles.
 - The report's text: its numbers, labels, notes, arrow, square meters and drawings, and that no
   stretch of seam is listed twice. Tests lay the carpet from the printed text alone
   (src/fitter.tests), for tiny odd floors and for houses of a real size that start as a job's text.
@@ -253,6 +282,7 @@ stop at the values in each row, before they're turned into text.
   a 400 cm roll, though it gets a plan on a narrower one (src/planner.tests).
 - That a patterned job is refused only if plain carpet would be on the narrower roll, and that
   `pattern 1 1` only adds its line.
+- That `precut` only adds its line to the report's text, and never decides whether a job is refused.
 - That `seam-cost` never decides whether a job is refused.
 - That each piece's floor is connected.
 - That the seam lines in plain carpet are the cheapest for each estimate, and that offcuts are found

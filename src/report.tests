@@ -254,3 +254,9 @@ test "the shop isn't asked to cut through a piece that runs on beside a wide one
   expect report_for("precut\n{flat_job.utf8_lossy()}")
     .contains("\nHave the shop cut it into 2 lengths: 560, 730 cm.\n")
 }
+
+test "the README's lengths for the flat are what's really printed" {
+  (_, some(ending)) =
+    report_for("precut\n{flat_job.utf8_lossy()}").cut_text("\nORDER\n") else panic("no order")
+  expect readme.contains("\nORDER\n{ending.lines()[..2].join("\n")}\n```")
+}
