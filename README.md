@@ -224,67 +224,74 @@ leads to each of those, even where the roll is wide enough to do without.
 
 ## What's proved, and what isn't
 
+The proofs begin once the job has been read, and end before the report is turned into text. Reading
+and printing are only tested, and so is finding a plan at all.
+
 **Checked on every run, by a check that's proved.** No plan is printed unless it passes a check, and
 a plan that passes is proved to keep these rules for every square centimeter (src/rules.stet):
 
 - No bit of the floor is left bare, and none gets two pieces. Every piece covers some floor, and
   once it's trimmed it covers nothing else.
-- Each piece has carpet everywhere within the trimming allowance of the floor that it covers, and
-  none beyond that. Where one piece lies on both sides of a wall that's thinner than two allowances,
-  the sides share it.
-- That holds with every piece laid in the plan's one pile direction, and none mirrored.
+- Each piece is shaped like the floor that it covers, with just the trimming allowance all round.
+  Where two of its own edges or corners are less than two allowances apart, as at a thin wall, they
+  share the carpet between them. So there's less to trim there.
+- Every piece is laid in the plan's one pile direction, and none is mirrored.
 - No seam between two pieces touches a doorway or a forbidden area.
-- No piece goes all the way round a pillar or a wall, however many there are. Two that touch at a
-  corner count as one.
-- Every piece lies within the ordered carpet, and no two share any of it. No two reach into each
-  other's rectangles.
-- The order begins with one piece and ends with one. Between them, no centimeter of a plain roll's
-  length goes unused, and no whole repeat of a patterned one's. A different plan might still need less.
+- No piece goes all the way round a pillar or a free-standing wall, however many there are. A pillar
+  that touches a wall or another pillar, even at a corner, counts as part of that.
+- Every piece lies within the ordered carpet, and no two share any of it. Where the rectangles to
+  cut for two pieces overlap, at least one of them needs none of the overlap.
+- You buy no carpet before the first piece or after the last. Between them, no centimeter of a plain
+  roll's length goes unused, and no whole repeat of a patterned one's. A different plan might still
+  need less.
 - Wherever two pieces meet, the pattern runs on as if the carpet were uncut.
 
-**Proved of the tables' contents, for every plan that passes** (src/table_rules.stet). These proofs
-stop at the values in each row, before they're turned into text.
+**Proved of the tables of cuts and seams, for every plan that passes** (src/table_rules.stet).
 
 - Each rectangle to cut is just its "Lies from" rectangle, turned for the pile, with the allowance
   all round. It lies within the order. One begins exactly where the order does, and one ends where it
   does.
 - If each rectangle is cut where its row says, and laid where its row says, the pattern matches along
   every seam.
-- Once spare carpet has gone to others as the notes say, each piece still has its whole allowance,
-  and no carpet is in two pieces. The cutting diagram is drawn from just those shapes.
+- If you pass on spare carpet as the lines under the table say, no piece loses any of its allowance,
+  and no carpet is in two pieces.
 - A seam is listed wherever two pieces meet. Each listed seam is straight, has its true length, and
-  runs all the way between the two pieces that it names.
+  has the two pieces that it names on its two sides, from end to end.
 
 **Also proved.**
 
-- Of two plans for jobs that differ only in `seam-cost`, the lower setting's order is no longer. So
-  none is shorter than 0's.
-- Nor does either plan cost more than the other, when both are counted at its own setting. That goes
-  by the planner's count of each plan's seams, and that the count is right is only tested.
-- The lengths for `precut` add up to the order, and none is 0. No cut between them goes through a
-  rectangle to cut. There's a cut just where a wide piece ends before the order does, and no piece
-  runs on. That they're worked out from the table's rectangles, and printed right, is only tested.
-- Two plans for jobs that differ only in `precut` are the same.
+- Lowering `seam-cost` never lengthens the order, if both settings give a plan.
+- No other `seam-cost` gives a plan that costs less than yours, with its roll and seams counted at
+  your setting. That uses the planner's own count of the seams, in which one near a doorway or beside
+  a sliver counts as longer. That the count is right is only tested.
+- The lengths for `precut` add up to the order, and none is 0. The shop never cuts through a piece's
+  rectangle. It cuts at the end of every wide piece where it can do so without that, except at the end
+  of the order, and nowhere else. That the report gives this step the right rectangles, roll width
+  and order is only tested.
+- `precut` doesn't change the plan.
 - If the job names a pile direction, the plan has that direction.
-- Once each line of the job is read and each room is a set of rectangles, the floor that's checked
-  is just those and the doorways, and no doorway or forbidden area is dropped.
+- The floor that's checked is just the rooms and doorways that were read, and no doorway or forbidden
+  area is dropped.
 
 **Only tested.**
 
-- Reading the job's lines, including its pattern and `precut`, and turning an outline into rectangles.
-- The report's text: its numbers, labels, notes, arrow, square meters and drawings, and that no
-  stretch of seam is listed twice. Tests lay the carpet from the printed text alone
-  (src/fitter.tests), for tiny odd floors and for houses of a real size that start as a job's text.
-- That the report lists just the thin walls at which a piece has less than its allowance.
-- That a plan is found, and passes the check, whenever straight cuts across the floor allow one.
-  That's tested exactly on tiny floors, some with many pillars. A plain house with no pillars may be
-  refused only if its areas block a whole strip's width. One crowded floor is known that's refused on
-  a 400 cm roll, though it gets a plan on a narrower one (src/planner.tests).
-- That a patterned job is refused only if plain carpet would be on the narrower roll, and that
-  `pattern 1 1` only adds its line.
-- That `precut` only adds its line to the report's text, and never decides whether a job is refused.
-- That `seam-cost` never decides whether a job is refused.
+- Reading the job: its lines, turning an outline into rectangles, and handing each setting to the
+  planner, including the roll's width, the trim, the pile and the pattern.
+- The report's text: its numbers, labels, lines about spare carpet, arrow, square meters and both
+  drawings, and that no stretch of seam is listed twice. Tests lay the carpet from the printed text
+  alone (src/fitter.tests), for tiny odd floors and for houses of a real size.
+- That THIN WALLS lists just the walls at which a piece has less than its allowance. It doesn't list
+  a place where only two corners come close.
+- Finding a plan. Tests check that a tiny floor gets one whenever straight cuts allow it, and that a
+  plain house with no pillars is refused only if its areas block a whole strip's width. But **a
+  refusal doesn't prove that there's no plan.** One crowded floor is refused on a 400 cm roll, though
+  it gets a plan on a narrower one (REVIEWS.md).
+- That a patterned job is refused only if plain carpet would be on a roll that's ACROSS − 1 cm
+  narrower, and that `pattern 1 1` only adds its line.
+- That `precut` only adds its line to the report's text.
+- That neither `precut` nor `seam-cost` decides whether a job is refused.
 - That each piece's floor is connected.
 - That the seam lines in plain carpet are the cheapest for each estimate, and that offcuts are found
   and used.
-- Keeping seams at a distance from doorways, avoiding slivers, and the limits on cross joins.
+- Keeping seams at a distance from doorways, avoiding slivers, and the limits on cross joins. `joins`
+  limits only fill pieces, so even `joins 0` can give a cross seam where areas are in the way.
