@@ -91,3 +91,59 @@ Each job here has `roll 400` and `trim 5`, unless it says otherwise.
 - **Is it all right that `seam-cost 0` can miss a shorter order?** The rooms `0,0 135,123` and
   `0,148 135,640` take 290 cm. With `roll 390` they take 266, and those cuts fit the wider roll. A
   narrower roll did better in 15 of 4,000 tries, by 8% at most. README.md promises only a good plan.
+
+## 2027-01-08, second review, at 6bd1f3b
+
+**I found no new bug.** The code hasn't changed since the review above, so its three still stand. I
+looked where that one didn't:
+
+- **The drawings and THIN WALLS.** For 4,000 drawn houses, a separate script read both drawings back,
+  and worked out the thin walls from the seams. Labels, outlines, rulers and walls all agreed with
+  the tables. A seam under 50 cm can be too short to get a dash, but it's in the table.
+- **Refusals, with patterns too.** None of 1,668 refused houses got a plan when it was mirrored, moved,
+  given a narrower roll, twice the repeat or another forbidden area, or left with just the areas that
+  the message names.
+- **Fill pieces and cost.** `joins` and `min-length` held in 2,000 stepped rooms. In 6,000 rectangular
+  rooms, no plan cost more than full strips with an evenly joined fill piece would.
+- **Extreme settings.** 30,000 tiny jobs, with rolls down to 1 cm, `trim 0`, the widest repeat and
+  `joins 10`, gave no panic.
+- **Time.** A hotel floor, a restaurant with 60 tables, a hall with 40 pillars, a 200 m corridor and
+  560 buildings of 20 or 100 rooms each took under 5 s, with wide repeats and `joins 10` among them.
+- **Input.** Odd numbers, no-break spaces, a pipe as the file, a folder, and closed input and output
+  were read properly or refused.
+
+### For the owner to decide
+
+Each of these is allowed by README.md or NOTES.md, but could cost a fitter. Each job has `roll 400`
+and `trim 5`.
+
+- **Should a cross seam be allowed where it saves both carpet and seam?** This is a 6 m by 3.9 m room
+  with one 30 cm pillar:
+
+  ```
+  room a 0,0 600,100
+  room b 0,130 600,390
+  room c 0,100 400,130
+  room d 430,100 600,130
+  ```
+
+  It gets 800 cm of roll and 750 cm of seam. With `seam-cost 0` it gets 730 cm of roll, and with
+  `seam-cost 1000` it gets 1220 cm, and 570 cm of seam. Two pieces that meet across the room at the
+  pillar take **620 cm of roll and 360 cm of seam**. The program prints just that if you add
+  `forbid rug 100,50 200,200`, since NOTES.md allows a cross seam only when whole lines are blocked.
+  Of 800 rooms with one pillar that fit the roll's width, 57 got more roll and more seam than that
+  one cross seam needs. A wall between two doorways does the same. Decide this together with bug 2
+  above, since keeping that rule strictly would take away the 620 cm plan too.
+- **Should a patterned order allow for stretch?** README.md warns that it doesn't, but the report
+  says only that the pattern "matches at every seam". Its L-shaped lounge orders 822 cm, with B at
+  512. If the 64 cm repeat arrives as 65, B has to begin at 520 and end at 830. That's 8 cm past the
+  order, with only 5 cm to trim. The error grows along the roll, since Along is measured from its start.
+- **Should the report warn of a seam right beside a doorway?** Take the rooms `511,0 822,671`,
+  `0,0 496,252` and `0,267 496,671`, and the doorways `496,134 511,204`, `382,252 472,267` and
+  `496,271 511,351`. A seam runs at x = 473, 1 cm from the second doorway, and nothing points that
+  out. Keeping it 30 cm away takes 1664 cm instead of 1574. With the default `seam-cost`, 58 of 6,000
+  houses had a seam within 2 cm of a doorway.
+- **Is it all right that two rooms can take more together than apart?** With `pile down`, the room
+  `0,0 505,698` takes 951 cm, and `600,0 800,175` takes 185, which makes 1136. In one job they take
+  1193 cm, for the same five pieces. About 1 pair of unconnected rooms in 100 did worse together,
+  by up to 15% with a pattern and `seam-cost 0`.
