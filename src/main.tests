@@ -60,6 +60,45 @@ test "so does precut with a value, or given twice" with scenarios {
   })
 }
 
+test "so does a doorway that stops just short of a room" with scenarios {
+  with_tool(() => {
+    job = """
+      roll 400
+      trim 5
+      pattern 39 64
+      pile down
+      room lounge 0,0 300,300
+      room study 0,310 300,600
+      doorway study-door 100,300 180,309
+      """
+    expect run_command("", input: job) == CommandResult {
+      exit_code: 2,
+      stderr: "seams: line 7: study-door stops short of a room, by 1 cm\n",
+    }
+  })
+}
+
+test "a doorway may lead outside, or run alongside a third room" with scenarios {
+  with_tool(() => {
+    house = """
+      roll 400
+      trim 5
+      pile down
+      room front 0,0 250,200
+      room back 0,210 250,400
+      room store 260,0 380,400
+      doorway inner 170,200 250,210
+      doorway outer 50,400 130,410
+      """
+    expect run_command("", input: "{house}\nroom porch 0,431 380,520").stdout
+      .contains("Order 519 cm")
+    expect run_command("", input: "{house}\nroom porch 0,430 380,520") == CommandResult {
+      exit_code: 2,
+      stderr: "seams: line 8: outer stops short of a room, by 20 cm\n",
+    }
+  })
+}
+
 test "a job with no plan exits with 1, and prints no order" with scenarios {
   with_tool(() => {
     job = "roll 400\ntrim 5\nroom a 0,0 700,700\nforbid rug 100,100 500,500"
