@@ -1,3 +1,5 @@
+import ./cells { Block, Cell, cells_of }
+
 const two_rooms = """
   # A comment, and a blank line.
 
@@ -157,4 +159,71 @@ test "says what's wrong with precut" {
   expect problem_with(each("precut 500", "precut no", "precut precut"))
     == "precut takes nothing after it"
   expect parse("precut\nprecut") fails InvalidJob { line: 2, message: "precut is given twice" }
+}
+
+type Wall = Int where 7 <= it <= 20
+type Slip = Int where -3 <= it <= 3
+
+test "a doorway in a wall either joins its two rooms, or is refused" (
+  wall: Wall,
+  slips: (Slip, Slip),
+  turn: Pile,
+) {
+  text = job_text(
+    [Rect(0, -300, 300, 0), Rect(0, wall, 300, 300)].map(room => turn.to_floor(room)),
+    [turn.to_floor(Rect(100, slips.0, 180, wall + slips.1))],
+  )
+
+  job = parse(text) catch _ {
+    expect slips.0 > 0 or slips.1 < 0
+    return
+  }
+
+  expect job.floor.parts().size == 1
+}
+
+fn job_text(rooms: [Rect], doorways: [Rect], scale: Int = 1) -> Text {
+  var text = ""
+  for (keyword, rects) in [("doorway", doorways), ("room", rooms)] {
+    for at in rects {
+      text.add("{keyword} it {scale * at.left},{scale * at.top} ")
+      text.add("{scale * at.right},{scale * at.bottom}\n")
+    }
+  }
+
+  text + "roll 400\ntrim 5"
+}
+
+// Walks out of each side of a doorway that has no other floor at it, for a gap of up to `reach`.
+fn walks_into_a_room(doorway: Set<Cell>, others: Set<Cell>, rooms: Set<Cell>, reach: Int) -> Bool {
+  [(1, 0), (-1, 0), (0, 1), (0, -1)].any(((dx, dy)) => {
+    side = doorway.filter(((x, y)) => not doorway.has((x + dx, y + dy)))
+    is_touched = side.any(((x, y)) => any out in 0..=1 {
+      any along in -1..=1 {
+        others.has((x + out * dx + along * dy, y + out * dy + along * dx))
+      }
+    })
+
+    not is_touched and side.any(((x, y)) => any gap in 1..=reach {
+      rooms.has((x + (gap + 1) * dx, y + (gap + 1) * dy))
+    })
+  })
+}
+
+test "a doorway is said to stop short just if an open side has a room within 20 cm" (
+  room_blocks: [Block; 3],
+  doorway_block: Block,
+  second_doorway: Block?,
+) {
+  scale = each(1, 4, 7, 10, 20, 21)
+  rooms = room_blocks[..].map(block => block.rect())
+  doorways = [some(doorway_block), second_doorway].filter_map(block => block?.rect())
+  others = cells_of(rooms + doorways[1..])
+  is_short = walks_into_a_room(cells_of(doorways[..1]), others, cells_of(rooms), 20 / scale)
+  _ = parse(job_text(rooms, doorways, scale)) catch e {
+    expect is_short == (e.line == 1 and e.message.contains("stops short"))
+    return
+  }
+
+  expect not is_short
 }
