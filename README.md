@@ -46,6 +46,10 @@ page, up to 100000 from 0,0 either way. A name is one word, and `#` begins a com
 
 Leave a gap between rooms where there's a wall. Rooms that touch or overlap are one open floor.
 
+A doorway is refused if it stops short: one of its sides touches no other floor, not even at a corner,
+and faces a room across a gap of 20 cm or less. A doorway to the outside is fine. To end the carpet
+under a door on purpose, give that bit of floor as a room.
+
 ## What it prints
 
 ```

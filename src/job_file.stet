@@ -10,6 +10,9 @@ import ./rules
 // `line` is none if the problem is with the file as a whole.
 pub data InvalidJob { line: Int?, message: Text }
 
+// A doorway that ends this near a room was most likely meant to reach it.
+const max_shortfall = 20
+
 type InvalidLine { message: Text }
 
 // What the lines so far have said.
@@ -101,8 +104,12 @@ fn Draft.finish(self) -> Job {
   doorways = areas.filter(area => area.kind == :doorway).map(area => area.rect)
   floor = Region(@room_floor + doorways)
 
-  // A stray area is most likely a slip, which would leave the intended place open to seams.
   for (line, area) in @areas {
+    if area.kind == :doorway and @shortfall(line, area.rect) is some(gap) {
+      fail InvalidJob { line, message: "{area.name} stops short of a room, by {gap} cm" }
+    }
+
+    // A stray area is most likely a slip, which would leave the intended place open to seams.
     nearby = if area.kind == :doorway { @room_floor[..] } else { floor.rects[..] }
     if not nearby.any(rect => rect.contact(area.rect) is not none) {
       fail InvalidJob { line, message: "{area.name} isn't in or next to any room" }
@@ -121,6 +128,27 @@ fn Draft.finish(self) -> Job {
     pattern: @pattern.map(((_, pattern)) => pattern),
     is_precut: @is_precut,
   }
+}
+
+// Returns the gap to a room that's just beyond a side of the doorway on this line, if that side
+// touches no other floor.
+fn Draft.shortfall(self, line: Int, doorway: Rect) -> Int? {
+  for turn in Pile.all {
+    turned = turn.to_roll(doorway)
+    bottom_side = Rect { ..turned, top: turned.bottom }
+    side = turn.to_floor(bottom_side)
+    is_touched = @room_floor.any(room => room.touches(side))
+      or @areas.any(
+        ((at, area)) => at != line and area.kind == :doorway and area.rect.touches(side)
+      )
+    if is_touched { continue }
+
+    beyond = turn.to_floor(Rect { ..bottom_side, bottom: turned.bottom + max_shortfall + 1 })
+    faced = @room_floor.filter(room => room.overlaps(beyond))
+    if faced.map(room => room.distance(side)).min() is some(gap) { return gap }
+  }
+
+  none
 }
 
 fn invalid_file(message: Str) -> InvalidJob { InvalidJob { line: none, message } }
