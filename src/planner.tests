@@ -659,23 +659,29 @@ test "the pattern may move sideways, so that a full strip covers a forbidden are
   expect seam_list.seams_for(plan.pieces).map(seam => seam.line.left) == [137, 527]
 }
 
+// The radiator blocks every seam between the stool and the table, until the arm is cut off.
+const crowded = """
+  trim 5
+  pile up
+  room top 0,0 700,200
+  room body 100,200 1100,900
+  room arm 0,220 50,220 50,800 100,800 100,900 0,900
+  forbid radiator -10,220 0,520
+  forbid sofa 1,50 340,100
+  forbid stool 200,100 340,225
+  forbid table 300,500 640,650
+  forbid desk 721,600 900,700
+  forbid chair 850,750 1099,800
+  """
+
 test "a patterned job gets a plan if plain carpet does on the narrower roll" {
-  // The only way in is a seam between the desk and the chair, which a full strip has no need of.
-  crowded = """
-    trim 5
-    pile up
-    room top 0,0 700,200
-    room body 100,200 1100,900
-    room arm 0,220 50,220 50,800 100,800 100,900 0,900
-    forbid radiator -10,220 0,520
-    forbid sofa 1,50 340,100
-    forbid stool 200,100 340,225
-    forbid table 300,500 640,650
-    forbid desk 721,600 900,700
-    forbid chair 850,750 1099,800
-    """
   roll = each("roll 361", "roll 400\npattern 40 64")
   expect make_plan(job_file.parse("{roll}\n{crowded}")).length > 0
+}
+
+test "a crowded floor that gets a plan on a narrow roll gets one on wider rolls" {
+  job = job_file.parse("roll {each(366, 400, 457, 500)}\n{crowded}")
+  expect_can_be_fitted(site_of(job), report.write(job, make_plan(job)))
 }
 
 test "the pile is chosen by what it costs with the pattern" {
