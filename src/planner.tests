@@ -462,6 +462,48 @@ test "the same goes for crowded rooms, with a wall that winds between them" (
   expect_planned_if_possible(Job { ..job, pattern: repeats.within(strip_width, 12) })
 }
 
+type ArmPlace = Int where 3 <= it <= 9
+type Overlap = Int where -1 <= it <= 2
+
+// A narrow arm along one side of a room, with a radiator on its outside wall.
+data Arm { opens_at: ArmPlace, radiator: (Few, ArmPlace) }
+
+test "the same goes for a room with arms, on a roll of any width" (
+  left_arm: Arm,
+  right_arm: Arm?,
+  sofa_end: ArmPlace,
+  overlap: Overlap,
+  table_top: ArmPlace,
+  turn: Pile,
+) {
+  set_time_limit(120s)
+  var floor = Region([Rect(0, -1, 12, 14)])
+  var forbidden: List<Rect> = [Rect(0, 0, 2, 1), Rect(2, 0, sofa_end, 3), Rect(10, 0, 12, 1)]
+  forbidden.push(Rect(sofa_end - overlap, table_top + 2, 10, table_top + 3))
+  for (drawn, wall, corner, outside) in [(some(left_arm), 1, 0, -1), (right_arm, 10, 10, 12)] {
+    arm = drawn else continue
+    floor = floor.without(Rect(corner, 2, corner + 2, 3))
+    floor = floor.without(Rect(wall, 2, wall + 1, arm.opens_at + 4))
+    forbidden.push(Rect(outside, 2 + arm.radiator.0, outside + 1, 3 + arm.radiator.1))
+  }
+
+  var has_had_a_plan = false
+  for strip_width in 1..=12 {
+    job = Job {
+      floor: Region(floor.rects.map(room => turn.to_floor(room))),
+      areas: forbidden.map(rect => Area { kind: :forbid, name: "area", rect: turn.to_floor(rect) }),
+      roll_width: strip_width + 2,
+      trim: 1,
+      pile: turn,
+    }
+
+    is_planned = report_or_refusal(job) is not none
+    expect is_planned or not has_had_a_plan
+    expect is_planned == has_a_plan(job)
+    has_had_a_plan = is_planned
+  }
+}
+
 type HallPlace = Int where 1 <= it <= 20
 type HallLength = Int where 1 <= it <= 8
 type HallStrip = Int where 1 <= it <= 30
