@@ -32,6 +32,7 @@ shorter lengths, but the ticket doesn't ask for one there.
 13. With `precut`, the lengths add up to my order, to the centimeter, and none is 0.
 14. `precut` adds its line, and changes nothing else in the report.
 15. No cut that I ask of the shop goes through a piece, or through its allowance.
+16. In plain carpet, a job that gets a plan on one roll gets one on every wider roll.
 
 ## Other rules
 

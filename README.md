@@ -288,8 +288,8 @@ a plan that passes is proved to keep these rules for every square centimeter (sr
   a place where only two corners come close.
 - Finding a plan. Tests check that a tiny floor gets one whenever straight cuts allow it, and that a
   plain house with no pillars is refused only if its areas block a whole strip's width. But **a
-  refusal doesn't prove that there's no plan.** One crowded floor is refused on a 400 cm roll, though
-  it gets a plan on a narrower one (REVIEWS.md).
+  refusal doesn't prove that there's no plan.**
+- That in plain carpet, a job that gets a plan on one roll gets one on every wider roll.
 - That a patterned job is refused only if plain carpet would be on a roll that's ACROSS − 1 cm
   narrower, and that `pattern 1 1` only adds its line.
 - That `precut` only adds its line to the report's text.

@@ -721,6 +721,11 @@ test "a patterned job gets a plan if plain carpet does on the narrower roll" {
   expect make_plan(job_file.parse("{roll}\n{crowded}")).length > 0
 }
 
+test "narrower strips are tried before a seam that only parts other areas" {
+  // The other way round, this job would take 2715 cm.
+  expect make_plan(job_file.parse("roll 420\npattern 50 64\nseam-cost 0\n{crowded}")).length <= 2698
+}
+
 test "a crowded floor that gets a plan on a narrow roll gets one on wider rolls" {
   job = job_file.parse("roll {each(366, 400, 457, 500)}\n{crowded}")
   expect_can_be_fitted(site_of(job), report.write(job, make_plan(job)))

@@ -34,24 +34,36 @@ type Gap { rect: Rect, holes: List<Region> }
 // No seam can part the areas that are in this gap.
 type Stuck { gap: Rect, names: List<Text> }
 
+// Which obstacles a cross seam may be made to part.
+type Parting =
+  | in_gap    // only those that keep a strip from spanning
+  | anywhere  // also areas beside the gap, which may block the seam that would part those
+
 // Returns the sections of each connected floor.
 pub fn divide(job: Job) -> List<Sections> {
-  job.floor.parts().map(floor => {
-    divide_at_full_width(job, floor) catch blocked {
-      // A strip that gives up this much fits at every phase, so what plain carpet can do with such
-      // strips is never refused.
-      lost = job.pattern_or_plain().across - 1
-      if lost == 0 { fail blocked }
+  job.floor.parts().map(floor => divide_floor(job, floor))
+}
 
-      divide_for_width(job, floor, job.strip_width() - lost) catch _ { fail blocked }
-    }
-  })
+// The last way fails only if no straight cuts will do. But it may make seams that turn out not to
+// help, so the others come first.
+fn divide_floor(job: Job, floor: Region) -> Sections {
+  divide_at_full_width(job, floor, :in_gap) catch _ {
+    divide_for_every_phase(job, floor) else divide_at_full_width(job, floor, :anywhere)
+  }
+}
+
+fn divide_for_every_phase(job: Job, floor: Region) -> Sections? {
+  // A strip that gives up this much fits at every phase.
+  lost = job.pattern_or_plain().across - 1
+  if lost == 0 { return none }
+
+  divide_for_width(job, floor, job.strip_width() - lost, :in_gap) catch _ { return none }
 }
 
 // Divides the floor as for plain carpet. If no phase suits those sections, it's divided to suit
 // one, beginning with the phase that leaves the fewest gaps.
-fn divide_at_full_width(job: Job, floor: Region) -> Sections {
-  as_plain = divide_for_width(job, floor, job.strip_width()) catch stuck {
+fn divide_at_full_width(job: Job, floor: Region, parting: Parting) -> Sections {
+  as_plain = divide_for_width(job, floor, job.strip_width(), parting) catch stuck {
     fail Blocked { names: stuck.names }
   }
 
@@ -61,7 +73,12 @@ fn divide_at_full_width(job: Job, floor: Region) -> Sections {
   var phases = job.phases().sorted_by(phase => -count_gaps(job, phase, spans))
   var in_the_way = Set<Text>()
   while phases.pop() is some(phase) {
-    return divide_until(job, floor, (left, right) => job.can_span(phase, left, right)) catch stuck {
+    return divide_until(
+      job,
+      floor,
+      parting,
+      (left, right) => job.can_span(phase, left, right),
+    ) catch stuck {
       in_the_way.extend(stuck.names)
       phases.retain(other => job.can_span(other, stuck.gap.left, stuck.gap.right))
       continue
@@ -71,12 +88,17 @@ fn divide_at_full_width(job: Job, floor: Region) -> Sections {
   fail Blocked { names: in_the_way.keys() }
 }
 
-fn divide_for_width(job: Job, floor: Region, strip_width: Int) -> Sections {
-  divide_until(job, floor, (left, right) => right - left <= strip_width)
+fn divide_for_width(job: Job, floor: Region, strip_width: Int, parting: Parting) -> Sections {
+  divide_until(job, floor, parting, (left, right) => right - left <= strip_width)
 }
 
 // Divides a connected floor until a strip can span from each allowed line to the next.
-fn divide_until(job: Job, whole: Region, can_span: fn(Int, Int) -> Bool) -> Sections {
+fn divide_until(
+  job: Job,
+  whole: Region,
+  parting: Parting,
+  can_span: fn(Int, Int) -> Bool,
+) -> Sections {
   var floors = List<Region>(), seam_weight = 0, waiting: List<Region> = [whole]
   while waiting.pop() is some(floor) {
     areas = weight.areas_near(floor.bounds(), job.areas)
@@ -88,7 +110,7 @@ fn divide_until(job: Job, whole: Region, can_span: fn(Int, Int) -> Bool) -> Sect
     // If no seam can cross the whole floor, one may cross the gap once that's cut free.
     division = across_gap(floor, areas, gap)
       else beside_gap(floor, areas, gap.rect)
-      else past_obstacles(floor, areas, gap) else {
+      else past_obstacles(floor, areas, gap, parting) else {
         in_the_way = areas.filter(area => not spots_in_gap(floor, area, gap.rect).is_empty())
         fail Stuck { gap: gap.rect, names: in_the_way.map(area => area.name) }
       }
@@ -146,10 +168,14 @@ fn first_gap(floor: Region, areas: [Area], can_span: fn(Int, Int) -> Bool) -> Ga
   none
 }
 
-// Returns the places where an area meets the floor, strictly between the gap's sides.
+// Returns the places where an area meets the floor.
+fn spots_of(floor: Region, area: Area) -> List<Rect> {
+  floor.rects.filter_map(rect => rect.contact(area.rect))
+}
+
+// Returns just those that are strictly between the gap's sides.
 fn spots_in_gap(floor: Region, area: Area, gap: Rect) -> List<Rect> {
-  spots = floor.rects.filter_map(rect => rect.contact(area.rect))
-  spots.filter(spot => gap.left < spot.right and spot.left < gap.right)
+  spots_of(floor, area).filter(spot => gap.left < spot.right and spot.left < gap.right)
 }
 
 // Returns the lightest horizontal line that meets one of the gap's holes, or has some of its
@@ -164,9 +190,19 @@ fn across_gap(floor: Region, areas: [Area], gap: Gap) -> Division? {
 
 // Returns the lightest horizontal line that leaves the gap's obstacles in different parts of the
 // floor. They may all be on one side of it, as when it cuts two rooms off their hall.
-fn past_obstacles(floor: Region, areas: [Area], gap: Gap) -> Division? {
-  obstacles = areas.flat_map(area => spots_in_gap(floor, area, gap.rect))
-    + gap.holes.flat_map(hole => hole.rects)
+//
+// By now the gap is the floor's whole width. If no line parts any of the floor's obstacles, then
+// whatever is cut off, they block the same lines in what's left. So there's really no plan.
+fn past_obstacles(floor: Region, areas: [Area], gap: Gap, parting: Parting) -> Division? {
+  holes = gap.holes.flat_map(hole => hole.rects)
+  in_gap = areas.flat_map(area => spots_in_gap(floor, area, gap.rect))
+  division = line_that_parts(floor, areas, in_gap + holes)
+  if division is not none or parting == :in_gap { return division }
+
+  line_that_parts(floor, areas, areas.flat_map(area => spots_of(floor, area)) + holes)
+}
+
+fn line_that_parts(floor: Region, areas: [Area], obstacles: [Rect]) -> Division? {
   bounds = floor.bounds()
   lines = lines_across(floor, areas, bounds.top, bounds.bottom).filter(division => {
     not division.parts_of(floor).any(part => obstacles.all(obstacle => meets(part, obstacle)))
