@@ -142,6 +142,43 @@ test "two rooms that interlock are cut off their hall, and each takes one strip"
   expect floors.has(Rect(0, 100, 300, 600)) and floors.has(Rect(210, 100, 600, 600))
 }
 
+// Returns the seams that run across the pile.
+fn cross_seams(plan: Plan) -> List<Rect> {
+  lines = seam_list.seams_for(plan.pieces).map(seam => seam.line)
+  lines.filter(line => (line.height() == 0) == (plan.pile is :up | :down))
+}
+
+const no_joins_report: [u8] = embed "../test/no_joins.out"
+
+test "with joins 0, the pile turns to do without a cross seam, though that's dearer" {
+  job = job_file.parse("""
+    roll 400
+    trim 5
+    joins 0
+    room hall 0,0 135,489
+    room lounge 143,0 471,489
+    doorway d 135,81 143,241
+    forbid hearth 409,224 471,489
+    """)
+  plan = make_plan(job)
+  expect cross_seams(plan).is_empty() and plan.length == 998
+  expect report.write(job, plan).bytes == no_joins_report
+}
+
+test "with joins 0, each room may have its own seam along the pile" {
+  // Any line through both rooms meets the sofa or the table.
+  plan = plan_for([
+    "pile down",
+    "joins 0",
+    "room upper 0,0 600,300",
+    "room lower 0,310 600,600",
+    "doorway door 20,300 100,310",
+    "forbid sofa 0,50 320,150",
+    "forbid table 280,400 600,500",
+  ])
+  expect cross_seams(plan).is_empty() and plan.pieces.size == 3
+}
+
 test "a plan is charged for all its seams: along strips, across fill pieces and between sections" {
   rooms = each(
     "room a 0,0 450,600",
