@@ -368,7 +368,9 @@ fn SmallJob.job(self) -> Job {
   }
 }
 
-fn connected_parts(cells: Set<Cell>) -> List<Set<Cell>> {
+fn connected_parts(cells: Set<Cell>) -> List<Set<Cell>> { parts_joined_by(cells, (_, _) => true) }
+
+fn parts_joined_by(cells: Set<Cell>, are_joined: fn(Cell, Cell) -> Bool) -> List<Set<Cell>> {
   var parts = List<Set<Cell>>(), unseen = copy cells
   for start in cells {
     var part = Set<Cell>(), waiting: List<Cell> = [start]
@@ -377,7 +379,9 @@ fn connected_parts(cells: Set<Cell>) -> List<Set<Cell>> {
 
       _ = unseen.swap_remove((x, y))
       part.add((x, y))
-      waiting.extend([(x - 1, y), (x + 1, y), (x, y - 1), (x, y + 1)])
+      for next in [(x - 1, y), (x + 1, y), (x, y - 1), (x, y + 1)] {
+        if unseen.has(next) and are_joined((x, y), next) { waiting.push(next) }
+      }
     }
 
     if not part.is_empty() { parts.push(part) }
@@ -422,12 +426,51 @@ fn in_narrower_plain(job: Job) -> Job {
   Job { ..job, pattern: none, roll_width: job.roll_width - ((job.pattern?.across else 1) - 1) }
 }
 
+// Returns whether a seam along the pile may run from wall to wall, past the left side of this cell.
+// The pile runs down.
+fn may_run_past(areas: [Area], cells: Set<Cell>, cell: Cell) -> Bool {
+  x = cell.0
+  var top = cell.1, bottom = cell.1 + 1
+  while cells.has((x - 1, top - 1)) and cells.has((x, top - 1)) { top -= 1 }
+  while cells.has((x - 1, bottom)) and cells.has((x, bottom)) { bottom += 1 }
+  not areas.any(area => area.rect.touches(Rect(x, top, x, bottom)))
+}
+
+// Makes every seam along the pile that's allowed, and returns whether the roll can give what's
+// left.
+fn needs_no_cross_seam(job: Job, pile: Pile) -> Bool {
+  turned = job.turned_to_roll(pile)
+  across = job.pattern?.across else 1
+  connected_parts(cells_of(turned.floor.rects)).all(floor => {
+    pieces = parts_joined_by(
+      floor,
+      (a, b) => a.0 == b.0 or not may_run_past(turned.areas, floor, max(a, b)),
+    )
+    spans = pieces.map(piece => piece.map(((x, _)) => x).sorted())
+    pieces.all(piece => encloses_nothing(piece)) and any phase in 0..across {
+      spans.all(
+        xs => (xs[0] + phase).floor_mod(across) + xs[xs.size - 1] - xs[0] < job.strip_width()
+      )
+    }
+  })
+}
+
+// `job` has a plan as it stands.
+fn expect_no_needless_cross_seam(job: Job) {
+  plan = make_plan(Job { ..job, joins: 0 })
+  expect_sound(job, plan)
+
+  piles = Pile.all.filter(pile => job.pile is none or job.pile == pile)
+  expect cross_seams(plan).is_empty() == piles.any(pile => needs_no_cross_seam(job, pile))
+}
+
 fn expect_planned_if_possible(job: Job) {
   plan = make_plan(job) catch NoPlan(refusal) {
     expect not has_a_plan(in_narrower_plain(job)) and not refusal.names.is_empty()
     return
   }
 
+  expect_no_needless_cross_seam(job)
   expect_sound(job, plan)
   expect_seams_are_listed(plan)
   expect_blanks_can_be_cut(plan)
