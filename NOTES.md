@@ -33,6 +33,7 @@ shorter lengths, but the ticket doesn't ask for one there.
 14. `precut` adds its line, and changes nothing else in the report.
 15. No cut that I ask of the shop goes through a piece, or through its allowance.
 16. In plain carpet, a job that gets a plan on one roll gets one on every wider roll.
+17. With `joins 0`, I get no cross seam if some pile direction that I allow needs none.
 
 ## Other rules
 
@@ -45,10 +46,14 @@ shorter lengths, but the ticket doesn't ask for one there.
   seam cost prints one shorter than 0 does.
 - Seams are straight, and parallel to the walls. A seam line runs from one end of a connected floor
   to the other. Only if no such lines avoid the forbidden areas is the floor first divided by cross
-  seams, which may then cross wide pieces, whatever `joins` says.
+  seams, which may then cross wide pieces.
+- With `joins 0`, a direction needs no cross seam if seams along the pile will do, even ones that run
+  only from one wall to the next, or two that lead to the same side of a pillar. Cost doesn't come
+  into it. If every direction needs one, cross seams are made as for any other job.
+- `joins` never decides whether a job is refused.
 - Seams don't step sideways. A crowded job that only such a seam could cover is refused.
-- No piece is slit. A whole seam line meets each pillar, and each wall between two doorways. A job is
-  refused if no seam can reach one, as when a forbidden area surrounds it.
+- No piece is slit. Two seams lead to each pillar, and to each wall between two doorways. A job is
+  refused if no straight line can reach one, as when a forbidden area surrounds it.
 - Pillars or walls that touch, if only at a corner, count as one.
 - Floors that aren't connected get their own seam lines, but share the roll and the pile direction.
 - A seam within 60 cm of a doorway counts as 5 cm longer for each centimeter that it's nearer.

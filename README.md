@@ -39,7 +39,7 @@ page, up to 100000 from 0,0 either way. A name is one word, and `#` begins a com
 | `forbid NAME CORNER CORNER` | A rectangle that no seam touches. |
 | `pile WAY` | `up`, `down`, `left`, `right` or `any`, which is the default. |
 | `seam-cost CM` | How much more roll you'd buy to save a meter of seam: 25 by default, up to 1000. With 0, only the order's length counts. |
-| `joins N` | The most cross joins in one fill piece: 2 by default, up to 10. |
+| `joins N` | The most cross joins in one fill piece: 2 by default, up to 10. With 0, there's no cross seam at all, unless every pile direction that's allowed needs one. |
 | `min-length CM` | The shortest length that a fill piece is joined from: 50 by default. |
 | `pattern ACROSS ALONG` | The pattern's repeat across the roll and along it, with `half-drop` after those if it has one. ACROSS is up to the roll's width less two allowances. ALONG is up to 1000, and even for a half drop. The carpet is plain by default. |
 | `precut` | Has the shop cut the order into lengths that are easier to carry. It takes nothing after it. |
@@ -297,5 +297,5 @@ a plan that passes is proved to keep these rules for every square centimeter (sr
 - That each piece's floor is connected.
 - That the seam lines in plain carpet are the cheapest for each estimate, and that offcuts are found
   and used.
-- Keeping seams at a distance from doorways, avoiding slivers, and the limits on cross joins. `joins`
-  limits only fill pieces, so even `joins 0` can give a cross seam where areas are in the way.
+- Keeping seams at a distance from doorways, avoiding slivers, and the limits on cross joins.
+- That `joins 0` gives a cross seam only if every pile direction that's allowed needs one.

@@ -1,6 +1,7 @@
 // Tries each pile direction, estimate of waste and trial seam cost, and keeps the plan that really
 // costs least.
 import parallel
+import ./along_pile
 import ./check
 import ./covering { Covering, SurveyedFloor }
 import ./cutting { Layout }
@@ -9,7 +10,7 @@ import ./pile { Pile }
 import ./plan { Piece, Plan }
 import ./region { Region }
 import ./rules
-import ./sections { Blocked }
+import ./sections { Blocked, Sections }
 import ./strips { Estimate }
 import ./weight
 
@@ -20,6 +21,9 @@ pub data NoPlan { names: List<Text> }
 // searched at all of these, and its own seam cost only chooses among the plans. Searching at the
 // job's own too would let one setting find a plan that the others lack.
 const trial_costs: List<SeamCost> = [0, 10, 25, 100, 1000]
+
+// A pile direction, and the sections of each connected floor once it's turned for that.
+type Way { pile: Pile, floors: List<Sections> }
 
 type Candidate { plan: Plan, weight: Int, trial_cost: SeamCost }
 
@@ -86,32 +90,44 @@ fn all_candidates(job: Job) -> List<Candidate> {
     every found in result { found.plan.pile == wanted }
   }
 
-  var candidates = List<Candidate>(), in_the_way = Set<Text>()
+  ways_to_lay(job).flat_map(way => candidates_for(job, way))
+}
+
+// Returns a way for each pile direction that's in the running.
+fn ways_to_lay(job: Job) -> List<Way> {
+  claim if succeeds and job.pile is some(wanted) {
+    every way in result { way.pile == wanted }
+  }
+
+  var ways = List<Way>(), without_cross_seams = List<Way>(), in_the_way = Set<Text>()
   for pile in Pile.all {
     if job.pile is some(wanted) and pile != wanted { continue }
 
-    candidates.append(candidates_for(job, pile)) catch Blocked(blocked) {
+    turned = job.turned_to_roll(pile)
+    if job.joins == 0 and along_pile.divide(turned) is some(floors) {
+      without_cross_seams.push(Way { pile, floors })
+    }
+
+    ways.push(Way { pile, floors: sections.divide(turned) }) catch Blocked(blocked) {
       in_the_way.extend(blocked.names)
     }
   }
 
-  if candidates.is_empty() { fail NoPlan { names: in_the_way.keys() } }
+  if ways.is_empty() { fail NoPlan { names: in_the_way.keys() } }
 
-  candidates
+  if without_cross_seams.is_empty() { ways } else { without_cross_seams }
 }
 
-fn candidates_for(job: Job, pile: Pile) -> List<Candidate> {
-  claim if succeeds {
-    every found in result { found.plan.pile == pile }
-  }
+fn candidates_for(job: Job, way: Way) -> List<Candidate> {
+  claim every found in result { found.plan.pile == way.pile }
 
-  turned = job.turned_to_roll(pile)
-  floors = sections.divide(turned).map(divided => SurveyedFloor(turned, divided))
+  turned = job.turned_to_roll(way.pile)
+  floors = way.floors.map(divided => SurveyedFloor(turned, divided))
   by_estimate = parallel.map(Estimate.all, estimate => {
     by_floor = floors.map(floor => floor.best_coverings(turned, estimate, trial_costs))
     parallel.filled_by(trial_costs.size, i => {
       coverings = by_floor.map(by_cost => by_cost[i])
-      candidate_from(Job { ..turned, seam_cost: trial_costs[i] }, pile, coverings)
+      candidate_from(Job { ..turned, seam_cost: trial_costs[i] }, way.pile, coverings)
     })
   })
 

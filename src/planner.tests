@@ -184,10 +184,12 @@ test "a plan is charged for all its seams: along strips, across fill pieces and 
     "room a 0,0 450,600",
     "room a 0,0 700,500\nroom b 800,0 1500,400",
     "room a 0,0 700,700\nforbid sofa 50,50 400,200\nforbid table 300,500 650,650",
+    "joins 0\nroom a 0,0 600,200\nroom b 0,200 100,300\nroom c 0,300 600,500\n"
+      + "forbid sofa 0,50 320,150\nforbid table 280,350 600,450",
   )
 
-  job = job_file.parse("roll 400\ntrim 5\n{rooms}")
-  for candidate in candidates_for(job, :down) {
+  job = job_file.parse("roll 400\ntrim 5\npile down\n{rooms}")
+  for candidate in all_candidates(job) {
     expect candidate.weight == seam_list.seams_for(candidate.plan.pieces).sum(seam => seam.length())
   }
 }

@@ -1,4 +1,5 @@
 // Right-angled shapes of any kind: a floor, a strip of it or a piece of carpet.
+import ./pile { Pile }
 import ./rect { Rect, bounds_of }
 import ./rules { covers, has_cell }
 
@@ -159,6 +160,11 @@ fn distinct(take numbers: List<Int>) -> List<Int> {
 pub fn Region.area(self) -> Int { @rects.sum(rect => rect.area()) }
 
 pub fn Region.bounds(self) -> Rect { bounds_of(@rects) }
+
+// Returns the shape as rects that each reach up and down as far as it does.
+pub fn Region.uprights(self) -> List<Rect> {
+  Region(@rects.map(rect => Pile.left.to_roll(rect))).rects.map(rect => Pile.left.to_floor(rect))
+}
 
 // Returns what lies inside the window.
 pub fn Region.clip(self, window: Rect) -> Region {

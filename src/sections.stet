@@ -15,6 +15,7 @@ pub data Sections {
   floors: List<Region>,
   weight: Int,        // of the seams between them
   phases: List<Int>,  // those at which strips can cover them all
+  has_cross_seam: Bool,
 }
 
 // These areas are in the way.
@@ -22,6 +23,8 @@ pub data Blocked { names: List<Text> }
 
 // A seam line, with the windows on its two sides.
 type Division { sides: [Rect; 2], weight: Int }
+
+fn Division.is_across(self) -> Bool { @sides[0].bottom == @sides[1].top }
 
 fn Division.parts_of(self, floor: Region) -> List<Region> {
   @sides.flat_map(side => floor.clip(side).parts())
@@ -46,7 +49,7 @@ pub fn divide(job: Job) -> List<Sections> {
 
 // The last way fails only if no straight cuts will do. But it may make seams that turn out not to
 // help, so the others come first.
-fn divide_floor(job: Job, floor: Region) -> Sections {
+pub fn divide_floor(job: Job, floor: Region) -> Sections {
   divide_at_full_width(job, floor, :in_gap) catch _ {
     divide_for_every_phase(job, floor) else divide_at_full_width(job, floor, :anywhere)
   }
@@ -69,7 +72,7 @@ fn divide_at_full_width(job: Job, floor: Region, parting: Parting) -> Sections {
 
   if not as_plain.phases.is_empty() { return as_plain }
 
-  spans = seamless_spans(job, as_plain.floors)
+  spans = spans_of_all(job, as_plain.floors)
   var phases = job.phases().sorted_by(phase => -count_gaps(job, phase, spans))
   var in_the_way = Set<Text>()
   while phases.pop() is some(phase) {
@@ -100,6 +103,7 @@ fn divide_until(
   can_span: fn(Int, Int) -> Bool,
 ) -> Sections {
   var floors = List<Region>(), seam_weight = 0, waiting: List<Region> = [whole]
+  var has_cross_seam = false
   while waiting.pop() is some(floor) {
     areas = weight.areas_near(floor.bounds(), job.areas)
     gap = first_gap(floor, areas, can_span) else {
@@ -116,30 +120,45 @@ fn divide_until(
       }
 
     seam_weight += division.weight
+    if division.is_across() { has_cross_seam = true }
     waiting.append(division.parts_of(floor))
   }
 
-  if job.pattern is none {
-    return Sections { floors, weight: seam_weight, phases: job.phases() }
-  }
-
-  spans = seamless_spans(job, floors)
-  phases = job.phases().filter(phase => count_gaps(job, phase, spans) == 0)
-  Sections { floors, weight: seam_weight, phases }
+  Sections { floors, weight: seam_weight, phases: phases_that_suit(job, floors), has_cross_seam }
 }
 
-// Returns the allowed lines on the two sides of each stretch in which none is allowed.
-fn seamless_spans(job: Job, floors: [Region]) -> List<(Int, Int)> {
-  var spans = List<(Int, Int)>()
-  for floor in floors {
-    bounds = floor.bounds()
-    areas = weight.areas_near(bounds, job.areas)
-    var left = bounds.left
-    for x in bounds.left + 1..=bounds.right {
-      if weight.of_line(floor, areas, x) is none { continue }
-      if x - left > 1 { spans.push((left, x)) }
+// Returns the phases at which a strip can span from each allowed line to the next. In plain carpet,
+// that's taken for granted.
+pub fn phases_that_suit(job: Job, floors: [Region]) -> List<Int> {
+  if job.pattern is none { return job.phases() }
 
-      left = x
+  spans = spans_of_all(job, floors)
+  job.phases().filter(phase => count_gaps(job, phase, spans) == 0)
+}
+
+// Returns whether whole seam lines can cover a connected floor at this phase.
+pub fn lines_can_cover(job: Job, phase: Int, floor: Region) -> Bool {
+  areas = weight.areas_near(floor.bounds(), job.areas)
+  first_gap(floor, areas, (left, right) => job.can_span(phase, left, right)) is none
+}
+
+fn spans_of_all(job: Job, floors: [Region]) -> List<(Int, Int)> {
+  floors.flat_map(floor => seamless_spans(floor, weight.areas_near(floor.bounds(), job.areas)))
+}
+
+// Returns the allowed lines on the two sides of each stretch in which none is allowed, in order.
+fn seamless_spans(floor: Region, areas: [Area]) -> List<(Int, Int)> {
+  by_area = floor.rects.flat_map(rect => {
+    touched = areas.filter(area => area.rect.touches(rect))
+    touched.map(area => (max(area.rect.left - 1, rect.left), min(area.rect.right + 1, rect.right)))
+  })
+
+  var spans = List<(Int, Int)>()
+  for (left, right) in by_area.sorted() {
+    if spans.last() is some(last) and left < last.1 {
+      spans[spans.size - 1].1 = max(last.1, right)
+    } else if right - left > 1 {
+      spans.push((left, right))
     }
   }
 
@@ -151,18 +170,13 @@ fn count_gaps(job: Job, phase: Int, spans: [(Int, Int)]) -> Int {
 }
 
 fn first_gap(floor: Region, areas: [Area], can_span: fn(Int, Int) -> Bool) -> Gap? {
-  bounds = floor.bounds()
   all_holes = floor.holes()
-  var left = bounds.left
-  for x in bounds.left + 1..=bounds.right {
-    if weight.of_line(floor, areas, x) is none { continue }
-
-    holes = all_holes.filter(hole => hole.rects.all(rect => left < rect.left and rect.right < x))
-    if not can_span(left, x) or not holes.is_empty() {
-      return Gap { rect: Rect { ..bounds, left, right: x }, holes }
+  for (left, right) in seamless_spans(floor, areas) {
+    holes =
+      all_holes.filter(hole => hole.rects.all(rect => left < rect.left and rect.right < right))
+    if not can_span(left, right) or not holes.is_empty() {
+      return Gap { rect: Rect { ..floor.bounds(), left, right }, holes }
     }
-
-    left = x
   }
 
   none

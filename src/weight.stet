@@ -4,7 +4,7 @@ import ./job { Area, SeamCost }
 import ./rect { Rect, bounds_of }
 import ./region { Region }
 
-const doorway_clearance = 60
+pub const doorway_clearance = 60
 const weight_per_cm_nearer = 5
 const sliver_width = 20
 

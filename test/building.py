@@ -107,7 +107,13 @@ def check_precut(report, cuts, report_without):
     assert len(ends) == int(line[1])
 
 
+def check_no_cross_seam(report, pile, _):
+    for x0, y0, x1, y1 in rows(r"^[A-Z]+-[A-Z]+ +#,# to #,# +\d+$", report):
+        assert x0 == x1 if pile in ("up", "down") else y0 == y1, (x0, y0, x1, y1)
+
+
 plain_report, _, _ = check_plan("", most_carpet=1.25)
 precut_report, _, precut_cuts = check_plan("precut\n", most_carpet=1.25)
 check_precut(precut_report, precut_cuts, plain_report)
+check_no_cross_seam(*check_plan("joins 0\n", most_carpet=1.3))
 check_half_drop(40, 64, *check_plan("pattern 40 64 half-drop\n", most_carpet=1.4))
