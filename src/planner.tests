@@ -179,6 +179,47 @@ test "with joins 0, each room may have its own seam along the pile" {
   expect cross_seams(plan).is_empty() and plan.pieces.size == 3
 }
 
+// A room of 600 by 390, with a pillar from 400,100 to 430,130.
+const long_room = """
+  room a 0,0 600,100
+  room b 0,130 600,390
+  room c 0,100 400,130
+  room d 430,100 600,130
+  """
+
+test "two pieces meet across the room at a pillar, where that saves carpet and seam" {
+  plan = plan_for([long_room])
+  expect plan.length == 620 and plan.pieces.size == 2
+  expect cross_seams(plan).sum(seam => seam.height()) == 360
+}
+
+const pillar_report: [u8] = embed "../test/pillar_no_joins.out"
+
+test "with joins 0, a seam along the pile meets the pillar" {
+  job = job_file.parse("roll 400\ntrim 5\njoins 0\n{long_room}")
+  expect report.write(job, make_plan(job)).bytes == pillar_report
+}
+
+test "patterned pieces may meet across the room at a pillar too" {
+  expect plan_for([long_room, "pattern 40 64"]) is Plan { length: 674, pieces: [_, _], .. }
+}
+
+test "a cross seam may meet a wall between two doorways" {
+  plan = plan_for([
+    "pile down",
+    "room hall 0,0 390,0 390,300 190,300 190,900 0,900",
+    "room study 202,312 390,900",
+    "doorway north 300,300 380,312",
+    "doorway west 190,800 202,880",
+  ])
+  expect plan.length == 920 and cross_seams(plan).sum(seam => seam.width()) == 378
+}
+
+test "a cross seam crosses only the strip that has the pillar" {
+  plan = plan_for(["pile right", long_room, "room beside 0,390 600,780"])
+  expect plan.length == 620 + 610 and cross_seams(plan).sum(seam => seam.height()) == 360
+}
+
 test "a plan is charged for all its seams: along strips, across fill pieces and between sections" {
   rooms = each(
     "room a 0,0 450,600",
