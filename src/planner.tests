@@ -1,7 +1,7 @@
 import ./cells { Block, Cell, Place, cells_of, encloses_nothing, is_connected }
 import ./cut_list
 import ./fitter { Site, expect_can_be_fitted }
-import ./houses { House }
+import ./houses { House, RealRoll, RealTrim, Side }
 import ./job { Area, AreaKind, SeamCost }
 import ./job_file
 import ./pattern { Pattern }
@@ -757,6 +757,53 @@ test "the same goes for the seam costs of a patterned job" (
 test "the same goes for the seam costs of a house" (house: House, low: LowSeamCost) {
   set_time_limit(120s)
   expect_seam_cost_can_be_trusted(job_file.parse(house.describe().0), [0, low, house.seam_cost])
+}
+
+type SomeJoins = Int where 1 <= it <= 10
+
+// Returns a stretch that's strictly inside a length, from any two numbers.
+fn stretch_within(length: Int, drawn: (u16, u16)) -> (Int, Int) {
+  start = 1 + Int(drawn.0) % (length - 2)
+  (start, start + 1 + Int(drawn.1) % (length - 1 - start))
+}
+
+test "a room with one pillar costs no more than two pieces that meet across it there" (
+  roll_width: RealRoll,
+  trim: RealTrim,
+  spare_width: u16,
+  length: Side,
+  pillar: ((u16, u16), (u16, u16)),
+  turn: Pile,
+  is_pile_given: Bool,
+  seam_cost: SeamCost,
+  joins: SomeJoins,
+) {
+  set_time_limit(120s)
+  width = roll_width - 2 * trim - Int(spare_width) % (roll_width - 2 * trim - 2)
+  ((left, right), (top, bottom)) =
+    (stretch_within(width, pillar.0), stretch_within(length, pillar.1))
+  floor = Region([turn.to_floor(Rect(0, 0, width, length))])
+  best = best_candidate(Job {
+    floor: floor.without(turn.to_floor(Rect(left, top, right, bottom))),
+    areas: [],
+    roll_width,
+    trim,
+    pile: if is_pile_given { turn } else { none },
+    seam_cost,
+    joins,
+  })
+
+  seam = width - (right - left)
+  are_side_by_side = 2 * (width + 2 * trim) <= roll_width
+  expect best.weight >= seam_list.seams_for(best.plan.pieces).sum(listed => listed.length())
+  for y in top..=bottom {
+    roll = if are_side_by_side { max(y, length - y) + 2 * trim } else { length + 4 * trim }
+    slivers = weight.of_sliver(y, seam) + weight.of_sliver(length - y, seam)
+
+    // The slivers on the pillar's two sides are each rounded up.
+    counted = if slivers == 0 { seam } else { seam + slivers + 1 }
+    expect 100 * best.plan.length + seam_cost * best.weight <= 100 * roll + seam_cost * counted
+  }
 }
 
 // Such a room takes two lengths of the roll, wherever its one seam is.
