@@ -47,6 +47,9 @@ shorter lengths, but the ticket doesn't ask for one there.
 - Seams are straight, and parallel to the walls. A seam line runs from one end of a connected floor
   to the other. Only if no such lines avoid the forbidden areas is the floor first divided by cross
   seams, which may then cross wide pieces.
+- Unless `joins` is 0, a cross seam may also meet a pillar, or a wall between two doorways, where a
+  seam line could. It crosses just the piece that would go round that. `joins` and `min-length` don't
+  limit such seams, and each length may then be joined as a fill piece.
 - With `joins 0`, a direction needs no cross seam if seams along the pile will do, even ones that run
   only from one wall to the next, or two that lead to the same side of a pillar. Cost doesn't come
   into it. If every direction needs one, cross seams are made as for any other job.

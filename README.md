@@ -224,7 +224,10 @@ A house of 20 rooms takes under a second, even on one core, with a pattern or wi
 up to three times that with a very wide repeat.
 
 Carpet can't be dropped over a pillar, or over a wall that has a doorway at each end. So a seam
-leads to each of those, even where the roll is wide enough to do without.
+leads to each of those, even where the roll is wide enough to do without. Unless `joins` is 0, that
+may be a cross seam. A second search allows those, and its plans compete with the others. A
+rectangular room with one pillar that fits the width of a plain roll never costs more than two pieces
+that meet across it at the pillar.
 
 ## What's proved, and what isn't
 
@@ -298,4 +301,5 @@ a plan that passes is proved to keep these rules for every square centimeter (sr
 - That the seam lines in plain carpet are the cheapest for each estimate, and that offcuts are found
   and used.
 - Keeping seams at a distance from doorways, avoiding slivers, and the limits on cross joins.
+- That a room with one pillar costs no more than two pieces that meet there.
 - That `joins 0` gives a cross seam only if every pile direction that's allowed needs one.

@@ -20,6 +20,17 @@ pub fn SurveyedFloor.new(job: Job, take divided: Sections) -> SurveyedFloor {
   SurveyedFloor { divided, surveys }
 }
 
+// Lets a cross seam meet a hole, even where a seam line could.
+pub fn SurveyedFloor.with_cross_seams(job: Job, usual: Sections) -> SurveyedFloor {
+  // Two pieces are tried wherever they'd do, since an estimate could wrongly pass them over.
+  whole = Region(usual.floors.flat_map(floor => floor.rects))
+  takes_two_pieces = whole.bounds().width() <= job.strip_width() and whole.holes().size == 1
+  in_two = if takes_two_pieces { sections.divide_at_holes(job, whole) } else { none }
+  divided = in_two else usual
+  surveys = divided.floors.map(floor => Survey(job, floor, may_cross: true))
+  SurveyedFloor { divided, surveys }
+}
+
 // The strips for each section, at one phase.
 type Choice { phase: Int, by_section: List<Strips> = [], score: Score = Score {} }
 
@@ -61,8 +72,15 @@ fn SurveyedFloor.choices_at(
 }
 
 fn SurveyedFloor.covering(self, job: Job, estimate: Estimate, choice: Choice) -> Covering {
-  var pieces = List<Region>()
-  for i, section in choice.by_section { pieces.append(section.pieces(@divided.floors[i])) }
+  var pieces = List<Region>(), seam_weight = @divided.weight + choice.score.weight
+  for i, section in choice.by_section {
+    for piece in section.pieces(@divided.floors[i]) {
+      lengths = sections.divide_at_holes(job, piece)
+        else panic("a strip only goes round a hole that a cross seam can meet")
+      pieces.extend(lengths.floors)
+      seam_weight += lengths.weight
+    }
+  }
 
   // Keeping every phase that's as good lets the floor's first piece go wherever there's room.
   bounds = pieces.map(piece => piece.bounds())
@@ -72,7 +90,7 @@ fn SurveyedFloor.covering(self, job: Job, estimate: Estimate, choice: Choice) ->
       and charged_area(job, phase, estimate, bounds) <= chosen
   })
 
-  Covering { pieces, phases, weight: @divided.weight + choice.score.weight }
+  Covering { pieces, phases, weight: seam_weight }
 }
 
 fn charged_area(job: Job, phase: Int, estimate: Estimate, pieces: [Rect]) -> Int {

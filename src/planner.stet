@@ -122,16 +122,40 @@ fn candidates_for(job: Job, way: Way) -> List<Candidate> {
   claim every found in result { found.plan.pile == way.pile }
 
   turned = job.turned_to_roll(way.pile)
-  floors = way.floors.map(divided => SurveyedFloor(turned, divided))
+  var searches: List<List<SurveyedFloor>> = [
+    way.floors.map(divided => SurveyedFloor(turned, divided)),
+  ]
+
+  // This search is a second one, since the plans without such seams may still be the cheapest.
+  if job.joins > 0 and not turned.floor.holes().is_empty() {
+    searches.push(way.floors.map(divided => SurveyedFloor.with_cross_seams(turned, divided)))
+  }
+
   by_estimate = parallel.map(Estimate.all, estimate => {
-    by_floor = floors.map(floor => floor.best_coverings(turned, estimate, trial_costs))
-    parallel.filled_by(trial_costs.size, i => {
-      coverings = by_floor.map(by_cost => by_cost[i])
-      candidate_from(Job { ..turned, seam_cost: trial_costs[i] }, way.pile, coverings)
+    trials = distinct_trials(turned, searches, estimate)
+    parallel.map(trials, ((seam_cost, coverings)) => {
+      candidate_from(Job { ..turned, seam_cost }, way.pile, coverings)
     })
   })
 
   by_estimate.flat_map(candidates => candidates)
+}
+
+// Returns each trial cost with the coverings of all the floors, for each search that differs there.
+fn distinct_trials(
+  job: Job,
+  searches: [List<SurveyedFloor>],
+  estimate: Estimate,
+) -> List<(SeamCost, List<Covering>)> {
+  var trials = List<(SeamCost, List<Covering>)>()
+  for floors in searches {
+    by_floor = floors.map(floor => floor.best_coverings(job, estimate, trial_costs))
+    for i, seam_cost in trial_costs {
+      trials.push_unique((seam_cost, by_floor.map(by_cost => by_cost[i])))
+    }
+  }
+
+  trials
 }
 
 // Lays out the pieces of all the floors on the roll.

@@ -115,8 +115,11 @@ test "a job is refused if no seam may reach a pillar" {
 }
 
 test "a seam meets each of two pillars, though one strip is wide enough for the room" {
+  // Two cross seams take 20 cm more roll than two seam lines do, and save 280 cm of seam.
+  (setting, length) = each(("joins 0", 510), ("seam-cost 0", 510), ("seam-cost 25", 530))
   plan = plan_for([
     "pile down",
+    setting,
     "room top 0,0 360,0 360,130 280,130 280,100 250,100 250,130 0,130",
     "room middle 0,130 360,350",
     "room bottom 0,350 80,350 80,380 110,380 110,350 360,350 360,500 0,500",
@@ -124,7 +127,7 @@ test "a seam meets each of two pillars, though one strip is wide enough for the 
 
   pillar = each(Rect(250, 100, 280, 130), Rect(80, 350, 110, 380))
   expect seam_list.seams_for(plan.pieces).any(seam => seam.line.touches(pillar))
-  expect plan.length == 510
+  expect plan.length == length
 }
 
 test "two rooms that interlock are cut off their hall, and each takes one strip" {
@@ -201,7 +204,7 @@ test "with joins 0, a seam along the pile meets the pillar" {
 }
 
 test "patterned pieces may meet across the room at a pillar too" {
-  expect plan_for([long_room, "pattern 40 64"]) is Plan { length: 674, pieces: [_, _], .. }
+  expect plan_for([long_room, "pattern 40 64"]) is Plan { length: 650, pieces: [_, _], .. }
 }
 
 test "a cross seam may meet a wall between two doorways" {
@@ -225,6 +228,7 @@ test "a plan is charged for all its seams: along strips, across fill pieces and 
     "room a 0,0 450,600",
     "room a 0,0 700,500\nroom b 800,0 1500,400",
     "room a 0,0 700,700\nforbid sofa 50,50 400,200\nforbid table 300,500 650,650",
+    "room a 0,0 700,300\nroom b 0,330 700,700\nroom c 0,300 180,330\nroom d 210,300 700,330",
     "joins 0\nroom a 0,0 600,200\nroom b 0,200 100,300\nroom c 0,300 600,500\n"
       + "forbid sofa 0,50 320,150\nforbid table 280,350 600,450",
   )

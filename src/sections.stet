@@ -127,6 +127,29 @@ fn divide_until(
   Sections { floors, weight: seam_weight, phases: phases_that_suit(job, floors), has_cross_seam }
 }
 
+// Divides a connected floor by a cross seam at each of its holes, if the areas allow that.
+pub fn divide_at_holes(job: Job, whole: Region) -> Sections? {
+  var floors = List<Region>(), seam_weight = 0, waiting: List<Region> = [whole]
+  while waiting.pop() is some(floor) {
+    hole = floor.holes().first()?.bounds() else {
+      floors.push(floor)
+      continue
+    }
+
+    // Even lengths take the least roll if they lie side by side.
+    lines = lines_across(floor, weight.areas_near(floor.bounds(), job.areas), hole.top, hole.bottom)
+    division = try lines.min_by(line => {
+      (line.weight, (line.sides[0].height() - line.sides[1].height()).abs())
+    })
+
+    seam_weight += division.weight
+    waiting.append(division.parts_of(floor))
+  }
+
+  phases = phases_that_suit(job, floors)
+  Sections { floors, weight: seam_weight, phases, has_cross_seam: floors.size > 1 }
+}
+
 // Returns the phases at which a strip can span from each allowed line to the next. In plain carpet,
 // that's taken for granted.
 pub fn phases_that_suit(job: Job, floors: [Region]) -> List<Int> {

@@ -1,6 +1,7 @@
 // Chooses the seam lines across a floor whose pile runs down, by dynamic programming. A line may be
-// at any centimeter, and runs from one end of the floor to the other. Some line meets each hole in
-// the floor, because a piece that went all the way round one couldn't be laid.
+// at any centimeter, and runs from one end of the floor to the other. A piece that went all the way
+// round a hole in the floor couldn't be laid. So some line meets each hole, unless the search may
+// leave it to a cross seam, and then the strip is charged for that.
 import ./job { Job, SeamCost }
 import ./rect { Rect }
 import ./region { Region, x_edges }
@@ -50,11 +51,14 @@ pub fn Score.is_better_than(self, other: Score) -> Bool {
 // `lines` has the x of the floor's left edge, of each seam line and of its right edge.
 pub data Strips { lines: List<Int>, score: Score }
 
+// `clear_spans` are the stretches in which a cross seam may meet the hole, by the x of their ends.
+type Hole { bounds: Rect, clear_spans: List<(Int, Int)> }
+
 // What the search needs to know about a floor. Positions are counted from its left edge.
 pub type Survey {
   floor: Region,
   left: Int,
-  holes: List<Rect>,  // the bounds of each, on the floor plan
+  holes: List<Hole>,  // on the floor plan
   line_weights: List<Int?>,  // for each position, or none if no line is allowed there
   landmarks: List<Int>,  // the allowed positions at which a column ends or the weight dips
   column_of: List<Int>,  // for each centimeter. The floor's shape is the same all across a column.
@@ -63,7 +67,7 @@ pub type Survey {
   piece_bounds: List<List<List<Rect>>>,
 }
 
-pub fn Survey.new(job: Job, floor: Region) -> Survey {
+pub fn Survey.new(job: Job, floor: Region, may_cross: Bool = false) -> Survey {
   bounds = floor.bounds()
   edges = x_edges(floor.rects)
   var column_of = List<Int>(), piece_bounds = List<List<List<Rect>>>()
@@ -88,8 +92,26 @@ pub fn Survey.new(job: Job, floor: Region) -> Survey {
     if is_dip(line_weights, at) { landmarks.push(at) }
   }
 
-  holes = floor.holes().map(hole => hole.bounds())
+  holes = floor.holes().map(hole => Hole {
+    bounds: hole.bounds(),
+    clear_spans: if may_cross { clear_spans(job, bounds, hole.bounds()) } else { [] },
+  })
+
   Survey { floor, left: bounds.left, holes, line_weights, landmarks, column_of, piece_bounds }
+}
+
+// A horizontal line only gets clearer where it has just passed an area, so those are all to try.
+fn clear_spans(job: Job, floor: Rect, hole: Rect) -> List<(Int, Int)> {
+  level = job.areas
+    .map(area => area.rect)
+    .filter(area => area.top <= hole.bottom and hole.top <= area.bottom)
+  ys = level.map(area => area.bottom + 1).filter(y => y <= hole.bottom) + [hole.top]
+  ys.map(y => {
+    met = level.filter(area => area.top <= y <= area.bottom)
+    left = met.filter(area => area.left <= hole.right).map(area => area.right + 1).max()
+    right = met.filter(area => area.left > hole.right).map(area => area.left - 1).min()
+    (left else floor.left, right else floor.right)
+  })
 }
 
 // Returns whether the weight is lowest here among its neighbors, and this ends a level stretch.
@@ -121,8 +143,9 @@ fn Survey.positions(self, job: Job, phase: Int) -> List<Int> {
 // The best way to cover the floor as far as some line. `previous` is the route to the line before.
 type Route { score: Score, previous: Int }
 
-// A strip that may end at some line, the route that it extends, and what it adds to that.
-type Step { route: Int, area: Int, weight: Int, unevenness: Int }
+// A strip that may end at some line, the route that it extends, and what it adds to that. Its cross
+// seams are only estimated, so they count toward a score's cost, and not its weight.
+type Step { route: Int, area: Int, weight: Int, cross_weight: Int, unevenness: Int }
 
 // Returns the strips with the lowest estimated cost at each of the seam costs, or none if the
 // allowed lines are too far apart for this phase. Most of the work is in the steps, which they all
@@ -134,6 +157,8 @@ pub fn Survey.best_strips(
   estimate: Estimate,
   seam_costs: [SeamCost],
 ) -> List<Strips?> {
+  // A cross seam takes two more allowances, and then the pattern has to match.
+  extra_length = (2 * job.trim).round_up(job.pattern_or_plain().along)
   positions = @positions(job, phase)
   var start: List<Route?> = List.filled(positions.size, none)
   start[0] = Route { score: Score {}, previous: 0 }
@@ -152,15 +177,26 @@ pub fn Survey.best_strips(
     // If no strip can end at this line, none can pass it.
     if first == last { break }
 
+    holes = @holes_between(positions[first], to)
     steps.clear()
     for route in first..last {
       from = positions[route]
-      steps.push(Step {
+      var step = Step {
         route,
         area: @charged_area(job, phase, estimate, from, to),
         weight: line_weight + weight.between_lines(@floor, @left + from, @left + to),
+        cross_weight: 0,
         unevenness: (to - from) * (to - from),
-      })
+      }
+
+      for hole in holes {
+        if hole.left <= @left + from { continue }
+
+        step.area += estimate.charged_width(job, phase, @left + from, @left + to) * extra_length
+        step.cross_weight += to - from - hole.width()
+      }
+
+      steps.push(step)
     }
 
     for i, edit routes in routes_by_cost {
@@ -178,7 +214,7 @@ fn best_route(routes: [Route?], steps: [Step], seam_cost: SeamCost, roll_width: 
 
     // Both terms are scaled by the roll's width, which spares dividing the area by it.
     score = so_far.score.plus(Score {
-      cost: weight.cost(seam_cost, step.area, step.weight * roll_width),
+      cost: weight.cost(seam_cost, step.area, (step.weight + step.cross_weight) * roll_width),
       weight: step.weight,
       unevenness: step.unevenness,
     })
@@ -203,14 +239,33 @@ fn Survey.trace_back(self, positions: [Int], routes: [Route?]) -> Strips? {
   Strips { lines: lines.reversed(), score: whole.score }
 }
 
-// Returns the first position at which a strip that ends at `to` may begin, and go round no hole.
+// Returns the first position at which a strip that ends at `to` may begin, and go round no hole
+// that a cross seam can't meet.
 fn Survey.earliest_start(self, to: Int) -> Int {
   var start = 0
   for hole in @holes {
-    if hole.right < @left + to { start = max(start, hole.left - @left) }
+    if hole.bounds.right >= @left + to { continue }
+
+    var earliest = hole.bounds.left
+    for (left, right) in hole.clear_spans {
+      if @left + to <= right { earliest = min(earliest, left) }
+    }
+
+    start = max(start, earliest - @left)
   }
 
   start
+}
+
+// Returns the bounds of the holes that a strip between two positions would go round.
+fn Survey.holes_between(self, from: Int, to: Int) -> List<Rect> {
+  @holes.filter_map(hole => {
+    if @left + from < hole.bounds.left and hole.bounds.right < @left + to {
+      some(hole.bounds)
+    } else {
+      none
+    }
+  })
 }
 
 // Returns the area of roll that the pieces between two positions are charged for.
