@@ -82,10 +82,19 @@ fn Roll.first_place(
 
 fn Roll.use_up(edit self, used: Rect) {
   // What remains of an offcut touches the cut, and so does any other offcut that holds it.
-  var nearby = @offcuts.filter(offcut => offcut.touches(used))
-  remains = nearby.filter(offcut => offcut.overlaps(used)).flat_map(offcut => offcut.around(used))
-  nearby.retain(offcut => not offcut.overlaps(used))
-  @offcuts.retain(offcut => not offcut.overlaps(used))
+  var nearby = List<Rect>(), remains = List<Rect>()
+  for at in reverse 0..@offcuts.size {
+    offcut = @offcuts[at]
+    if not offcut.touches(used) { continue }
+
+    if offcut.overlaps(used) {
+      remains.append(offcut.around(used))
+      _ = @offcuts.swap_remove(at)
+    } else {
+      nearby.push(offcut)
+    }
+  }
+
   for i, rest in remains {
     is_within_another = nearby.any(other => other.contains(rest))
       or remains[i + 1..].any(other => other.contains(rest))

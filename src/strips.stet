@@ -2,6 +2,7 @@
 // at any centimeter, and runs from one end of the floor to the other. A piece that went all the way
 // round a hole in the floor couldn't be laid. So some line meets each hole, unless the search may
 // leave it to a cross seam, and then the strip is charged for that.
+import graph { UnionFind }
 import ./job { Job, SeamCost }
 import ./rect { Rect }
 import ./region { Region, x_edges }
@@ -56,35 +57,24 @@ type Hole { bounds: Rect, clear_spans: List<(Int, Int)> }
 
 // What the search needs to know about a floor. Positions are counted from its left edge.
 pub type Survey {
-  floor: Region,
   left: Int,
   holes: List<Hole>,  // on the floor plan
   line_weights: List<Int?>,  // for each position, or none if no line is allowed there
+  sliver_weights: List<List<Int>>,  // for each position, by the width of a strip that ends there
   landmarks: List<Int>,  // the allowed positions at which a column ends or the weight dips
   column_of: List<Int>,  // for each centimeter. The floor's shape is the same all across a column.
   // `piece_bounds[first][more]` is for a strip that begins in column `first`, and reaches into
-  // `more` further columns.
+  // `more` further columns. The bounds may reach past the strip's sides.
   piece_bounds: List<List<List<Rect>>>,
 }
 
 pub fn Survey.new(job: Job, floor: Region, may_cross: Bool = false) -> Survey {
   bounds = floor.bounds()
   edges = x_edges(floor.rects)
-  var column_of = List<Int>(), piece_bounds = List<List<List<Rect>>>()
-  for first in 0..edges.size - 1 {
-    column_of.grow_by(edges[first + 1] - edges[first], first)
+  var column_of = List<Int>()
+  for i in 0..edges.size - 1 { column_of.grow_by(edges[i + 1] - edges[i], i) }
 
-    var by_reach = List<List<Rect>>()
-    for last in first..edges.size - 1 {
-      if edges[last] - edges[first + 1] >= job.strip_width() { break }
-
-      strip = floor.clip(Rect { ..bounds, left: edges[first], right: edges[last + 1] })
-      by_reach.push(strip.parts().map(piece => piece.bounds()))
-    }
-
-    piece_bounds.push(by_reach)
-  }
-
+  piece_bounds = piece_bounds_for(floor, edges, job.strip_width())
   line_weights =
     List.filled_by(bounds.width() + 1, at => { weight.of_line(floor, job.areas, bounds.left + at) })
   var landmarks = edges.map(x => x - bounds.left).filter(at => line_weights[at] is not none)
@@ -92,12 +82,69 @@ pub fn Survey.new(job: Job, floor: Region, may_cross: Bool = false) -> Survey {
     if is_dip(line_weights, at) { landmarks.push(at) }
   }
 
+  sliver_weights = List.filled_by(bounds.width() + 1, at => {
+    x = bounds.left + at
+    crossed = floor.rects.filter(rect => rect.left < x < rect.right)
+    List.filled_by(weight.sliver_width, width => weight.between_lines(crossed, x - width, x))
+  })
+
   holes = floor.holes().map(hole => Hole {
     bounds: hole.bounds(),
     clear_spans: if may_cross { clear_spans(job, bounds, hole.bounds()) } else { [] },
   })
 
-  Survey { floor, left: bounds.left, holes, line_weights, landmarks, column_of, piece_bounds }
+  Survey {
+    left: bounds.left,
+    holes,
+    line_weights,
+    sliver_weights,
+    landmarks,
+    column_of,
+    piece_bounds,
+  }
+}
+
+// Widens each strip a column at a time, so that its pieces needn't be found afresh for each reach.
+fn piece_bounds_for(floor: Region, edges: [Int], strip_width: Int) -> List<List<List<Rect>>> {
+  uprights = floor.uprights()
+  all = List.filled_by(uprights.size, i => i)
+  begin_at = edges.map(x => all.filter(i => uprights[i].left == x))
+  to_the_left = uprights.map(upright => all.filter(i => {
+    uprights[i].right == upright.left and uprights[i].contact(upright) is not none
+  }))
+
+  List.filled_by(edges.size - 1, first => {
+    var pieces = GrowingPieces {}
+    for i, upright in uprights {
+      if upright.left <= edges[first] < upright.right { pieces.add(i, upright, []) }
+    }
+
+    var by_reach: List<List<Rect>> = [pieces.bounds.values()]
+    for last in first + 1..edges.size - 1 {
+      if edges[last] - edges[first + 1] >= strip_width { break }
+
+      for i in begin_at[last] { pieces.add(i, uprights[i], to_the_left[i]) }
+      by_reach.push(pieces.bounds.values())
+    }
+
+    by_reach
+  })
+}
+
+// Each piece is a set of numbered rects, and has its bounds under the root of that set.
+type GrowingPieces { sets: UnionFind = UnionFind.new(), bounds: Map<Int, Rect> = Map() }
+
+fn GrowingPieces.add(edit self, number: Int, rect: Rect, neighbors: [Int]) {
+  var joined = rect
+  for neighbor in neighbors {
+    if @sets.find(neighbor) == @sets.find(number) { continue }
+
+    other = @bounds.swap_remove(@sets.find(neighbor)) else panic("each root has its bounds")
+    joined = joined.hull(other)
+    _ = @sets.union(neighbor, number)
+  }
+
+  @bounds[@sets.find(number)] = joined
 }
 
 // A horizontal line only gets clearer where it has just passed an area, so those are all to try.
@@ -181,10 +228,11 @@ pub fn Survey.best_strips(
     steps.clear()
     for route in first..last {
       from = positions[route]
+      slivers = if to - from < weight.sliver_width { @sliver_weights[to][to - from] } else { 0 }
       var step = Step {
         route,
         area: @charged_area(job, phase, estimate, from, to),
-        weight: line_weight + weight.between_lines(@floor, @left + from, @left + to),
+        weight: line_weight + slivers,
         cross_weight: 0,
         unevenness: (to - from) * (to - from),
       }

@@ -46,6 +46,21 @@ test "a forbidden area can force an extra seam, or leave no way at all" {
   expect lines_for(780, [(:forbid, Rect(200, 0, 589, 50))]) is none
 }
 
+test "the survey knows the pieces of every strip" (blocks: List<Block>, strip_width: SmallRoll) {
+  floor = Region(blocks.map(block => block.rect()))
+  if blocks.is_empty() { return }
+
+  edges = x_edges(floor.rects)
+  for first, by_reach in piece_bounds_for(floor, edges, strip_width) {
+    for more, found in by_reach {
+      strip = Rect { ..floor.bounds(), left: edges[first], right: edges[first + more + 1] }
+      expected = floor.clip(strip).parts().map(piece => piece.bounds())
+      expect found.size == expected.size
+      expect Set.of(found.filter_map(piece => piece.contact(strip))) == Set.of(expected)
+    }
+  }
+}
+
 // Prices the lines from the pieces that they really give, or returns none if they aren't allowed.
 fn price(job: Job, estimate: Estimate, lines: [Int], phase: Int = 0) -> Int? {
   var seams = 0, area = 0
@@ -54,7 +69,7 @@ fn price(job: Job, estimate: Estimate, lines: [Int], phase: Int = 0) -> Int? {
     if indent + lines[i] - lines[i - 1] + 2 * job.trim > job.roll_width { return none }
 
     seams += try weight.of_line(job.floor, job.areas, lines[i])
-    seams += weight.between_lines(job.floor, lines[i - 1], lines[i])
+    seams += weight.between_lines(job.floor.rects, lines[i - 1], lines[i])
   }
 
   for piece in (Strips { lines, score: Score {} }).pieces(job.floor) {

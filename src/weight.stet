@@ -6,7 +6,7 @@ import ./region { Region }
 
 pub const doorway_clearance = 60
 const weight_per_cm_nearer = 5
-const sliver_width = 20
+pub const sliver_width = 20
 
 // Returns the cost of some roll and some seams together, in hundredths of a centimeter of roll.
 pub fn cost(seam_cost: SeamCost, roll_length: Int, weight: Int) -> Int {
@@ -60,9 +60,9 @@ pub fn of_line(floor: Region, areas: [Area], x: Int) -> Int? {
 }
 
 // Returns the weight of the slivers that two lines leave between them.
-pub fn between_lines(floor: Region, left: Int, right: Int) -> Int {
+pub fn between_lines(floor: [Rect], left: Int, right: Int) -> Int {
   if right - left >= sliver_width { return 0 }
 
-  crossed = floor.rects.filter(rect => rect.left < left and right < rect.right)
+  crossed = floor.filter(rect => rect.left < left and right < rect.right)
   crossed.sum(rect => of_sliver(right - left, rect.height()))
 }

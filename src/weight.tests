@@ -25,8 +25,8 @@ test "a seam may pass close to a forbidden area at no cost" {
 
 test "slivers weigh extra, beside a wall or between two seams" {
   expect of_line(two_rooms, [], each(10, 590)) == 600
-  expect between_lines(two_rooms, 100, 110) == 400
-  expect between_lines(two_rooms, 100, 120) == 0
+  expect between_lines(two_rooms.rects, 100, 110) == 400
+  expect between_lines(two_rooms.rects, 100, 120) == 0
 }
 
 // NOTES.md's rule for doorways, from each centimeter of the line that has floor on both sides.
