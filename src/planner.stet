@@ -99,22 +99,22 @@ fn ways_to_lay(job: Job) -> List<Way> {
     every way in result { way.pile == wanted }
   }
 
-  var ways = List<Way>(), without_cross_seams = List<Way>(), in_the_way = Set<Text>()
-  for pile in Pile.all {
-    if job.pile is some(wanted) and pile != wanted { continue }
-
-    turned = job.turned_to_roll(pile)
-    if job.joins == 0 and along_pile.divide(turned) is some(floors) {
-      without_cross_seams.push(Way { pile, floors })
-    }
-
-    ways.push(Way { pile, floors: sections.divide(turned) }) catch Blocked(blocked) {
+  piles = Pile.all.filter(pile => job.pile is none or job.pile == pile)
+  var ways = List<Way>(), in_the_way = Set<Text>()
+  for pile in piles {
+    floors = sections.divide(job.turned_to_roll(pile)) catch Blocked(blocked) {
       in_the_way.extend(blocked.names)
+      continue
     }
+
+    ways.push(Way { pile, floors })
   }
 
   if ways.is_empty() { fail NoPlan { names: in_the_way.keys() } }
+  if job.joins > 0 { return ways }
 
+  without_cross_seams =
+    piles.filter_map(pile => Way { pile, floors: try along_pile.divide(job.turned_to_roll(pile)) })
   if without_cross_seams.is_empty() { ways } else { without_cross_seams }
 }
 
