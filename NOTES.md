@@ -1,13 +1,5 @@
 # Notes
 
-## Open question
-
-With `precut`, what should the shop do where a wide piece ends beside a piece that runs on? The ticket
-asks for a cut there, but that would cut the other piece in two, against rules 2, 5 and 7. In
-examples/flat.job, B ends at 1120, and C runs from 850 to 1290. For now that cut is left out, so the
-lengths are 560 and 730 cm. A cut at the next place that's clear of every piece would sometimes give
-shorter lengths, but the ticket doesn't ask for one there.
-
 ## Rules that must always hold
 
 1. No bit of my floor is left bare, and none gets two pieces. No piece is for anywhere else.
@@ -53,7 +45,8 @@ shorter lengths, but the ticket doesn't ask for one there.
 - With `joins 0`, a direction needs no cross seam if seams along the pile will do, even ones that run
   only from one wall to the next, or two that lead to the same side of a pillar. Cost doesn't come
   into it. If every direction needs one, cross seams are made as for any other job.
-- `joins` never decides whether a job is refused.
+- `joins` never decides whether a job is refused. So one that only such wall-to-wall seams could
+  cover is refused, even with `joins 0`.
 - Seams don't step sideways. A crowded job that only such a seam could cover is refused.
 - No piece is slit. Two seams lead to each pillar, and to each wall between two doorways. A job is
   refused if no straight line can reach one, as when a forbidden area surrounds it.
@@ -69,7 +62,7 @@ shorter lengths, but the ticket doesn't ask for one there.
 - Floors that meet only at a corner aren't connected, so their patterns needn't match.
 - A pattern isn't centered, or lined up with a wall. It lies wherever suits the cuts.
 - A patterned floor is divided by cross seams only if whole seam lines won't do, wherever the pattern
-  lies.
+  lies, or to meet a pillar or a wall as in plain carpet.
 - An outline that crosses or touches itself is refused. To go round a pillar, use several rooms.
 - A doorway that meets no room, or a forbidden area that meets no floor, is refused as a likely slip.
 - A setting may be given only once. Names needn't be unique, and appear only in error messages.

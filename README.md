@@ -219,14 +219,15 @@ All that is done at seam costs of 0, 10, 25, 100 and 1000, whatever yours is. So
 among the same plans, and the one whose roll and seams cost least at yours wins. A seam counts as
 longer if it's near a doorway or leaves a sliver. It's a good plan, and not always the best possible.
 
-A house of 20 rooms takes under a second, even on one core, with a pattern or without. With
-`joins 10`, it can take up to three. 400 rooms take about 12 seconds on four cores, or 14 on one, and
-up to three times that with a very wide repeat.
+A house of 20 rooms takes under a second, even on one core, with a pattern or without. With pillars
+or `joins 10`, it can take two on four cores, or six on one. 400 rooms take up to 20 seconds on four
+cores, or 30 on one, and longer with a very wide repeat. There's no limit on corners. A room with a
+slanted wall in 600 steps takes a second, or four with a pattern, and 15 with a very wide repeat.
 
 Carpet can't be dropped over a pillar, or over a wall that has a doorway at each end. So a seam
 leads to each of those, even where the roll is wide enough to do without. Unless `joins` is 0, that
-may be a cross seam. A second search allows those, and its plans compete with the others. A
-rectangular room with one pillar that fits the width of a plain roll never costs more than two pieces
+may be a cross seam. A second search allows those, and its plans compete with the others. So if a
+rectangular room with one pillar fits the width of a plain roll, it never costs more than two pieces
 that meet across it at the pillar.
 
 ## What's proved, and what isn't
@@ -282,8 +283,9 @@ a plan that passes is proved to keep these rules for every square centimeter (sr
 
 **Only tested.**
 
-- Reading the job: its lines, turning an outline into rectangles, and handing each setting to the
-  planner, including the roll's width, the trim, the pile and the pattern.
+- Reading the job: its lines, turning an outline into rectangles, refusing a doorway that stops short,
+  and handing each setting to the planner, including the roll's width, the trim, the pile and the
+  pattern.
 - The report's text: its numbers, labels, lines about spare carpet, arrow, square meters and both
   drawings, and that no stretch of seam is listed twice. Tests lay the carpet from the printed text
   alone (src/fitter.tests), for tiny odd floors and for houses of a real size.
