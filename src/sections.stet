@@ -229,7 +229,7 @@ fn across_gap(floor: Region, areas: [Area], gap: Gap) -> Division? {
 // floor. They may all be on one side of it, as when it cuts two rooms off their hall.
 //
 // By now the gap is the floor's whole width. If no line parts any of the floor's obstacles, then
-// whatever is cut off, they block the same lines in what's left. So there's really no plan.
+// whatever is cut off, they block the same lines in what's left. So no straight cuts will do.
 fn past_obstacles(floor: Region, areas: [Area], gap: Gap, parting: Parting) -> Division? {
   holes = gap.holes.flat_map(hole => hole.rects)
   in_gap = areas.flat_map(area => spots_in_gap(floor, area, gap.rect))
