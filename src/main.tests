@@ -21,6 +21,19 @@ test "reads a file or standard input" with scenarios {
   })
 }
 
+const min_length_report: [u8] = embed "../test/min_length.out"
+
+test "plans a file that was saved on Windows, with its min-length" with scenarios {
+  with_tool(() => {
+    write_file(
+      "lounge.job",
+      "roll 400\r\ntrim 5\r\npile down\r\nmin-length 201\r\nroom lounge 0,0 450,600\r\n",
+    )
+    expect run_command("lounge.job")
+      == CommandResult { exit_code: 0, stdout: min_length_report.utf8_lossy() }
+  })
+}
+
 test "a job that can't be read exits with 2" with scenarios {
   with_tool(() => {
     expect run_command("x")
@@ -36,6 +49,26 @@ test "a job that can't be read exits with 2" with scenarios {
     write_file("binary", [u8(0xff), 0xfe])
     expect run_command("binary")
       == CommandResult { exit_code: 2, stderr: "seams: the job isn't UTF-8 text\n" }
+  })
+}
+
+test "a slanted wall exits with 2" with scenarios {
+  with_tool(() => {
+    job = "roll 400\ntrim 5\nroom attic 0,0 400,0 400,300 100,300\n"
+    expect run_command("", input: job) == CommandResult {
+      exit_code: 2,
+      stderr: "seams: line 3: attic has a slanted wall from 100,300 to 0,0\n",
+    }
+  })
+}
+
+test "a forbidden area that meets no floor exits with 2" with scenarios {
+  with_tool(() => {
+    job = "roll 400\ntrim 5\nroom lounge 0,0 400,300\nforbid hearth 500,0 600,50\n"
+    expect run_command("", input: job) == CommandResult {
+      exit_code: 2,
+      stderr: "seams: line 4: hearth isn't in or next to any room\n",
+    }
   })
 }
 
@@ -105,6 +138,16 @@ test "a job with no plan exits with 1, and prints no order" with scenarios {
     expect run_command("", input: job) == CommandResult {
       exit_code: 1,
       stderr: "seams: found no way to keep the seams out of: rug\n",
+    }
+  })
+}
+
+test "a job that has a plan only with another pile direction exits with 1" with scenarios {
+  with_tool(() => {
+    job = "roll 400\ntrim 5\npile down\nroom lounge 0,0 700,700\nforbid bay 100,0 600,100\n"
+    expect run_command("", input: job) == CommandResult {
+      exit_code: 1,
+      stderr: "seams: found no way to keep the seams out of: bay\n",
     }
   })
 }

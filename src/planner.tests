@@ -168,18 +168,24 @@ test "with joins 0, the pile turns to do without a cross seam, though that's dea
   expect report.write(job, plan).bytes == no_joins_report
 }
 
+const wall_to_wall_report: [u8] = embed "../test/wall_to_wall.out"
+
 test "with joins 0, each room may have its own seam along the pile" {
   // Any line through both rooms meets the sofa or the table.
-  plan = plan_for([
-    "pile down",
-    "joins 0",
-    "room upper 0,0 600,300",
-    "room lower 0,310 600,600",
-    "doorway door 20,300 100,310",
-    "forbid sofa 0,50 320,150",
-    "forbid table 280,400 600,500",
-  ])
+  job = job_file.parse("""
+    roll 400
+    trim 5
+    pile down
+    joins 0
+    room upper 0,0 600,300
+    room lower 0,310 600,600
+    doorway door 20,300 100,310
+    forbid sofa 0,50 320,150
+    forbid table 280,400 600,500
+    """)
+  plan = make_plan(job)
   expect cross_seams(plan).is_empty() and plan.pieces.size == 3
+  expect report.write(job, plan).bytes == wall_to_wall_report
 }
 
 // A room of 600 by 390, with a pillar from 400,100 to 430,130.
@@ -207,15 +213,21 @@ test "patterned pieces may meet across the room at a pillar too" {
   expect plan_for([long_room, "pattern 40 64"]) is Plan { length: 650, pieces: [_, _], .. }
 }
 
+const at_wall_report: [u8] = embed "../test/cross_seam_at_wall.out"
+
 test "a cross seam may meet a wall between two doorways" {
-  plan = plan_for([
-    "pile down",
-    "room hall 0,0 390,0 390,300 190,300 190,900 0,900",
-    "room study 202,312 390,900",
-    "doorway north 300,300 380,312",
-    "doorway west 190,800 202,880",
-  ])
+  job = job_file.parse("""
+    roll 400
+    trim 5
+    pile down
+    room hall 0,0 390,0 390,300 190,300 190,900 0,900
+    room study 202,312 390,900
+    doorway north 300,300 380,312
+    doorway west 190,800 202,880
+    """)
+  plan = make_plan(job)
   expect plan.length == 920 and cross_seams(plan).sum(seam => seam.width()) == 378
+  expect report.write(job, plan).bytes == at_wall_report
 }
 
 test "a cross seam crosses only the strip that has the pillar" {

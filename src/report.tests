@@ -17,6 +17,13 @@ test "an L-shaped room, whose fill piece comes from the spare corner" {
   expect report_for(job) == l_shape_report.utf8_lossy()
 }
 
+const pile_up_report: [u8] = embed "../test/pile_up.out"
+
+test "an L-shaped room left of 0,0 and above it, with the pile running up" {
+  room = "room lounge -500,-600 0,-600 0,-400 -300,-400 -300,0 -500,0"
+  expect report_for("roll 400\ntrim 5\npile up\n{room}") == pile_up_report.utf8_lossy()
+}
+
 const thin_wall_report: [u8] = embed "../test/thin_wall.out"
 
 test "at a thin wall, the seam stays out of the doorway and the sides share the carpet" {
@@ -253,6 +260,21 @@ test "the shop isn't asked to cut through a piece that runs on beside a wide one
   // A ends at 560. B ends at 1120, but C runs from 850 to 1290.
   expect report_for("precut\n{flat_job.utf8_lossy()}")
     .contains("\nHave the shop cut it into 2 lengths: 560, 730 cm.\n")
+}
+
+const left_out_report: [u8] = embed "../test/precut_left_out.out"
+
+test "the report doesn't say that the only cut was left out" {
+  expect report_for("""
+    roll 400
+    trim 5
+    pile down
+    precut
+    room front 0,0 220,400
+    room back 0,410 220,810
+    room hall 230,0 330,810
+    """)
+    == left_out_report.utf8_lossy()
 }
 
 test "the README's lengths for the flat are what's really printed" {
