@@ -288,7 +288,7 @@ a plan that passes is proved to keep these rules for every square centimeter (sr
   pattern.
 - The report's text: its numbers, labels, lines about spare carpet, arrow, square meters and both
   drawings, and that no stretch of seam is listed twice. Tests lay the carpet from the printed text
-  alone (src/fitter.tests), for tiny odd floors and for houses of a real size.
+  alone (src/testing/fitter.tests), for tiny odd floors and for houses of a real size.
 - That THIN WALLS lists just the walls at which a piece has less than its allowance. It doesn't list
   a place where only two corners come close.
 - Finding a plan. Tests check that a tiny floor gets one whenever straight cuts allow it, and that a

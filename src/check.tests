@@ -1,8 +1,8 @@
-import ./cells { Place, cells_of, encloses_nothing }
 import ./job { Area }
 import ./pattern { Pattern }
 import ./rect { Point }
 import ./region { Region }
+import ./testing/cells { Place, cells_of, encloses_nothing }
 
 // A room of 500 by 300, with a seam at x = 390.
 fn room(forbidden: [Rect] = []) -> Job {

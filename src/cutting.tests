@@ -1,7 +1,7 @@
-import ./houses { RealLength, RealTrim, Side }
 import ./job { Joins, SeamCost }
 import ./pattern { Pattern }
 import ./rect { Rect }
+import ./testing/houses { RealLength, RealTrim, Side }
 
 type PieceWidth = Int where 1 <= it <= 360
 

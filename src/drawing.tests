@@ -1,5 +1,5 @@
-import ./cells { Block }
 import ./region { Region }
+import ./testing/cells { Block }
 
 test "draws walls, seams, shading and rulers" {
   shapes: List<Shape> = [

@@ -1,4 +1,4 @@
-import ./cells { Block, Cell, cells_of }
+import ./testing/cells { Block, Cell, cells_of }
 
 const two_rooms = """
   # A comment, and a blank line.

@@ -1,4 +1,4 @@
-import ./cells { Cell, Extent, cells_of }
+import ./testing/cells { Cell, Extent, cells_of }
 
 fn points(pairs: [(Int, Int)]) -> List<Point> { pairs.map(((x, y)) => Point { x, y }) }
 fn outline(pairs: [(Int, Int)]) -> List<Rect> { enclosed_by(points(pairs)).rects }

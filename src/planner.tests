@@ -1,14 +1,14 @@
-import ./cells { Block, Cell, Place, cells_of, encloses_nothing, is_connected }
 import ./cut_list
-import ./fitter { Site, expect_can_be_fitted }
-import ./houses { House, RealRoll, RealTrim, Side }
 import ./job { Area, AreaKind, SeamCost }
 import ./job_file
 import ./pattern { Pattern }
 import ./rect { Point, Rect, bounds_of }
-import ./repeats { Repeats, look_alike }
 import ./report
 import ./seam_list
+import ./testing/cells { Block, Cell, Place, cells_of, encloses_nothing, is_connected }
+import ./testing/fitter { Site, expect_can_be_fitted }
+import ./testing/houses { House, RealRoll, RealTrim, Side }
+import ./testing/repeats { Repeats, look_alike }
 
 // Plans for a roll of 400 with a trim of 5.
 fn plan_for(lines: [Str]) -> Plan {

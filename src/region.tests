@@ -1,4 +1,4 @@
-import ./cells { Block, Place, cells_of, encloses_nothing, is_connected }
+import ./testing/cells { Block, Place, cells_of, encloses_nothing, is_connected }
 
 fn region_of(blocks: [Block]) -> Region { Region(blocks.map(block => block.rect())) }
 

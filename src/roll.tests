@@ -1,6 +1,6 @@
-import ./cells { Block, Cell, Place, cells_of }
 import ./pattern { plain }
-import ./repeats { Repeats, look_alike }
+import ./testing/cells { Block, Cell, Place, cells_of }
+import ./testing/repeats { Repeats, look_alike }
 
 const anywhere = Alignment.settled(Point { x: 0, y: 0 })  // on plain carpet
 

@@ -1,6 +1,6 @@
-import ./cells { Block }
 import ./job_file
 import ./pattern { Pattern }
+import ./testing/cells { Block }
 
 fn sections_of(lines: [Str], pattern: Pattern? = none) -> List<Rect> {
   job = job_file.parse("roll 400\ntrim 5\n" + lines.join("\n"))

@@ -1,9 +1,9 @@
-import ./cells { Block }
-import ./houses { House }
 import ./job { Area, AreaKind }
 import ./job_file
 import ./pattern { Pattern }
-import ./repeats { Repeats }
+import ./testing/cells { Block }
+import ./testing/houses { House }
+import ./testing/repeats { Repeats }
 
 fn job_for(rooms: [Rect], areas: [(AreaKind, Rect)]) -> Job {
   Job {

@@ -3,9 +3,9 @@ import ./cut_list { Cut }
 import ./job { Job }
 import ./pile { Pile }
 import ./plan { Piece, Plan }
+import ./rect { Rect }
 import ./rules { across_roll, along_roll, covers, has_cell, is_near, spans }
 import ./seam_list { Seam }
-import ./rect { Rect }
 
 // This cell of the roll stays with a blank, once its spare carpet has gone to others.
 pub spec fn is_kept(cuts: [Cut], index: Int, x: Int, y: Int) -> Bool {

@@ -1,5 +1,5 @@
-import ./houses { House }
 import ./job_file
+import ./testing/houses { House }
 
 // Two rooms side by side, with a wall from x = 300 to 310, and a doorway in it.
 const door = Area { kind: :doorway, name: "door", rect: Rect(300, 20, 310, 100) }

@@ -1,8 +1,8 @@
 // Jobs of a real size for tests to generate: up to four rooms, round the crossing of two walls.
+import ../job { Joins, SeamCost }
+import ../pile { Pile }
+import ../rect { Point, Rect }
 import ./fitter { Site }
-import ./job { Joins, SeamCost }
-import ./pile { Pile }
-import ./rect { Point, Rect }
 
 // The rooms and areas stay within the 100000 that a job's corners may be from 0,0.
 pub type Coordinate = Int where -98_000 <= it <= 98_000

@@ -1,6 +1,6 @@
 // Reads a report back from its text, which is all that the fitter has.
-import ./pattern { Pattern }
-import ./rect { Rect }
+import ../pattern { Pattern }
+import ../rect { Rect }
 
 pub data SeamRow { labels: List<Text>, line: Rect, length: Int }
 

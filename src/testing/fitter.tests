@@ -2,10 +2,10 @@
 //
 // Real rooms have too many cells to visit. So the floor is divided into tiles, along the lines of
 // all its walls and seams.
+import ../pattern { Pattern }
+import ../rect { Point, Rect, bounds_of }
 import ./cells { Cell, encloses_nothing }
-import ./pattern { Pattern }
 import ./printout { CutRow, Drawing, Printout, SeamRow }
-import ./rect { Point, Rect, bounds_of }
 import ./repeats { look_alike }
 
 // What the fitter knows of the job.

@@ -1,5 +1,5 @@
 // Patterns for tests to generate, and the tests' slow and obvious view of what looks alike.
-import ./pattern { Pattern }
+import ../pattern { Pattern }
 
 // Any numbers will do, since they're brought into range.
 pub data Repeats { across: u16, along: u16, is_half_drop: Bool }

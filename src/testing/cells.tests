@@ -1,5 +1,5 @@
 // The tests' slow and obvious view of a shape: the set of square centimeters that it covers.
-import ./rect { Rect, bounds_of }
+import ../rect { Rect, bounds_of }
 
 pub type Cell = (Int, Int)
 pub type Place = Int where -6 <= it <= 6
