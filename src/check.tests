@@ -1,18 +1,12 @@
-import ./job { Area }
 import ./pattern { Pattern }
 import ./rect { Point }
 import ./region { Region }
 import ./testing/cells { Place, cells_of, encloses_nothing }
+import ./testing/jobs { areas_of, job_on }
 
 // A room of 500 by 300, with a seam at x = 390.
 fn room(forbidden: [Rect] = []) -> Job {
-  Job {
-    floor: Region([Rect(0, 0, 500, 300)]),
-    areas: forbidden.map(rect => Area { kind: :forbid, name: "area", rect }),
-    roll_width: 400,
-    trim: 5,
-    pile: none,
-  }
+  job_on([Rect(0, 0, 500, 300)], areas_of(:forbid, forbidden))
 }
 
 fn piece(floor: Rect, x: Int, y: Int) -> Piece {

@@ -1,8 +1,8 @@
-import ./job { Area, SeamCost }
+import ./job { SeamCost }
+import ./testing/jobs { areas_of, job_on }
 
 fn joins_in(rects: [Rect], forbidden: [Rect] = []) -> List<Int> {
-  areas = forbidden.map(rect => Area { kind: :forbid, name: "area", rect })
-  job = Job { floor: Region(rects), areas, roll_width: 400, trim: 5, pile: none }
+  job = job_on(rects, areas_of(:forbid, forbidden))
   allowed_joins(job, job.floor).map(join => join.y)
 }
 
@@ -22,10 +22,9 @@ test "a join doesn't touch a forbidden area, or cut both arms of a U" {
 }
 
 test "a join weighs more near a doorway, or if it leaves a sliver" {
-  areas: List<Area> = [Area { kind: :doorway, name: "door", rect: Rect(-10, 200, 0, 280) }]
-  floor = Region([Rect(0, 0, 100, 600)])
-  job = Job { floor, areas, roll_width: 400, trim: 5, pile: none, min_length: 1 }
-  joins = allowed_joins(job, floor)
+  door = areas_of(:doorway, [Rect(-10, 200, 0, 280)])
+  job = Job { ..job_on([Rect(0, 0, 100, 600)], door), min_length: 1 }
+  joins = allowed_joins(job, job.floor)
   weights = Map.of(joins, join => (join.y, join.weight))
   expect [140, 141, 199, 281, 339, 340].map(y => weights[y]) == [100, 105, 395, 395, 105, 100]
   expect [10, 20, 580, 590].map(y => weights[y]) == [300, 100, 100, 300]
@@ -41,7 +40,7 @@ test "the join that's chosen is the best of all those in reach" (
   reach: (u8, u8),
   seam_cost: SeamCost,
 ) {
-  job = Job { floor: Region([]), areas: [], roll_width: 400, trim: 5, pile: none, seam_cost }
+  job = Job { ..job_on([]), seam_cost }
   joins = drawn.sorted().map(((y, seam)) => Join { y, weight: seam })
   in_reach = joins.filter(join => reach.0 <= join.y <= reach.1)
   expect join_near(job, joins, target, reach.0, reach.1)

@@ -5,15 +5,13 @@ import ./pattern { Pattern }
 import ./rect { Point, Rect, bounds_of }
 import ./report
 import ./seam_list
-import ./testing/cells { Block, Cell, Place, cells_of, encloses_nothing, is_connected }
+import ./testing/cells {
+  Block, Cell, Place, cells_of, connected_parts, encloses_nothing, is_connected, parts_joined_by,
+}
 import ./testing/fitter { Site, expect_can_be_fitted }
 import ./testing/houses { House, RealRoll, RealTrim, Side }
+import ./testing/jobs { areas_of, job_from, plan_for, report_or_refusal }
 import ./testing/repeats { Repeats, look_alike }
-
-// Plans for a roll of 400 with a trim of 5.
-fn plan_for(lines: [Str]) -> Plan {
-  make_plan(job_file.parse("roll 400\ntrim 5\n" + lines.join("\n")))
-}
 
 test "one room takes its length and two allowances, the cheaper way round" {
   expect plan_for(["room a 0,0 390,500"]).length == 510
@@ -154,15 +152,13 @@ fn cross_seams(plan: Plan) -> List<Rect> {
 const no_joins_report: [u8] = embed "../test/no_joins.out"
 
 test "with joins 0, the pile turns to do without a cross seam, though that's dearer" {
-  job = job_file.parse("""
-    roll 400
-    trim 5
-    joins 0
-    room hall 0,0 135,489
-    room lounge 143,0 471,489
-    doorway d 135,81 143,241
-    forbid hearth 409,224 471,489
-    """)
+  job = job_from([
+    "joins 0",
+    "room hall 0,0 135,489",
+    "room lounge 143,0 471,489",
+    "doorway d 135,81 143,241",
+    "forbid hearth 409,224 471,489",
+  ])
   plan = make_plan(job)
   expect cross_seams(plan).is_empty() and plan.length == 998
   expect report.write(job, plan).bytes == no_joins_report
@@ -172,17 +168,15 @@ const wall_to_wall_report: [u8] = embed "../test/wall_to_wall.out"
 
 test "with joins 0, each room may have its own seam along the pile" {
   // Any line through both rooms meets the sofa or the table.
-  job = job_file.parse("""
-    roll 400
-    trim 5
-    pile down
-    joins 0
-    room upper 0,0 600,300
-    room lower 0,310 600,600
-    doorway door 20,300 100,310
-    forbid sofa 0,50 320,150
-    forbid table 280,400 600,500
-    """)
+  job = job_from([
+    "pile down",
+    "joins 0",
+    "room upper 0,0 600,300",
+    "room lower 0,310 600,600",
+    "doorway door 20,300 100,310",
+    "forbid sofa 0,50 320,150",
+    "forbid table 280,400 600,500",
+  ])
   plan = make_plan(job)
   expect cross_seams(plan).is_empty() and plan.pieces.size == 3
   expect report.write(job, plan).bytes == wall_to_wall_report
@@ -205,7 +199,7 @@ test "two pieces meet across the room at a pillar, where that saves carpet and s
 const pillar_report: [u8] = embed "../test/pillar_no_joins.out"
 
 test "with joins 0, a seam along the pile meets the pillar" {
-  job = job_file.parse("roll 400\ntrim 5\njoins 0\n{long_room}")
+  job = job_from(["joins 0", long_room])
   expect report.write(job, make_plan(job)).bytes == pillar_report
 }
 
@@ -216,15 +210,13 @@ test "patterned pieces may meet across the room at a pillar too" {
 const at_wall_report: [u8] = embed "../test/cross_seam_at_wall.out"
 
 test "a cross seam may meet a wall between two doorways" {
-  job = job_file.parse("""
-    roll 400
-    trim 5
-    pile down
-    room hall 0,0 390,0 390,300 190,300 190,900 0,900
-    room study 202,312 390,900
-    doorway north 300,300 380,312
-    doorway west 190,800 202,880
-    """)
+  job = job_from([
+    "pile down",
+    "room hall 0,0 390,0 390,300 190,300 190,900 0,900",
+    "room study 202,312 390,900",
+    "doorway north 300,300 380,312",
+    "doorway west 190,800 202,880",
+  ])
   plan = make_plan(job)
   expect plan.length == 920 and cross_seams(plan).sum(seam => seam.width()) == 378
   expect report.write(job, plan).bytes == at_wall_report
@@ -245,7 +237,7 @@ test "a plan is charged for all its seams: along strips, across fill pieces and 
       + "forbid sofa 0,50 320,150\nforbid table 280,350 600,450",
   )
 
-  job = job_file.parse("roll 400\ntrim 5\npile down\n{rooms}")
+  job = job_from(["pile down", rooms])
   for candidate in all_candidates(job) {
     expect candidate.weight == seam_list.seams_for(candidate.plan.pieces).sum(seam => seam.length())
   }
@@ -272,13 +264,11 @@ test "the search finds plans that suit the whole range of seam costs" {
   // For these rooms, each of the plans is better at its own seam cost than the other four are.
   (seam_cost, length, seam_weight) =
     each((0, 1618, 2506), (10, 1619, 1460), (25, 1670, 1120), (100, 1730, 960), (1000, 1920, 830))
-  best = best_candidate(job_file.parse("""
-    roll 400
-    trim 5
-    seam-cost {seam_cost}
-    room a 0,0 520,0 520,510 160,510 160,840 0,840
-    room b 1000,0 1520,0 1520,320 1390,320 1390,540 1000,540
-    """))
+  best = best_candidate(job_from([
+    "seam-cost {seam_cost}",
+    "room a 0,0 520,0 520,510 160,510 160,840 0,840",
+    "room b 1000,0 1520,0 1520,320 1390,320 1390,540 1000,540",
+  ]))
   expect 100 * best.plan.length + seam_cost * best.weight <= 100 * length + seam_cost * seam_weight
 }
 
@@ -417,7 +407,7 @@ fn SmallJob.job(self) -> Job {
     floor,
     areas: @areas
       .filter_map(area => area)
-      .map(((kind, block)) => Area { kind, name: "area", rect: block.rect() }),
+      .flat_map(((kind, block)) => areas_of(kind, [block.rect()])),
     roll_width: @strip_width + 2 * @trim,
     trim: @trim,
     pile: @pile,
@@ -425,28 +415,6 @@ fn SmallJob.job(self) -> Job {
     joins: @joins,
     min_length: 2,
   }
-}
-
-fn connected_parts(cells: Set<Cell>) -> List<Set<Cell>> { parts_joined_by(cells, (_, _) => true) }
-
-fn parts_joined_by(cells: Set<Cell>, are_joined: fn(Cell, Cell) -> Bool) -> List<Set<Cell>> {
-  var parts = List<Set<Cell>>(), unseen = copy cells
-  for start in cells {
-    var part = Set<Cell>(), waiting: List<Cell> = [start]
-    while waiting.pop() is some((x, y)) {
-      if not unseen.has((x, y)) { continue }
-
-      _ = unseen.swap_remove((x, y))
-      part.add((x, y))
-      for next in [(x - 1, y), (x + 1, y), (x, y - 1), (x, y + 1)] {
-        if unseen.has(next) and are_joined((x, y), next) { waiting.push(next) }
-      }
-    }
-
-    if not part.is_empty() { parts.push(part) }
-  }
-
-  parts
 }
 
 // Cuts a connected floor along every straight line that's allowed, again and again, and returns
@@ -591,7 +559,7 @@ test "the same goes for crowded rooms, with a wall that winds between them" (
 
   job = Job {
     floor: Region(rooms.map(room => turn.to_floor(room))),
-    areas: forbidden.map(rect => Area { kind: :forbid, name: "area", rect: turn.to_floor(rect) }),
+    areas: areas_of(:forbid, forbidden.map(rect => turn.to_floor(rect))),
     roll_width: strip_width + 2,
     trim: 1,
     pile: turn,
@@ -630,7 +598,7 @@ test "the same goes for a room with arms, on a roll of any width" (
   for strip_width in 1..=12 {
     job = Job {
       floor: Region(floor.rects.map(room => turn.to_floor(room))),
-      areas: forbidden.map(rect => Area { kind: :forbid, name: "area", rect: turn.to_floor(rect) }),
+      areas: areas_of(:forbid, forbidden.map(rect => turn.to_floor(rect))),
       roll_width: strip_width + 2,
       trim: 1,
       pile: turn,
@@ -677,9 +645,7 @@ test "the same goes for a hall with many pillars and walls" (
 
   job = Job {
     floor,
-    areas: forbidden
-      .filter_map(area => area)
-      .map(area => Area { kind: :forbid, name: "area", rect: area.rect().moved(shift) }),
+    areas: areas_of(:forbid, forbidden.filter_map(area => area?.rect().moved(shift))),
     roll_width: strip_width + 2,
     trim: 1,
     pile,
@@ -939,11 +905,6 @@ test "a patterned house goes from its text to a report that matches at every sea
   }
 
   expect_can_be_fitted(Site { ..site, pattern }, report.write(job, plan))
-}
-
-fn report_or_refusal(job: Job) -> Text? {
-  plan = make_plan(job) catch _ { return none }
-  report.write(job, plan)
 }
 
 test "a pattern of 1 by 1 only adds its line" (small: SmallJob) {

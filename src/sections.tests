@@ -1,9 +1,9 @@
-import ./job_file
 import ./pattern { Pattern }
 import ./testing/cells { Block }
+import ./testing/jobs { areas_of, job_from }
 
 fn sections_of(lines: [Str], pattern: Pattern? = none) -> List<Rect> {
-  job = job_file.parse("roll 400\ntrim 5\n" + lines.join("\n"))
+  job = job_from(lines)
   floors = divide(Job { ..job, pattern }).flat_map(divided => divided.floors)
   floors.map(floor => floor.bounds()).sorted_by(rect => (rect.left, rect.top))
 }
@@ -72,7 +72,7 @@ test "the seamless spans hold just the lines that aren't allowed" (
   forbidden: List<Block>,
 ) {
   floor = Region(rooms.map(room => room.rect()))
-  areas = forbidden.map(block => Area { kind: :forbid, name: "area", rect: block.rect() })
+  areas = areas_of(:forbid, forbidden.map(block => block.rect()))
   var expected = List<(Int, Int)>(), left = -7
   for x in -6..=15 {
     if weight.of_line(floor, areas, x) is none { continue }

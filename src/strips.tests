@@ -1,27 +1,18 @@
-import ./job { Area, AreaKind }
+import ./job { Area }
 import ./job_file
 import ./pattern { Pattern }
 import ./testing/cells { Block }
 import ./testing/houses { House }
+import ./testing/jobs { areas_of, job_on }
 import ./testing/repeats { Repeats }
-
-fn job_for(rooms: [Rect], areas: [(AreaKind, Rect)]) -> Job {
-  Job {
-    floor: Region(rooms),
-    areas: areas.map(((kind, rect)) => Area { kind, name: "area", rect }),
-    roll_width: 400,
-    trim: 5,
-    pile: none,
-  }
-}
 
 // The searches at other seam costs are there to show that they don't disturb the job's own.
 fn strips_for(job: Job, estimate: Estimate, phase: Int = 0) -> Strips? {
   Survey(job, job.floor).best_strips(job, phase, estimate, [0, job.seam_cost, 1000])[1]
 }
 
-fn lines_for(width: Int, areas: [(AreaKind, Rect)], estimate: Estimate = :alone) -> List<Int>? {
-  job = job_for([Rect(0, 0, width, 500)], areas)
+fn lines_for(width: Int, areas: [Area], estimate: Estimate = :alone) -> List<Int>? {
+  job = job_on([Rect(0, 0, width, 500)], areas)
   strips_for(job, estimate)?.lines
 }
 
@@ -35,15 +26,15 @@ test "a wider room gets a full strip and a fill piece, which isn't a sliver" {
 }
 
 test "the seam moves away from doorways" {
-  expect lines_for(450, [(:doorway, Rect(20, -10, 100, 0))]) == [0, 390, 450]
-  expect lines_for(500, [(:doorway, Rect(20, -10, 100, 0)), (:doorway, Rect(380, 500, 460, 510))])
+  expect lines_for(450, areas_of(:doorway, [Rect(20, -10, 100, 0)])) == [0, 390, 450]
+  expect lines_for(500, areas_of(:doorway, [Rect(20, -10, 100, 0), Rect(380, 500, 460, 510)]))
     == [0, 160, 500]
 }
 
 test "a forbidden area can force an extra seam, or leave no way at all" {
-  expect lines_for(780, [(:forbid, Rect(380, 0, 400, 50))])?.size == 4
-  expect lines_for(780, [(:forbid, Rect(201, 0, 589, 50))]) == [0, 200, 590, 780]
-  expect lines_for(780, [(:forbid, Rect(200, 0, 589, 50))]) is none
+  expect lines_for(780, areas_of(:forbid, [Rect(380, 0, 400, 50)]))?.size == 4
+  expect lines_for(780, areas_of(:forbid, [Rect(201, 0, 589, 50)])) == [0, 200, 590, 780]
+  expect lines_for(780, areas_of(:forbid, [Rect(200, 0, 589, 50)])) is none
 }
 
 test "the survey knows the pieces of every strip" (blocks: List<Block>, strip_width: SmallRoll) {
@@ -95,9 +86,8 @@ fn small_job(blocks: [Block], forbidden: Block?, roll_width: SmallRoll) -> Job {
       block.y + block.height,
     )
   )
-  var areas = List<(AreaKind, Rect)>()
-  if forbidden is some(block) { areas.push((:forbid, block.rect())) }
-  Job { ..job_for(narrow, areas), roll_width, trim: 1 }
+  areas = areas_of(:forbid, [forbidden].filter_map(block => block?.rect()))
+  Job { ..job_on(narrow, areas), roll_width, trim: 1 }
 }
 
 // Returns the price of every choice of lines that's allowed.
@@ -161,28 +151,19 @@ const flush = 5
 
 test "a full strip leaves its neighbor what the repeat allows" {
   (across, widest) = each((39, 780), (40, 750), (200, 590))
-  expect strips_for(
-    patterned(job_for([Rect(0, 0, widest, 500)], []), across),
-    :alone,
-    flush,
-  )?.lines.size == 3
-  expect strips_for(
-    patterned(job_for([Rect(0, 0, widest + 1, 500)], []), across),
-    :alone,
-    flush,
-  )?.lines.size == 4
+  (width, lines) = each((widest, 3), (widest + 1, 4))
+  job = patterned(job_on([Rect(0, 0, width, 500)]), across)
+  expect strips_for(job, :alone, flush)?.lines.size == lines
 }
 
 test "a seam in a pattern moves away from doorways, to the centimeter" {
-  job = job_for(
-    [Rect(0, 0, 500, 500)],
-    [(:doorway, Rect(20, -10, 103, 0)), (:doorway, Rect(223, 500, 460, 510))],
-  )
+  doorways = areas_of(:doorway, [Rect(20, -10, 103, 0), Rect(223, 500, 460, 510)])
+  job = job_on([Rect(0, 0, 500, 500)], doorways)
   expect strips_for(patterned(job, 40), :alone, flush)?.lines == [0, 163, 500]
 }
 
 test "patterned pieces lie side by side only at whole repeats" {
-  job = patterned(job_for([Rect(0, 0, 500, 500)], []), 70)
+  job = patterned(job_on([Rect(0, 0, 500, 500)]), 70)
   expect Estimate.side_by_side.charged_width(job, flush, 10, 110) == 400 / 3
   expect Estimate.side_by_side.charged_width(job, flush, 11, 111) == 400 / 2
 }

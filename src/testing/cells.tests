@@ -22,16 +22,31 @@ pub fn cells_of(rects: [Rect]) -> Set<Cell> {
 }
 
 // Returns whether there's a walk from each cell to every other, with no diagonal steps.
-pub fn is_connected(cells: Set<Cell>) -> Bool {
-  var reached = Set<Cell>(), waiting = copy cells.keys().first_items(1)
-  while waiting.pop() is some((x, y)) {
-    if not cells.has((x, y)) or reached.has((x, y)) { continue }
+pub fn is_connected(cells: Set<Cell>) -> Bool { connected_parts(cells).size <= 1 }
 
-    reached.add((x, y))
-    waiting.extend([(x - 1, y), (x + 1, y), (x, y - 1), (x, y + 1)])
+pub fn connected_parts(cells: Set<Cell>) -> List<Set<Cell>> {
+  parts_joined_by(cells, (_, _) => true)
+}
+
+// Two cells that are side by side are in one part if they are joined.
+pub fn parts_joined_by(cells: Set<Cell>, are_joined: fn(Cell, Cell) -> Bool) -> List<Set<Cell>> {
+  var parts = List<Set<Cell>>(), unseen = copy cells
+  for start in cells {
+    var part = Set<Cell>(), waiting: List<Cell> = [start]
+    while waiting.pop() is some((x, y)) {
+      if not unseen.has((x, y)) { continue }
+
+      _ = unseen.swap_remove((x, y))
+      part.add((x, y))
+      for next in [(x - 1, y), (x + 1, y), (x, y - 1), (x, y + 1)] {
+        if unseen.has(next) and are_joined((x, y), next) { waiting.push(next) }
+      }
+    }
+
+    if not part.is_empty() { parts.push(part) }
   }
 
-  reached.size == cells.size
+  parts
 }
 
 // Returns whether there's a walk to the outside from every other cell. It may take diagonal steps,
