@@ -1,17 +1,18 @@
-import ./cut_list
 import ./job { Area, AreaKind, SeamCost }
 import ./job_file
 import ./pattern { Pattern }
 import ./rect { Point, Rect, bounds_of }
 import ./report
 import ./seam_list
-import ./testing/cells {
-  Block, Cell, Place, cells_of, connected_parts, encloses_nothing, is_connected, parts_joined_by,
-}
+import ./testing/cells { Block, Place }
 import ./testing/fitter { Site, expect_can_be_fitted }
 import ./testing/houses { House, RealRoll, RealTrim, Side }
 import ./testing/jobs { areas_of, job_from, plan_for, report_or_refusal }
-import ./testing/repeats { Repeats, look_alike }
+import ./testing/laying { expect_blanks_can_be_cut, expect_seams_are_listed, expect_sound }
+import ./testing/possible {
+  allowed_piles, blocks_a_strip, has_a_plan, in_narrower_plain, needs_no_cross_seam,
+}
+import ./testing/repeats { Repeats }
 
 test "one room takes its length and two allowances, the cheaper way round" {
   expect plan_for(["room a 0,0 390,500"]).length == 510
@@ -272,114 +273,6 @@ test "the search finds plans that suit the whole range of seam costs" {
   expect 100 * best.plan.length + seam_cost * best.weight <= 100 * length + seam_cost * seam_weight
 }
 
-// Returns the cell of the roll that lies on a cell of the floor, by quarter turns of its middle.
-fn roll_cell(piece: Piece, pile: Pile, cell: Cell) -> Cell {
-  var middle = (2 * cell.0 + 1, 2 * cell.1 + 1)
-  turns = match pile {
-    :down => 0
-    :right => 1
-    :up => 2
-    :left => 3
-  }
-
-  for _ in 0..turns { middle = (-middle.1, middle.0) }
-  (middle.0.floor_div(2) + piece.shift.x, middle.1.floor_div(2) + piece.shift.y)
-}
-
-// Lays the carpet one cell at a time, as the spec describes it.
-fn expect_sound(job: Job, plan: Plan) {
-  var owners = Map<Cell, Int>(), used = Set<Cell>()
-  for index, piece in plan.pieces {
-    var needed = Set<Cell>()
-    for (x, y) in cells_of(piece.floor) {
-      expect not owners.has((x, y))
-      owners[(x, y)] = index
-      for near in cells_of([Rect(x - job.trim, y - job.trim, x + job.trim + 1, y + job.trim + 1)]) {
-        needed.add(roll_cell(piece, plan.pile, near))
-      }
-    }
-
-    expect is_connected(cells_of(piece.floor))
-    expect cells_of(piece.cut) == needed
-    expect not used.has_any(needed)
-    used.add_all(needed)
-  }
-
-  expect Set.of(owners.keys()) == cells_of(job.floor.rects)
-  expect used.all(((x, _)) => 0 <= x < job.roll_width)
-
-  rows = Set.of(used.map(((_, y)) => y)).keys().sorted()
-  expect rows.first() == 0 and rows.last() == plan.length - 1
-  for i in 1..rows.size { expect rows[i] - rows[i - 1] <= (job.pattern?.along else 1) }
-  if job.pattern is some(pattern) { expect_pattern_runs_on(pattern, plan, owners) }
-  for area in job.areas {
-    // The four cells around each point of the area meet at it.
-    for (x, y) in cells_of([
-      Rect { ..area.rect, right: area.rect.right + 1, bottom: area.rect.bottom + 1 },
-    ]) {
-      around =
-        [(x - 1, y - 1), (x, y - 1), (x, y), (x - 1, y)].map(cell => owners.get(cell) else -1)
-      for i in 0..4 {
-        (a, b) = (around[i], around[(i + 1) % 4])
-        expect a == b or a == -1 or b == -1
-      }
-    }
-  }
-}
-
-// Each cell looks as it would if the piece next to it ran on.
-fn expect_pattern_runs_on(pattern: Pattern, plan: Plan, owners: Map<Cell, Int>) {
-  for (x, y), owner in owners {
-    for beside in [(x - 1, y), (x, y - 1)] {
-      other = owners.get(beside) else continue
-      laid = roll_cell(plan.pieces[owner], plan.pile, (x, y))
-      expect look_alike(pattern, laid, roll_cell(plan.pieces[other], plan.pile, (x, y)))
-    }
-  }
-}
-
-// The listed seams are just the edges between cells of different pieces.
-fn expect_seams_are_listed(plan: Plan) {
-  var owners = Map<Cell, Int>(), expected = Set<(Cell, Cell)>(), listed = List<(Cell, Cell)>()
-  for index, piece in plan.pieces {
-    for cell in cells_of(piece.floor) { owners[cell] = index }
-  }
-
-  for (x, y), owner in owners {
-    for before in [(x - 1, y), (x, y - 1)] {
-      if owners.get(before) is some(other) and other != owner { expected.add((before, (x, y))) }
-    }
-  }
-
-  for seam in seam_list.seams_for(plan.pieces) {
-    for y in seam.line.top..seam.line.bottom {
-      listed.push(((seam.line.left - 1, y), (seam.line.left, y)))
-    }
-
-    for x in seam.line.left..seam.line.right {
-      listed.push(((x, seam.line.top - 1), (x, seam.line.top)))
-    }
-
-    (a, b) = listed[listed.size - 1]
-    expect Set.of([owners[a], owners[b]]) == Set.of([seam.first, seam.second])
-  }
-
-  expect listed.sorted() == expected.keys().sorted()
-}
-
-// A fitter who follows the list of blanks gets all of each piece, and needs no carpet twice.
-fn expect_blanks_can_be_cut(plan: Plan) {
-  cuts = cut_list.cuts_for(plan)
-  var used = Set<Cell>()
-  for index, piece in plan.pieces {
-    given_up = cells_of(cuts[index].spare_goes_to.map(other => cuts[other].blank))
-    kept = cells_of([cuts[index].blank]).difference(given_up)
-    expect kept.has_all(cells_of(piece.cut)) and not used.has_any(kept)
-    expect cells_of(cut_list.taken_for(cuts, index).rects) == kept
-    used.add_all(kept)
-  }
-}
-
 type StripWidth = Int where 1 <= it <= 14
 type Few = Int where 0 <= it <= 3
 type SmallTrim = Int where 0 <= it <= 2
@@ -417,78 +310,12 @@ fn SmallJob.job(self) -> Job {
   }
 }
 
-// Cuts a connected floor along every straight line that's allowed, again and again, and returns
-// whether all that's left is narrow enough for the roll, and goes round nothing. A cut never rules
-// out a later one.
-fn can_be_seamed(job: Job, cells: Set<Cell>, is_pile_vertical: Bool) -> Bool {
-  across = cells.map(((x, y)) => if is_pile_vertical { x } else { y })
-  if Set.of(across).size + 2 * job.trim <= job.roll_width and encloses_nothing(cells) {
-    return true
-  }
-
-  for (dx, dy) in [(1, 0), (0, 1)] {
-    for at in Set.of(cells.map(((x, y)) => x * dx + y * dy)) {
-      seam = cells.filter(((x, y)) => x * dx + y * dy == at and cells.has((x - dx, y - dy)))
-      is_forbidden =
-        seam.any(((x, y)) => job.areas.any(area => area.rect.touches(Rect(x, y, x + dy, y + dx))))
-      if seam.is_empty() or is_forbidden { continue }
-
-      before = cells.filter(((x, y)) => x * dx + y * dy < at)
-      parts = connected_parts(before) + connected_parts(cells.difference(before))
-      return parts.all(part => can_be_seamed(job, part, is_pile_vertical))
-    }
-  }
-
-  false
-}
-
-fn has_a_plan(job: Job) -> Bool {
-  piles = Pile.all.filter(pile => job.pile is none or job.pile == pile)
-  parts = connected_parts(cells_of(job.floor.rects))
-  piles.any(pile => parts.all(part => can_be_seamed(job, part, pile is :up | :down)))
-}
-
-// A job may be refused only if this one would be.
-fn in_narrower_plain(job: Job) -> Job {
-  Job { ..job, pattern: none, roll_width: job.roll_width - ((job.pattern?.across else 1) - 1) }
-}
-
-// Returns whether a seam along the pile may run from wall to wall, past the left side of this cell.
-// The pile runs down.
-fn may_run_past(areas: [Area], cells: Set<Cell>, cell: Cell) -> Bool {
-  x = cell.0
-  var top = cell.1, bottom = cell.1 + 1
-  while cells.has((x - 1, top - 1)) and cells.has((x, top - 1)) { top -= 1 }
-  while cells.has((x - 1, bottom)) and cells.has((x, bottom)) { bottom += 1 }
-  not areas.any(area => area.rect.touches(Rect(x, top, x, bottom)))
-}
-
-// Makes every seam along the pile that's allowed, and returns whether the roll can give what's
-// left.
-fn needs_no_cross_seam(job: Job, pile: Pile) -> Bool {
-  turned = job.turned_to_roll(pile)
-  across = job.pattern?.across else 1
-  connected_parts(cells_of(turned.floor.rects)).all(floor => {
-    pieces = parts_joined_by(
-      floor,
-      (a, b) => a.0 == b.0 or not may_run_past(turned.areas, floor, max(a, b)),
-    )
-    spans = pieces.map(piece => piece.map(((x, _)) => x).sorted())
-    pieces.all(piece => encloses_nothing(piece)) and any phase in 0..across {
-      spans.all(
-        xs => (xs[0] + phase).floor_mod(across) + xs[xs.size - 1] - xs[0] < job.strip_width()
-      )
-    }
-  })
-}
-
 // `job` has a plan as it stands.
 fn expect_no_needless_cross_seam(job: Job) {
   plan = make_plan(Job { ..job, joins: 0 })
   expect_sound(job, plan)
-
-  piles = Pile.all.filter(pile => job.pile is none or job.pile == pile)
-  expect cross_seams(plan).is_empty() == piles.any(pile => needs_no_cross_seam(job, pile))
+  expect cross_seams(plan).is_empty()
+    == allowed_piles(job).any(pile => needs_no_cross_seam(job, pile))
 }
 
 fn expect_planned_if_possible(job: Job) {
@@ -673,17 +500,6 @@ test "a seam meets each of 30 pillars or walls, though no two are in line" {
   for obstacle in obstacles { expect seams.any(seam => seam.line.touches(obstacle)) }
 }
 
-// Returns whether the areas, between them, block every line along the pile for a strip's width.
-fn blocks_a_strip(site: Site, pile: Pile) -> Bool {
-  spans = site.areas.map(area => {
-    if pile is :up | :down { (area.left, area.right) } else { (area.top, area.bottom) }
-  })
-
-  spans.any(((start, _)) => every at in start..start + site.roll_width - 2 * site.trim {
-    spans.any(((from, to)) => from <= at <= to)
-  })
-}
-
 test "a house goes from its text to a report that a fitter can follow" (house: House) {
   set_time_limit(120s)
   (text, site) = house.describe()
@@ -693,10 +509,7 @@ test "a house goes from its text to a report that a fitter can follow" (house: H
 
   plan = make_plan(job) catch NoPlan(refusal) {
     expect not refusal.names.is_empty()
-    for pile in Pile.all {
-      if house.pile is none or house.pile == pile { expect blocks_a_strip(site, pile) }
-    }
-
+    for pile in allowed_piles(job) { expect blocks_a_strip(site, pile) }
     return
   }
 
