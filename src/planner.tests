@@ -1,18 +1,18 @@
-import ./job { Area, AreaKind, SeamCost }
+import ./job { SeamCost }
 import ./job_file
 import ./pattern { Pattern }
-import ./rect { Point, Rect, bounds_of }
+import ./rect { Rect, bounds_of }
 import ./report
 import ./seam_list
-import ./testing/cells { Block, Place }
 import ./testing/fitter { Site, expect_can_be_fitted }
 import ./testing/houses { House, RealRoll, RealTrim, Side }
-import ./testing/jobs { areas_of, job_from, plan_for, report_or_refusal }
+import ./testing/jobs { job_from, plan_for, report_or_refusal }
 import ./testing/laying { expect_blanks_can_be_cut, expect_seams_are_listed, expect_sound }
 import ./testing/possible {
   allowed_piles, blocks_a_strip, has_a_plan, in_narrower_plain, needs_no_cross_seam,
 }
 import ./testing/repeats { Repeats }
+import ./testing/small_jobs { CrowdedRooms, Hall, RoomWithArms, SmallJob, with_small_pattern }
 
 test "one room takes its length and two allowances, the cheaper way round" {
   expect plan_for(["room a 0,0 390,500"]).length == 510
@@ -273,43 +273,6 @@ test "the search finds plans that suit the whole range of seam costs" {
   expect 100 * best.plan.length + seam_cost * best.weight <= 100 * length + seam_cost * seam_weight
 }
 
-type StripWidth = Int where 1 <= it <= 14
-type Few = Int where 0 <= it <= 3
-type SmallTrim = Int where 0 <= it <= 2
-
-data SmallJob {
-  first_room: Block,
-  more_rooms: [Block?; 4],
-  pillars: [(Place, Place)?; 3],
-  areas: [(AreaKind, Block)?; 3],
-  strip_width: StripWidth,
-  trim: SmallTrim,
-  pile: Pile?,
-  seam_cost: SeamCost,
-  joins: Few,
-}
-
-fn SmallJob.job(self) -> Job {
-  rooms = @more_rooms.filter_map(room => room) + [@first_room]
-  var floor = Region(rooms.map(room => room.rect()))
-  for (x, y) in @pillars.filter_map(pillar => pillar) {
-    if floor.area() > 1 { floor = floor.without(Rect(x, y, x + 1, y + 1)) }
-  }
-
-  Job {
-    floor,
-    areas: @areas
-      .filter_map(area => area)
-      .flat_map(((kind, block)) => areas_of(kind, [block.rect()])),
-    roll_width: @strip_width + 2 * @trim,
-    trim: @trim,
-    pile: @pile,
-    seam_cost: @seam_cost,
-    joins: @joins,
-    min_length: 2,
-  }
-}
-
 // `job` has a plan as it stands.
 fn expect_no_needless_cross_seam(job: Job) {
   plan = make_plan(Job { ..job, joins: 0 })
@@ -350,87 +313,23 @@ test "every plan can be laid, and a job is refused only if straight cuts can't d
   expect_planned_if_possible(small.job())
 }
 
-fn SmallJob.patterned(self, repeats: Repeats) -> Job {
-  Job { ..@job(), pattern: repeats.within(@strip_width, 12) }
-}
-
 test "every patterned plan can be laid too, and matches" (small: SmallJob, repeats: Repeats) {
-  expect_planned_if_possible(small.patterned(repeats))
+  expect_planned_if_possible(with_small_pattern(small.job(), repeats))
 }
-
-type WallPlace = Int where 1 <= it <= 7
-
-// A row across two rooms: where the wall between them is, and how much of each is left unforbidden.
-data Row { wall: WallPlace, clear: (Few, Few) }
 
 test "the same goes for crowded rooms, with a wall that winds between them" (
-  rows: [Row; 4],
-  has_halls: (Bool, Bool),
-  strip_width: StripWidth,
-  turn: Pile,
+  rooms: CrowdedRooms,
   repeats: Repeats,
 ) {
-  var floor = Region([Rect(0, 0, 9, 9)]), forbidden = List<Rect>()
-  for i, row in rows {
-    (y, wall) = (2 * i + 1, row.wall)
-    next = rows.get(i + 1)?.wall else wall
-    floor = floor.without(Rect(wall, y - 1, wall + 1, y + 1))
-    floor = floor.without(Rect(min(wall, next), y + 1, max(wall, next) + 1, y + 2))
-    if row.clear.0 < wall { forbidden.push(Rect(row.clear.0, y, wall, y + 1)) }
-    if wall + 1 < 9 - row.clear.1 { forbidden.push(Rect(wall + 1, y, 9 - row.clear.1, y + 1)) }
-  }
-
-  var rooms = copy floor.rects
-  if has_halls.0 { rooms.push(Rect(0, -2, 9, 0)) }
-  if has_halls.1 { rooms.push(Rect(0, 9, 9, 11)) }
-
-  job = Job {
-    floor: Region(rooms.map(room => turn.to_floor(room))),
-    areas: areas_of(:forbid, forbidden.map(rect => turn.to_floor(rect))),
-    roll_width: strip_width + 2,
-    trim: 1,
-    pile: turn,
-  }
-
-  expect_planned_if_possible(job)
-  expect_planned_if_possible(Job { ..job, pattern: repeats.within(strip_width, 12) })
+  expect_planned_if_possible(rooms.job())
+  expect_planned_if_possible(with_small_pattern(rooms.job(), repeats))
 }
 
-type ArmPlace = Int where 3 <= it <= 9
-type Overlap = Int where -1 <= it <= 2
-
-// A narrow arm along one side of a room, with a radiator on its outside wall.
-data Arm { opens_at: ArmPlace, radiator: (Few, ArmPlace) }
-
-test "the same goes for a room with arms, on a roll of any width" (
-  left_arm: Arm,
-  right_arm: Arm?,
-  sofa_end: ArmPlace,
-  overlap: Overlap,
-  table_top: ArmPlace,
-  turn: Pile,
-) {
+test "the same goes for a room with arms, on a roll of any width" (room: RoomWithArms) {
   set_time_limit(120s)
-  var floor = Region([Rect(0, -1, 12, 14)])
-  var forbidden: List<Rect> = [Rect(0, 0, 2, 1), Rect(2, 0, sofa_end, 3), Rect(10, 0, 12, 1)]
-  forbidden.push(Rect(sofa_end - overlap, table_top + 2, 10, table_top + 3))
-  for (drawn, wall, corner, outside) in [(some(left_arm), 1, 0, -1), (right_arm, 10, 10, 12)] {
-    arm = drawn else continue
-    floor = floor.without(Rect(corner, 2, corner + 2, 3))
-    floor = floor.without(Rect(wall, 2, wall + 1, arm.opens_at + 4))
-    forbidden.push(Rect(outside, 2 + arm.radiator.0, outside + 1, 3 + arm.radiator.1))
-  }
-
   var has_had_a_plan = false
   for strip_width in 1..=12 {
-    job = Job {
-      floor: Region(floor.rects.map(room => turn.to_floor(room))),
-      areas: areas_of(:forbid, forbidden.map(rect => turn.to_floor(rect))),
-      roll_width: strip_width + 2,
-      trim: 1,
-      pile: turn,
-    }
-
+    job = room.job(strip_width)
     is_planned = report_or_refusal(job) is not none
     expect is_planned or not has_had_a_plan
     expect is_planned == has_a_plan(job)
@@ -438,50 +337,10 @@ test "the same goes for a room with arms, on a roll of any width" (
   }
 }
 
-type HallPlace = Int where 1 <= it <= 20
-type HallLength = Int where 1 <= it <= 8
-type HallStrip = Int where 1 <= it <= 30
-
-// Something that stands in a hall of 24 by 24. A wall has a way past each end, unless it reaches
-// the hall's side or another obstacle.
-type Shape = pillar | wall_across(HallLength) | wall_along(HallLength)
-data Obstacle { x: HallPlace, y: HallPlace, shape: Shape }
-
-fn Obstacle.rect(self) -> Rect {
-  match @shape {
-    :pillar => Rect(@x, @y, @x + 1, @y + 1)
-    :wall_across(length) => Rect(@x, @y, @x + length, @y + 1)
-    :wall_along(length) => Rect(@x, @y, @x + 1, @y + length)
-  }
-}
-
-test "the same goes for a hall with many pillars and walls" (
-  obstacles: [Obstacle; 3],
-  more_obstacles: List<Obstacle>,
-  forbidden: [Obstacle?; 4],
-  corner: (Place, Place),
-  strip_width: HallStrip,
-  pile: Pile,
-  seam_cost: SeamCost,
-  repeats: Repeats,
-) {
+test "the same goes for a hall with many pillars and walls" (hall: Hall, repeats: Repeats) {
   set_time_limit(120s)
-  shift = Point { x: corner.0, y: corner.1 }
-  var floor = Region([Rect(0, 0, 24, 24).moved(shift)])
-  for obstacle in more_obstacles + obstacles { floor = floor.without(obstacle.rect().moved(shift)) }
-
-  job = Job {
-    floor,
-    areas: areas_of(:forbid, forbidden.filter_map(area => area?.rect().moved(shift))),
-    roll_width: strip_width + 2,
-    trim: 1,
-    pile,
-    seam_cost,
-    min_length: 2,
-  }
-
-  expect_planned_if_possible(job)
-  expect_planned_if_possible(Job { ..job, pattern: repeats.within(strip_width, 12) })
+  expect_planned_if_possible(hall.job())
+  expect_planned_if_possible(with_small_pattern(hall.job(), repeats))
 }
 
 test "a seam meets each of 30 pillars or walls, though no two are in line" {
@@ -546,7 +405,11 @@ test "the same goes for the seam costs of a patterned job" (
   repeats: Repeats,
   low: LowSeamCost,
 ) {
-  expect_seam_cost_can_be_trusted(small.patterned(repeats), [0, low, small.seam_cost])
+  expect_seam_cost_can_be_trusted(with_small_pattern(small.job(), repeats), [
+    0,
+    low,
+    small.seam_cost,
+  ])
 }
 
 test "the same goes for the seam costs of a house" (house: House, low: LowSeamCost) {
@@ -738,7 +601,7 @@ test "precut only adds its line, whose lengths hold every piece whole" (
   small: SmallJob,
   repeats: Repeats?,
 ) {
-  job = if repeats is some(given) { small.patterned(given) } else { small.job() }
+  job = if repeats is some(given) { with_small_pattern(small.job(), given) } else { small.job() }
   text = precut_report(job) else return
   expect_can_be_fitted(Site { ..site_of(job), is_precut: true }, text)
 }
