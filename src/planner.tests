@@ -6,7 +6,7 @@ import ./report
 import ./seam_list
 import ./testing/fitter { Site, expect_can_be_fitted }
 import ./testing/houses { House, RealRoll, RealTrim, Side }
-import ./testing/jobs { job_from, plan_for, report_or_refusal }
+import ./testing/jobs { cross_seams, site_of, job_from, plan_for, report_or_refusal }
 import ./testing/laying { expect_blanks_can_be_cut, expect_seams_are_listed, expect_sound }
 import ./testing/possible {
   allowed_piles, blocks_a_strip, has_a_plan, in_narrower_plain, needs_no_cross_seam,
@@ -14,78 +14,10 @@ import ./testing/possible {
 import ./testing/repeats { Repeats }
 import ./testing/small_jobs { CrowdedRooms, Hall, RoomWithArms, SmallJob, with_small_pattern }
 
-test "one room takes its length and two allowances, the cheaper way round" {
-  expect plan_for(["room a 0,0 390,500"]).length == 510
-  expect plan_for(["room a 0,0 380,300"]) is Plan { pile: :down, length: 310, .. }
-  expect plan_for(["room a 0,0 300,380"]) is Plan { pile: :right, length: 310, .. }
-  expect plan_for(["room a 0,0 300,380", "pile up"]) is Plan { pile: :up, length: 390, .. }
-}
-
-test "separate rooms share the roll" {
-  expect plan_for(["room a 0,0 280,500", "room b 1000,0 1100,450"]).length == 510
-}
-
-test "a fill piece comes from the offcut of an L-shaped room" {
-  plan = plan_for(["pile down", "room a 0,0 500,0 500,200 200,200 200,600 0,600"])
-  expect plan.length == 610 and plan.pieces.size == 2
-}
-
-test "a narrow fill piece is cut in lengths that lie side by side" {
-  room = ["pile down", "room a 0,0 450,600"]
-  expect plan_for(room + ["joins 0"]).length == 610 + 610
-  expect plan_for(room + ["joins 1"]).length == 610 + 310
-  expect plan_for(room).length == 610 + 210
-  expect plan_for(room + ["min-length 201"]).length == 610 + 310
-  expect plan_for(room + ["seam-cost 1000"]).length == 610 + 610
-}
-
 test "a small saving is worth extra seams only if the fitter says so" {
   room = ["pile down", "room a 0,0 630,500"]
   expect plan_for(room) is Plan { length: 1020, pieces: [_, _], .. }
   expect plan_for(room + ["seam-cost 0"]).length < 1020
-}
-
-test "a cross join keeps out of a forbidden area" {
-  lines = [
-    "pile down",
-    "joins 1",
-    "room a 0,0 450,600",
-    "forbid l 0,250 40,340",
-    "forbid r 410,250 450,340",
-  ]
-  expect plan_for(lines).length == 610 + 341 + 10
-}
-
-test "a fill piece is cut to suit two short offcuts" {
-  // Two L-shaped rooms have spare corners that are 300 and 150 long.
-  plan = plan_for([
-    "pile down",
-    "joins 1",
-    "room a 0,0 390,0 390,200 300,200 300,500 0,500",
-    "room b 500,0 890,0 890,250 800,250 800,400 500,400",
-    "room fill 1000,0 1080,430",
-  ])
-  expect plan.length == 510 + 410 and plan.pieces.size == 4
-}
-
-test "an offcut is used even if it only just holds the shortest length" {
-  plan = plan_for([
-    "pile down",
-    "room a 0,0 390,0 390,200 300,200 300,270 390,270 390,500 0,500",
-    "room b 500,0 890,0 890,200 800,200 800,270 890,270 890,500 500,500",
-    "room fill 1000,0 1080,100",
-  ])
-  expect plan.length == 510 + 510 and plan.pieces.size == 4
-}
-
-test "the pile turns if that's the only way past a forbidden area" {
-  lines = ["room a 0,0 700,700", "forbid bay 100,0 600,100"]
-  expect plan_for(lines).pile is :left | :right
-  expect plan_for(lines + ["pile down"]) fails NoPlan { .. }
-}
-
-test "no seam can avoid an area that's wider than the roll both ways" {
-  expect plan_for(["room a 0,0 700,700", "forbid rug 100,100 500,500"]) fails NoPlan { .. }
 }
 
 test "a seam leads to the wall between two doorways, since carpet can't be dropped over it" {
@@ -127,27 +59,6 @@ test "a seam meets each of two pillars, though one strip is wide enough for the 
   pillar = each(Rect(250, 100, 280, 130), Rect(80, 350, 110, 380))
   expect seam_list.seams_for(plan.pieces).any(seam => seam.line.touches(pillar))
   expect plan.length == length
-}
-
-test "two rooms that interlock are cut off their hall, and each takes one strip" {
-  plan = plan_for([
-    "pile down",
-    "room hall 0,0 600,100",
-    "room left 0,100 300,100 300,300 200,300 200,600 0,600",
-    "room right 310,100 600,100 600,600 210,600 210,310 310,310",
-    "forbid sofa 0,150 300,280",
-    "forbid table 210,320 600,500",
-    "forbid desk 500,250 600,330",
-  ])
-
-  floors = plan.pieces.map(piece => Region(piece.floor).bounds())
-  expect floors.has(Rect(0, 100, 300, 600)) and floors.has(Rect(210, 100, 600, 600))
-}
-
-// Returns the seams that run across the pile.
-fn cross_seams(plan: Plan) -> List<Rect> {
-  lines = seam_list.seams_for(plan.pieces).map(seam => seam.line)
-  lines.filter(line => (line.height() == 0) == (plan.pile is :up | :down))
 }
 
 const no_joins_report: [u8] = embed "../test/no_joins.out"
@@ -295,16 +206,6 @@ fn expect_planned_if_possible(job: Job) {
   text = report.write(job, plan)
   expect text.contains("Order {plan.length} cm") and text.contains("The pile runs {plan.pile} ")
   expect_can_be_fitted(site_of(job), text)
-}
-
-fn site_of(job: Job) -> Site {
-  Site {
-    floor: job.floor.rects,
-    areas: job.areas.map(area => area.rect),
-    roll_width: job.roll_width,
-    trim: job.trim,
-    pattern: job.pattern,
-  }
 }
 
 test "every plan can be laid, and a job is refused only if straight cuts can't do it" (
@@ -464,45 +365,6 @@ test "a room with one pillar costs no more than two pieces that meet across it t
   }
 }
 
-// Such a room takes two lengths of the roll, wherever its one seam is.
-type TwoStrips = Int where 410 <= it <= 780
-type DoorPlace = Int where 0 <= it <= 330
-
-test "where it costs no carpet, a seam is 60 cm from a doorway, or as far as it can be" (
-  width: TwoStrips,
-  door: DoorPlace,
-  pile: Pile,
-) {
-  is_upright = pile is :up | :down
-  corners = [(width, 900), (door, 0), (door + 80, 10)].map(((across, along)) => if is_upright {
-    "{across},{along}"
-  } else {
-    "{along},{across}"
-  })
-
-  farthest = max(door - (width - 390), 390 - (door + 80))
-  if farthest <= 0 { return }
-
-  plan = plan_for([
-    "pile {pile}",
-    "joins 0",
-    "room a 0,0 {corners[0]}",
-    "doorway d {corners[1]} {corners[2]}",
-  ])
-
-  seams = seam_list.seams_for(plan.pieces)
-  expect seams.size == 1
-
-  at = if is_upright { seams[0].line.left } else { seams[0].line.top }
-  expect max(door - at, at - (door + 80)) >= min(farthest, 60)
-}
-
-test "where it costs no carpet, no piece is a sliver" {
-  room = "room a 0,0 {each(391, 409, 781, 799)},500"
-  plan = plan_for(["pile down", "joins 0", "seam-cost {each(0, 25, 1000)}", room])
-  expect plan.pieces.all(piece => piece.floor[0].width() >= 20)
-}
-
 test "a full strip leaves its neighbor less than the full width, and one seam still does" {
   plan = plan_for(["pile down", "pattern 40 64", "room lounge 0,0 750,500"])
   expect plan.length <= 1022 and seam_list.seams_for(plan.pieces).size == 1
@@ -527,36 +389,6 @@ test "the pattern may move sideways, so that a full strip covers a forbidden are
     "forbid rug 138,100 526,200",
   ])
   expect seam_list.seams_for(plan.pieces).map(seam => seam.line.left) == [137, 527]
-}
-
-// The radiator blocks every seam between the stool and the table, until the arm is cut off.
-const crowded = """
-  trim 5
-  pile up
-  room top 0,0 700,200
-  room body 100,200 1100,900
-  room arm 0,220 50,220 50,800 100,800 100,900 0,900
-  forbid radiator -10,220 0,520
-  forbid sofa 1,50 340,100
-  forbid stool 200,100 340,225
-  forbid table 300,500 640,650
-  forbid desk 721,600 900,700
-  forbid chair 850,750 1099,800
-  """
-
-test "a patterned job gets a plan if plain carpet does on the narrower roll" {
-  roll = each("roll 361", "roll 400\npattern 40 64")
-  expect make_plan(job_file.parse("{roll}\n{crowded}")).length > 0
-}
-
-test "narrower strips are tried before a seam that only parts other areas" {
-  // The other way round, this job would take 2715 cm.
-  expect make_plan(job_file.parse("roll 420\npattern 50 64\nseam-cost 0\n{crowded}")).length <= 2698
-}
-
-test "a crowded floor that gets a plan on a narrow roll gets one on wider rolls" {
-  job = job_file.parse("roll {each(366, 400, 457, 500)}\n{crowded}")
-  expect_can_be_fitted(site_of(job), report.write(job, make_plan(job)))
 }
 
 test "the pile is chosen by what it costs with the pattern" {

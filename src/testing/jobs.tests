@@ -6,6 +6,8 @@ import ../planner { make_plan }
 import ../rect { Rect }
 import ../region { Region }
 import ../report
+import ../seam_list
+import ./fitter { Site }
 
 pub fn areas_of(kind: AreaKind, rects: [Rect]) -> List<Area> {
   rects.map(rect => Area { kind, name: "area", rect })
@@ -22,4 +24,20 @@ pub fn plan_for(lines: [Str]) -> Plan { make_plan(job_from(lines)) }
 pub fn report_or_refusal(job: Job) -> Text? {
   plan = make_plan(job) catch _ { return none }
   report.write(job, plan)
+}
+
+// Returns the seams that run across the pile.
+pub fn cross_seams(plan: Plan) -> List<Rect> {
+  lines = seam_list.seams_for(plan.pieces).map(seam => seam.line)
+  lines.filter(line => (line.height() == 0) == (plan.pile is :up | :down))
+}
+
+pub fn site_of(job: Job) -> Site {
+  Site {
+    floor: job.floor.rects,
+    areas: job.areas.map(area => area.rect),
+    roll_width: job.roll_width,
+    trim: job.trim,
+    pattern: job.pattern,
+  }
 }
