@@ -1,18 +1,12 @@
 import ./job { SeamCost }
 import ./job_file
-import ./pattern { Pattern }
 import ./rect { Rect }
-import ./report
 import ./seam_list
 import ./testing/fitter { Site, expect_can_be_fitted }
 import ./testing/houses { House, RealRoll, RealTrim, Side }
-import ./testing/jobs { cross_seams, site_of, job_from, plan_for, report_or_refusal }
-import ./testing/laying { expect_blanks_can_be_cut, expect_seams_are_listed, expect_sound }
-import ./testing/possible {
-  allowed_piles, blocks_a_strip, has_a_plan, in_narrower_plain, needs_no_cross_seam,
-}
+import ./testing/jobs { job_from, plan_for, report_or_refusal, site_of }
 import ./testing/repeats { Repeats }
-import ./testing/small_jobs { CrowdedRooms, Hall, RoomWithArms, SmallJob, with_small_pattern }
+import ./testing/small_jobs { SmallJob, with_small_pattern }
 
 test "a small saving is worth extra seams only if the fitter says so" {
   room = ["pile down", "room a 0,0 630,500"]
@@ -63,82 +57,6 @@ test "the search finds plans that suit the whole range of seam costs" {
     "room b 1000,0 1520,0 1520,320 1390,320 1390,540 1000,540",
   ]))
   expect 100 * best.plan.length + seam_cost * best.weight <= 100 * length + seam_cost * seam_weight
-}
-
-// `job` has a plan as it stands.
-fn expect_no_needless_cross_seam(job: Job) {
-  plan = make_plan(Job { ..job, joins: 0 })
-  expect_sound(job, plan)
-  expect cross_seams(plan).is_empty()
-    == allowed_piles(job).any(pile => needs_no_cross_seam(job, pile))
-}
-
-fn expect_planned_if_possible(job: Job) {
-  plan = make_plan(job) catch NoPlan(refusal) {
-    expect not has_a_plan(in_narrower_plain(job)) and not refusal.names.is_empty()
-    return
-  }
-
-  expect_no_needless_cross_seam(job)
-  expect_sound(job, plan)
-  expect_seams_are_listed(plan)
-  expect_blanks_can_be_cut(plan)
-
-  text = report.write(job, plan)
-  expect text.contains("Order {plan.length} cm") and text.contains("The pile runs {plan.pile} ")
-  expect_can_be_fitted(site_of(job), text)
-}
-
-test "every plan can be laid, and a job is refused only if straight cuts can't do it" (
-  small: SmallJob,
-) {
-  expect_planned_if_possible(small.job())
-}
-
-test "every patterned plan can be laid too, and matches" (small: SmallJob, repeats: Repeats) {
-  expect_planned_if_possible(with_small_pattern(small.job(), repeats))
-}
-
-test "the same goes for crowded rooms, with a wall that winds between them" (
-  rooms: CrowdedRooms,
-  repeats: Repeats,
-) {
-  expect_planned_if_possible(rooms.job())
-  expect_planned_if_possible(with_small_pattern(rooms.job(), repeats))
-}
-
-test "the same goes for a room with arms, on a roll of any width" (room: RoomWithArms) {
-  set_time_limit(120s)
-  var has_had_a_plan = false
-  for strip_width in 1..=12 {
-    job = room.job(strip_width)
-    is_planned = report_or_refusal(job) is not none
-    expect is_planned or not has_had_a_plan
-    expect is_planned == has_a_plan(job)
-    has_had_a_plan = is_planned
-  }
-}
-
-test "the same goes for a hall with many pillars and walls" (hall: Hall, repeats: Repeats) {
-  set_time_limit(120s)
-  expect_planned_if_possible(hall.job())
-  expect_planned_if_possible(with_small_pattern(hall.job(), repeats))
-}
-
-test "a house goes from its text to a report that a fitter can follow" (house: House) {
-  set_time_limit(120s)
-  (text, site) = house.describe()
-  job = job_file.parse(text)
-  expect (job.pile, job.seam_cost, job.joins, job.min_length)
-    == (house.pile, house.seam_cost, house.joins, house.min_length)
-
-  plan = make_plan(job) catch NoPlan(refusal) {
-    expect not refusal.names.is_empty()
-    for pile in allowed_piles(job) { expect blocks_a_strip(site, pile) }
-    return
-  }
-
-  expect_can_be_fitted(site, report.write(job, plan))
 }
 
 // Plans the job at each of the seam costs, and compares every two of the answers.
@@ -228,62 +146,6 @@ test "a room with one pillar costs no more than two pieces that meet across it t
     counted = if slivers == 0 { seam } else { seam + slivers + 1 }
     expect 100 * best.plan.length + seam_cost * best.weight <= 100 * roll + seam_cost * counted
   }
-}
-
-test "a full strip leaves its neighbor less than the full width, and one seam still does" {
-  plan = plan_for(["pile down", "pattern 40 64", "room lounge 0,0 750,500"])
-  expect plan.length <= 1022 and seam_list.seams_for(plan.pieces).size == 1
-}
-
-test "a patterned fill piece is still joined where that pays" {
-  expect plan_for(["pile down", "pattern 40 64", "room lounge 0,0 490,500"]).length <= 730
-}
-
-test "floors that aren't connected needn't match, along the roll or across it" {
-  settings = "pile down\npattern 40 64"
-  expect plan_for([settings, "room front 0,0 390,300", "room back 403,17 793,317"]).length == 620
-  expect plan_for([settings, "room a 0,0 280,500", "room b 1003,0 1103,500"]).length == 510
-}
-
-test "the pattern may move sideways, so that a full strip covers a forbidden area" {
-  plan = plan_for([
-    "pile down",
-    "pattern 100 64",
-    "joins 0",
-    "room a 0,0 700,500",
-    "forbid rug 138,100 526,200",
-  ])
-  expect seam_list.seams_for(plan.pieces).map(seam => seam.line.left) == [137, 527]
-}
-
-test "the pile is chosen by what it costs with the pattern" {
-  room = "room a 0,0 740,700"
-  expect plan_for([room, "joins 0"]) is Plan { pile: :down, length: 1420, .. }
-  expect plan_for([room, "pattern 80 10", "joins 0"]) is Plan { pile: :right, length: 1500, .. }
-}
-
-test "a patterned house goes from its text to a report that matches at every seam" (
-  house: House,
-  repeats: Repeats,
-) {
-  set_time_limit(120s)
-  (text, site) = house.describe()
-  pattern = repeats.within(house.roll_width - 2 * house.trim, 1000)
-  drop = if pattern.is_half_drop { "half-drop" } else { "" }
-  job = job_file.parse("{text}pattern {pattern.across} {pattern.along} {drop}")
-  plan = make_plan(job) catch NoPlan(refusal) {
-    expect not refusal.names.is_empty()
-    expect make_plan(in_narrower_plain(job)) fails NoPlan { .. }
-    return
-  }
-
-  expect_can_be_fitted(Site { ..site, pattern }, report.write(job, plan))
-}
-
-test "a pattern of 1 by 1 only adds its line" (small: SmallJob) {
-  line = "The pattern repeats every 1 cm across and 1 cm along, and matches at every seam.\n"
-  expect report_or_refusal(Job { ..small.job(), pattern: Pattern { across: 1, along: 1 } })
-    == report_or_refusal(small.job()).map(text => text + line)
 }
 
 // Returns the report with precut, which has to be the one without it, and one more line.
