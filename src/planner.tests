@@ -1,10 +1,11 @@
+// What a plan costs, and how the cheapest is chosen. The planner's other tests need nothing that's
+// private to it, and are in planner_tests/, by topic.
 import ./job { SeamCost }
 import ./job_file
 import ./rect { Rect }
 import ./seam_list
-import ./testing/fitter { Site, expect_can_be_fitted }
 import ./testing/houses { House, RealRoll, RealTrim, Side }
-import ./testing/jobs { job_from, plan_for, report_or_refusal, site_of }
+import ./testing/jobs { job_from, plan_for }
 import ./testing/repeats { Repeats }
 import ./testing/small_jobs { SmallJob, with_small_pattern }
 
@@ -12,22 +13,6 @@ test "a small saving is worth extra seams only if the fitter says so" {
   room = ["pile down", "room a 0,0 630,500"]
   expect plan_for(room) is Plan { length: 1020, pieces: [_, _], .. }
   expect plan_for(room + ["seam-cost 0"]).length < 1020
-}
-
-test "a plan is charged for all its seams: along strips, across fill pieces and between sections" {
-  rooms = each(
-    "room a 0,0 450,600",
-    "room a 0,0 700,500\nroom b 800,0 1500,400",
-    "room a 0,0 700,700\nforbid sofa 50,50 400,200\nforbid table 300,500 650,650",
-    "room a 0,0 700,300\nroom b 0,330 700,700\nroom c 0,300 180,330\nroom d 210,300 700,330",
-    "joins 0\nroom a 0,0 600,200\nroom b 0,200 100,300\nroom c 0,300 600,500\n"
-      + "forbid sofa 0,50 320,150\nforbid table 280,350 600,450",
-  )
-
-  job = job_from(["pile down", rooms])
-  for candidate in all_candidates(job) {
-    expect candidate.weight == seam_list.seams_for(candidate.plan.pieces).sum(seam => seam.length())
-  }
 }
 
 test "even if seams cost nothing, they decide between orders of the same length" {
@@ -57,6 +42,22 @@ test "the search finds plans that suit the whole range of seam costs" {
     "room b 1000,0 1520,0 1520,320 1390,320 1390,540 1000,540",
   ]))
   expect 100 * best.plan.length + seam_cost * best.weight <= 100 * length + seam_cost * seam_weight
+}
+
+test "a plan is charged for all its seams: along strips, across fill pieces and between sections" {
+  rooms = each(
+    "room a 0,0 450,600",
+    "room a 0,0 700,500\nroom b 800,0 1500,400",
+    "room a 0,0 700,700\nforbid sofa 50,50 400,200\nforbid table 300,500 650,650",
+    "room a 0,0 700,300\nroom b 0,330 700,700\nroom c 0,300 180,330\nroom d 210,300 700,330",
+    "joins 0\nroom a 0,0 600,200\nroom b 0,200 100,300\nroom c 0,300 600,500\n"
+      + "forbid sofa 0,50 320,150\nforbid table 280,350 600,450",
+  )
+
+  job = job_from(["pile down", rooms])
+  for candidate in all_candidates(job) {
+    expect candidate.weight == seam_list.seams_for(candidate.plan.pieces).sum(seam => seam.length())
+  }
 }
 
 // Plans the job at each of the seam costs, and compares every two of the answers.
@@ -146,29 +147,4 @@ test "a room with one pillar costs no more than two pieces that meet across it t
     counted = if slivers == 0 { seam } else { seam + slivers + 1 }
     expect 100 * best.plan.length + seam_cost * best.weight <= 100 * roll + seam_cost * counted
   }
-}
-
-// Returns the report with precut, which has to be the one without it, and one more line.
-fn precut_report(job: Job) -> Text? {
-  precut = report_or_refusal(Job { ..job, is_precut: true })
-  others = precut.map(text => text.lines().filter(line => not line.starts_with("Have the shop ")))
-  expect others.map(lines => lines.join("\n") + "\n") == report_or_refusal(job)
-  precut
-}
-
-test "precut only adds its line, whose lengths hold every piece whole" (
-  small: SmallJob,
-  repeats: Repeats?,
-) {
-  job = if repeats is some(given) { with_small_pattern(small.job(), given) } else { small.job() }
-  text = precut_report(job) else return
-  expect_can_be_fitted(Site { ..site_of(job), is_precut: true }, text)
-}
-
-test "the same goes for precut in a house" (house: House, repeats: Repeats?) {
-  set_time_limit(120s)
-  (job_text, site) = house.describe()
-  pattern = repeats.map(given => given.within(house.roll_width - 2 * house.trim, 1000))
-  text = precut_report(Job { ..job_file.parse(job_text), pattern }) else return
-  expect_can_be_fitted(Site { ..site, pattern, is_precut: true }, text)
 }

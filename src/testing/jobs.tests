@@ -21,6 +21,12 @@ pub fn job_from(lines: [Str]) -> Job { job_file.parse("roll 400\ntrim 5\n" + lin
 
 pub fn plan_for(lines: [Str]) -> Plan { make_plan(job_from(lines)) }
 
+// The text is a whole job, with its own roll and trim.
+pub fn report_for(text: Str) -> Text {
+  job = job_file.parse(text)
+  report.write(job, make_plan(job))
+}
+
 pub fn report_or_refusal(job: Job) -> Text? {
   plan = make_plan(job) catch _ { return none }
   report.write(job, plan)
