@@ -72,7 +72,7 @@ test "a forbidden area that meets no floor exits with 2" with scenarios {
   })
 }
 
-test "so does a pattern that can't be right" with scenarios {
+test "a pattern that can't be right exits with 2" with scenarios {
   with_tool(() => {
     for settings in [
       "roll 400\ntrim 5\npattern 40 65 half-drop",
@@ -84,7 +84,7 @@ test "so does a pattern that can't be right" with scenarios {
   })
 }
 
-test "so does precut with a value, or given twice" with scenarios {
+test "precut with a value, or given twice, exits with 2" with scenarios {
   with_tool(() => {
     expect run_command("", input: "roll 400\ntrim 5\nprecut 500\nroom box 0,0 300,200\n")
       == CommandResult { exit_code: 2, stderr: "seams: line 3: precut takes nothing after it\n" }
@@ -93,7 +93,7 @@ test "so does precut with a value, or given twice" with scenarios {
   })
 }
 
-test "so does a doorway that stops just short of a room" with scenarios {
+test "a doorway that stops just short of a room exits with 2" with scenarios {
   with_tool(() => {
     job = """
       roll 400

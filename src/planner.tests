@@ -85,7 +85,7 @@ test "a lower seam cost orders no more, and no other gives a better plan" (
   expect_seam_cost_can_be_trusted(small.job(), [0, low, low + 1, small.seam_cost, 1000])
 }
 
-test "the same goes for the seam costs of a patterned job" (
+test "with a pattern, a lower seam cost orders no more, and no other gives a better plan" (
   small: SmallJob,
   repeats: Repeats,
   low: LowSeamCost,
@@ -97,7 +97,10 @@ test "the same goes for the seam costs of a patterned job" (
   ])
 }
 
-test "the same goes for the seam costs of a house" (house: House, low: LowSeamCost) {
+test "in a house, a lower seam cost orders no more, and no other gives a better plan" (
+  house: House,
+  low: LowSeamCost,
+) {
   set_time_limit(120s)
   expect_seam_cost_can_be_trusted(job_file.parse(house.describe().0), [0, low, house.seam_cost])
 }

@@ -105,7 +105,7 @@ test "the README's example is what's really printed" {
   expect readme.contains(flat_job) and readme.contains(report_for(flat_job.utf8_lossy()))
 }
 
-test "so is its patterned example" {
+test "the README's patterned example is what's really printed" {
   (_, some(ending)) =
     report_for(patterned_job.utf8_lossy()).cut_text("\nPiece ") else panic("no cuts")
   expect readme.contains(patterned_job) and readme.contains(ending)

@@ -63,7 +63,7 @@ test "each shape goes in the first place where its bounds are free" (shapes: [[B
   }
 }
 
-test "with a pattern, it goes in the first free place that matches" (
+test "with a pattern, each shape goes in the first free place that matches" (
   shapes: [([Block; 2], (Place, Place)?); 6],
   repeats: Repeats,
   drawn_phases: [u8; 2],

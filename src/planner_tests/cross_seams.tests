@@ -79,7 +79,7 @@ test "two pieces meet across the room at a pillar, where that saves carpet and s
   expect cross_seams(plan).sum(seam => seam.height()) == 360
 }
 
-test "patterned pieces may meet across the room at a pillar too" {
+test "two patterned pieces may meet across the room at a pillar" {
   expect plan_for([long_room, "pattern 40 64"]) is Plan { length: 650, pieces: [_, _], .. }
 }
 

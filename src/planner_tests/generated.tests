@@ -37,17 +37,18 @@ fn expect_planned_if_possible(job: Job) {
   expect_can_be_fitted(site_of(job), text)
 }
 
-test "every plan can be laid, and a job is refused only if straight cuts can't do it" (
-  small: SmallJob,
-) {
+test "a small job gets a sound plan, if straight cuts can do it" (small: SmallJob) {
   expect_planned_if_possible(small.job())
 }
 
-test "every patterned plan can be laid too, and matches" (small: SmallJob, repeats: Repeats) {
+test "a small patterned job gets a sound plan that matches, if narrower plain carpet could" (
+  small: SmallJob,
+  repeats: Repeats,
+) {
   expect_planned_if_possible(with_small_pattern(small.job(), repeats))
 }
 
-test "the same goes for crowded rooms, with a wall that winds between them" (
+test "crowded rooms with a winding wall get a sound plan, if straight cuts can do it" (
   rooms: CrowdedRooms,
   repeats: Repeats,
 ) {
@@ -55,13 +56,18 @@ test "the same goes for crowded rooms, with a wall that winds between them" (
   expect_planned_if_possible(with_small_pattern(rooms.job(), repeats))
 }
 
-test "the same goes for a hall with many pillars and walls" (hall: Hall, repeats: Repeats) {
+test "a hall with many pillars and walls gets a sound plan, if straight cuts can do it" (
+  hall: Hall,
+  repeats: Repeats,
+) {
   set_time_limit(120s)
   expect_planned_if_possible(hall.job())
   expect_planned_if_possible(with_small_pattern(hall.job(), repeats))
 }
 
-test "the same goes for a room with arms, on a roll of any width" (room: RoomWithArms) {
+test "a room with arms gets a plan just if straight cuts can do it, and then on wider rolls" (
+  room: RoomWithArms,
+) {
   set_time_limit(120s)
   var has_had_a_plan = false
   for strip_width in 1..=12 {

@@ -6,7 +6,7 @@ import ../seam_list
 import ../testing/jobs { plan_for, report_or_refusal }
 import ../testing/small_jobs { SmallJob }
 
-test "a full strip leaves its neighbor less than the full width, and one seam still does" {
+test "a pattern costs the second strip some width, but one seam is still enough" {
   plan = plan_for(["pile down", "pattern 40 64", "room lounge 0,0 750,500"])
   expect plan.length <= 1022 and seam_list.seams_for(plan.pieces).size == 1
 }

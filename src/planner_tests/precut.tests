@@ -160,7 +160,7 @@ test "the shop isn't asked to cut through a piece that runs on beside a wide one
 
 const left_out_report: [u8] = embed "../../test/precut_left_out.out"
 
-test "the report doesn't say that the only cut was left out" {
+test "the report doesn't say when precut leaves out its only cut" {
   expect report_for("""
     roll 400
     trim 5
@@ -182,7 +182,10 @@ test "precut only adds its line, whose lengths hold every piece whole" (
   expect_can_be_fitted(Site { ..site_of(job), is_precut: true }, text)
 }
 
-test "the same goes for precut in a house" (house: House, repeats: Repeats?) {
+test "in a house, precut only adds its line, whose lengths hold every piece whole" (
+  house: House,
+  repeats: Repeats?,
+) {
   set_time_limit(120s)
   (job_text, site) = house.describe()
   pattern = repeats.map(given => given.within(house.roll_width - 2 * house.trim, 1000))
