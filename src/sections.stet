@@ -4,8 +4,9 @@
 // them, block every line for more than a strip's width. A seam across the floor then parts them, so
 // that each side can have lines of its own. The same goes if they block every line that meets a
 // hole in the floor. With a pattern, how far a strip reaches depends on the floor's phase.
-import ./job { Area, Job }
-import ./pile { Pile }
+import ./division { lines_across }
+import ./gaps { first_gap, seamless_spans }
+import ./job { Job }
 import ./rect { Rect }
 import ./region { Region }
 import ./weight
@@ -20,19 +21,6 @@ pub data Sections {
 
 // These areas are in the way.
 pub data Blocked { names: List<Text> }
-
-// A seam line, with the windows on its two sides.
-type Division { sides: [Rect; 2], weight: Int }
-
-fn Division.is_across(self) -> Bool { @sides[0].bottom == @sides[1].top }
-
-fn Division.parts_of(self, floor: Region) -> List<Region> {
-  @sides.flat_map(side => floor.clip(side).parts())
-}
-
-// A stretch between two allowed lines that one strip can't cover, because it's too wide or has
-// holes.
-type Gap { rect: Rect, holes: List<Region> }
 
 // No seam can part the areas that are in this gap.
 type Stuck { gap: Rect, names: List<Text> }
@@ -111,11 +99,9 @@ fn divide_until(
       continue
     }
 
-    // If no seam can cross the whole floor, one may cross the gap once that's cut free.
-    division = across_gap(floor, areas, gap)
-      else beside_gap(floor, areas, gap.rect)
-      else past_obstacles(floor, areas, gap, parting) else {
-        in_the_way = areas.filter(area => not spots_in_gap(floor, area, gap.rect).is_empty())
+    division = gap.own_seam(floor, areas)
+      else (if parting == :anywhere { gap.any_seam(floor, areas) } else { none }) else {
+        in_the_way = gap.areas_in_the_way(floor, areas)
         fail Stuck { gap: gap.rect, names: in_the_way.map(area => area.name) }
       }
 
@@ -169,111 +155,6 @@ fn spans_of_all(job: Job, floors: [Region]) -> List<(Int, Int)> {
   floors.flat_map(floor => seamless_spans(floor, weight.areas_near(floor.bounds(), job.areas)))
 }
 
-// Returns the allowed lines on the two sides of each stretch in which none is allowed, in order.
-fn seamless_spans(floor: Region, areas: [Area]) -> List<(Int, Int)> {
-  by_area = floor.rects.flat_map(rect => {
-    touched = areas.filter(area => area.rect.touches(rect))
-    touched.map(area => (max(area.rect.left - 1, rect.left), min(area.rect.right + 1, rect.right)))
-  })
-
-  var spans = List<(Int, Int)>()
-  for (left, right) in by_area.sorted() {
-    if spans.last() is some(last) and left < last.1 {
-      spans[spans.size - 1].1 = max(last.1, right)
-    } else if right - left > 1 {
-      spans.push((left, right))
-    }
-  }
-
-  spans
-}
-
 fn count_gaps(job: Job, phase: Int, spans: [(Int, Int)]) -> Int {
   spans.count(((left, right)) => not job.can_span(phase, left, right))
-}
-
-fn first_gap(floor: Region, areas: [Area], can_span: fn(Int, Int) -> Bool) -> Gap? {
-  all_holes = floor.holes()
-  for (left, right) in seamless_spans(floor, areas) {
-    holes =
-      all_holes.filter(hole => hole.rects.all(rect => left < rect.left and rect.right < right))
-    if not can_span(left, right) or not holes.is_empty() {
-      return Gap { rect: Rect { ..floor.bounds(), left, right }, holes }
-    }
-  }
-
-  none
-}
-
-// Returns the places where an area meets the floor.
-fn spots_of(floor: Region, area: Area) -> List<Rect> {
-  floor.rects.filter_map(rect => rect.contact(area.rect))
-}
-
-// Returns just those that are strictly between the gap's sides.
-fn spots_in_gap(floor: Region, area: Area, gap: Rect) -> List<Rect> {
-  spots_of(floor, area).filter(spot => gap.left < spot.right and spot.left < gap.right)
-}
-
-// Returns the lightest horizontal line that meets one of the gap's holes, or has some of its
-// obstacles on each side.
-fn across_gap(floor: Region, areas: [Area], gap: Gap) -> Division? {
-  spots = areas.flat_map(area => spots_in_gap(floor, area, gap.rect))
-  holes = gap.holes.map(hole => hole.bounds())
-  highest = try (spots.map(spot => spot.bottom) + holes.map(hole => hole.top)).min()
-  lowest = try (spots.map(spot => spot.top) + holes.map(hole => hole.bottom)).max()
-  lines_across(floor, areas, highest, lowest).min_by(division => division.weight)
-}
-
-// Returns the lightest horizontal line that leaves the gap's obstacles in different parts of the
-// floor. They may all be on one side of it, as when it cuts two rooms off their hall.
-//
-// By now the gap is the floor's whole width. If no line parts any of the floor's obstacles, then
-// whatever is cut off, they block the same lines in what's left. So no straight cuts will do.
-fn past_obstacles(floor: Region, areas: [Area], gap: Gap, parting: Parting) -> Division? {
-  holes = gap.holes.flat_map(hole => hole.rects)
-  in_gap = areas.flat_map(area => spots_in_gap(floor, area, gap.rect))
-  division = line_that_parts(floor, areas, in_gap + holes)
-  if division is not none or parting == :in_gap { return division }
-
-  line_that_parts(floor, areas, areas.flat_map(area => spots_of(floor, area)) + holes)
-}
-
-fn line_that_parts(floor: Region, areas: [Area], obstacles: [Rect]) -> Division? {
-  bounds = floor.bounds()
-  lines = lines_across(floor, areas, bounds.top, bounds.bottom).filter(division => {
-    not division.parts_of(floor).any(part => obstacles.all(obstacle => meets(part, obstacle)))
-  })
-
-  lines.min_by(division => division.weight)
-}
-
-fn meets(floor: Region, other: Rect) -> Bool {
-  floor.rects.any(rect => rect.contact(other) is not none)
-}
-
-// Returns the allowed horizontal lines in `highest..=lowest` that have floor on both sides.
-fn lines_across(floor: Region, areas: [Area], highest: Int, lowest: Int) -> List<Division> {
-  // After this quarter turn, the horizontal line at y is the vertical line at x = y.
-  turned_floor = Region(floor.rects.map(rect => Pile.left.to_roll(rect)))
-  turned_areas = areas.map(area => Area { ..area, rect: Pile.left.to_roll(area.rect) })
-  bounds = floor.bounds()
-  var divisions = List<Division>()
-  for y in max(highest, bounds.top + 1)..=min(lowest, bounds.bottom - 1) {
-    line_weight = weight.of_line(turned_floor, turned_areas, y) else continue
-    sides = [Rect { ..bounds, bottom: y }, Rect { ..bounds, top: y }]
-    divisions.push(Division { sides, weight: line_weight })
-  }
-
-  divisions
-}
-
-// Returns a vertical line along a side of the gap, unless the gap is the floor's whole width.
-fn beside_gap(floor: Region, areas: [Area], gap: Rect) -> Division? {
-  bounds = floor.bounds()
-  x = try [gap.left, gap.right].first_where(side => bounds.left < side < bounds.right)
-  Division {
-    sides: [Rect { ..bounds, right: x }, Rect { ..bounds, left: x }],
-    weight: weight.of_line(floor, areas, x) else panic("a gap lies between allowed lines"),
-  }
 }

@@ -1,6 +1,5 @@
 import ./pattern { Pattern }
-import ./testing/cells { Block }
-import ./testing/jobs { areas_of, job_from }
+import ./testing/jobs { job_from }
 
 fn sections_of(lines: [Str], pattern: Pattern? = none) -> List<Rect> {
   job = job_from(lines)
@@ -65,23 +64,6 @@ test "a seam across the floor meets a pillar that's in line with a doorway" {
     "room east 200,0 380,500",
     "doorway door 150,-10 230,0",
   ]) == [Rect(0, -10, 380, 200), Rect(0, 200, 380, 500)]
-}
-
-test "the seamless spans hold just the lines that aren't allowed" (
-  rooms: List<Block>,
-  forbidden: List<Block>,
-) {
-  floor = Region(rooms.map(room => room.rect()))
-  areas = areas_of(:forbid, forbidden.map(block => block.rect()))
-  var expected = List<(Int, Int)>(), left = -7
-  for x in -6..=15 {
-    if weight.of_line(floor, areas, x) is none { continue }
-    if x - left > 1 { expected.push((left, x)) }
-
-    left = x
-  }
-
-  expect seamless_spans(floor, areas) == expected
 }
 
 const wide_repeat = Pattern { across: 100, along: 64 }
