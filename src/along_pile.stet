@@ -13,7 +13,7 @@ import ./weight
 pub fn divide(job: Job) -> List<Sections>? {
   var divided = List<Sections>()
   for floor in job.floor.parts() {
-    usual = some(sections.divide_floor(job, floor)) catch _ { none }
+    usual = some(sections.for_floor(job, floor)) catch _ { none }
     if usual is some(found) and not found.has_cross_seam {
       divided.push(found)
     } else {
@@ -54,13 +54,8 @@ fn from_slices(job: Job, floor: Region) -> Sections? {
     }
   }
 
-  floors = slicing.floors()
-  Sections {
-    floors,
-    weight: joints.filter(joint => slicing.is_open(joint)).filter_map(joint => joint.weight).sum(),
-    phases: sections.phases_that_suit(job, floors),
-    has_cross_seam: false,
-  }
+  open_joints = joints.filter(joint => slicing.is_open(joint))
+  Sections { floors: slicing.floors(), weight: open_joints.filter_map(joint => joint.weight).sum() }
 }
 
 // Cuts just clear of each area that the rect touches, and well clear of a doorway too.

@@ -13,11 +13,16 @@ pub data Covering {
   weight: Int = 0,    // of the seams between them
 }
 
-pub type SurveyedFloor { divided: Sections, surveys: List<Survey> }
+pub type SurveyedFloor {
+  divided: Sections,
+  surveys: List<Survey>,
+  phases: List<Int>,  // those at which strips can cover all the sections
+}
 
 pub fn SurveyedFloor.new(job: Job, take divided: Sections) -> SurveyedFloor {
   surveys = divided.floors.map(floor => Survey(job, floor))
-  SurveyedFloor { divided, surveys }
+  phases = sections.phases_that_suit(job, divided.floors)
+  SurveyedFloor { divided, surveys, phases }
 }
 
 // Lets a cross seam meet a hole, even where a seam line could.
@@ -25,10 +30,15 @@ pub fn SurveyedFloor.with_cross_seams(job: Job, usual: Sections) -> SurveyedFloo
   // Two pieces are tried wherever they'd do, since an estimate could wrongly pass them over.
   whole = Region(usual.floors.flat_map(floor => floor.rects))
   takes_two_pieces = whole.bounds().width() <= job.strip_width() and whole.holes().size == 1
-  in_two = if takes_two_pieces { sections.divide_at_holes(job, whole) } else { none }
-  divided = in_two else usual
+  divided = if takes_two_pieces {
+    sections.cut_at_holes(job, whole) catch _ { usual }
+  } else {
+    usual
+  }
+
   surveys = divided.floors.map(floor => Survey(job, floor, may_cross: true))
-  SurveyedFloor { divided, surveys }
+  phases = sections.phases_that_suit(job, divided.floors)
+  SurveyedFloor { divided, surveys, phases }
 }
 
 // The strips for each section, at one phase.
@@ -41,9 +51,8 @@ pub fn SurveyedFloor.best_coverings(
   estimate: Estimate,
   seam_costs: [SeamCost],
 ) -> List<Covering> {
-  phases = @divided.phases
-  var best = @choices_at(job, phases[0], estimate, seam_costs)
-  for phase in phases[1..] {
+  var best = @choices_at(job, @phases[0], estimate, seam_costs)
+  for phase in @phases[1..] {
     for i, choice in @choices_at(job, phase, estimate, seam_costs) {
       if choice.score.is_better_than(best[i].score) { best[i] = choice }
     }
@@ -75,8 +84,10 @@ fn SurveyedFloor.covering(self, job: Job, estimate: Estimate, choice: Choice) ->
   var pieces = List<Region>(), seam_weight = @divided.weight + choice.score.weight
   for i, section in choice.by_section {
     for piece in section.pieces(@divided.floors[i]) {
-      lengths = sections.divide_at_holes(job, piece)
-        else panic("a strip only goes round a hole that a cross seam can meet")
+      lengths = sections.cut_at_holes(job, piece) catch _ {
+        panic("a strip only goes round a hole that a cross seam can meet")
+      }
+
       pieces.extend(lengths.floors)
       seam_weight += lengths.weight
     }
@@ -85,7 +96,7 @@ fn SurveyedFloor.covering(self, job: Job, estimate: Estimate, choice: Choice) ->
   // Keeping every phase that's as good lets the floor's first piece go wherever there's room.
   bounds = pieces.map(piece => piece.bounds())
   chosen = charged_area(job, choice.phase, estimate, bounds)
-  phases = @divided.phases.filter(phase => {
+  phases = @phases.filter(phase => {
     bounds.all(piece => job.can_span(phase, piece.left, piece.right))
       and charged_area(job, phase, estimate, bounds) <= chosen
   })

@@ -102,7 +102,7 @@ fn ways_to_lay(job: Job) -> List<Way> {
   piles = Pile.all.filter(pile => job.pile is none or job.pile == pile)
   var ways = List<Way>(), in_the_way = Set<Text>()
   for pile in piles {
-    floors = sections.divide(job.turned_to_roll(pile)) catch Blocked(blocked) {
+    floors = sections.for_job(job.turned_to_roll(pile)) catch Blocked(blocked) {
       in_the_way.extend(blocked.names)
       continue
     }

@@ -4,7 +4,7 @@
 // them, block every line for more than a strip's width. A seam across the floor then parts them, so
 // that each side can have lines of its own. The same goes if they block every line that meets a
 // hole in the floor. With a pattern, how far a strip reaches depends on the floor's phase.
-import ./division { lines_across }
+import ./division { Division, lines_across }
 import ./gaps { first_gap, seamless_spans }
 import ./job { Job }
 import ./rect { Rect }
@@ -13,127 +13,135 @@ import ./weight
 
 // The sections of one connected floor.
 pub data Sections {
-  floors: List<Region>,
-  weight: Int,        // of the seams between them
-  phases: List<Int>,  // those at which strips can cover them all
-  has_cross_seam: Bool,
+  floors: List<Region> = [],
+  weight: Int = 0,  // of the seams between them
+  has_cross_seam: Bool = false,
 }
 
-// These areas are in the way.
-pub data Blocked { names: List<Text> }
+// These areas are in the way. `spans` has the two sides of each gap that no seam could open.
+pub data Blocked { names: List<Text> = [], spans: List<(Int, Int)> = [] }
 
-// No seam can part the areas that are in this gap.
-type Stuck { gap: Rect, names: List<Text> }
+// One try at dividing a floor, until strips of this width can cover it.
+type Attempt { strip_width: Int, may_part_any_areas: Bool = false }
 
-// Which obstacles a cross seam may be made to part.
-type Parting =
-  | in_gap    // only those that keep a strip from spanning
-  | anywhere  // also areas beside the gap, which may block the seam that would part those
+// Returns what's tried, in order. Each may make more seams than the one before, and so is only
+// tried if that fails.
+fn attempts_for(job: Job) -> List<Attempt> {
+  full_width = job.strip_width()
+  var attempts: List<Attempt> = [
+    Attempt { strip_width: full_width },
+    // A strip that gives up this much fits at every phase.
+    Attempt { strip_width: full_width - (job.pattern_or_plain().across - 1) },
+    // This fails only if no straight cuts will do, but may make seams that turn out not to help.
+    Attempt { strip_width: full_width, may_part_any_areas: true },
+  ]
+
+  attempts.dedup()  // In plain carpet, the first two are the same.
+  attempts
+}
 
 // Returns the sections of each connected floor.
-pub fn divide(job: Job) -> List<Sections> {
-  job.floor.parts().map(floor => divide_floor(job, floor))
-}
+pub fn for_job(job: Job) -> List<Sections> { job.floor.parts().map(floor => for_floor(job, floor)) }
 
-// The last way fails only if no straight cuts will do. But it may make seams that turn out not to
-// help, so the others come first.
-pub fn divide_floor(job: Job, floor: Region) -> Sections {
-  divide_at_full_width(job, floor, :in_gap) catch _ {
-    divide_for_every_phase(job, floor) else divide_at_full_width(job, floor, :anywhere)
-  }
-}
-
-fn divide_for_every_phase(job: Job, floor: Region) -> Sections? {
-  // A strip that gives up this much fits at every phase.
-  lost = job.pattern_or_plain().across - 1
-  if lost == 0 { return none }
-
-  divide_for_width(job, floor, job.strip_width() - lost, :in_gap) catch _ { return none }
-}
-
-// Divides the floor as for plain carpet. If no phase suits those sections, it's divided to suit
-// one, beginning with the phase that leaves the fewest gaps.
-fn divide_at_full_width(job: Job, floor: Region, parting: Parting) -> Sections {
-  as_plain = divide_for_width(job, floor, job.strip_width(), parting) catch stuck {
-    fail Blocked { names: stuck.names }
-  }
-
-  if not as_plain.phases.is_empty() { return as_plain }
-
-  spans = spans_of_all(job, as_plain.floors)
-  var phases = job.phases().sorted_by(phase => -count_gaps(job, phase, spans))
-  var in_the_way = Set<Text>()
-  while phases.pop() is some(phase) {
-    return divide_until(
-      job,
-      floor,
-      parting,
-      (left, right) => job.can_span(phase, left, right),
-    ) catch stuck {
-      in_the_way.extend(stuck.names)
-      phases.retain(other => job.can_span(other, stuck.gap.left, stuck.gap.right))
+// Returns the sections from the first attempt that works, or fails as the last one does.
+pub fn for_floor(job: Job, floor: Region) -> Sections {
+  var last_failure = Blocked {}
+  for attempt in attempts_for(job) {
+    found = attempt.make(job, floor) catch blocked {
+      last_failure = blocked
       continue
     }
+
+    return found
   }
 
-  fail Blocked { names: in_the_way.keys() }
+  fail last_failure
 }
 
-fn divide_for_width(job: Job, floor: Region, strip_width: Int, parting: Parting) -> Sections {
-  divide_until(job, floor, parting, (left, right) => right - left <= strip_width)
+// Divides the floor as for plain carpet. If no phase suits those sections, it starts again for one
+// phase at a time, beginning with the one that left the fewest gaps.
+fn Attempt.make(self, job: Job, floor: Region) -> Sections {
+  as_plain = @open_gaps(job, floor, (left, right) => right - left <= @strip_width)
+  if not phases_that_suit(job, as_plain.floors).is_empty() { return as_plain }
+
+  spans = spans_of_all(job, as_plain.floors)
+  @for_first_phase(
+    job,
+    floor,
+    job.phases().reversed().sorted_by(phase => count_gaps(job, phase, spans)),
+  )
+}
+
+// Divides the floor to suit the first of these phases for which that can be done.
+fn Attempt.for_first_phase(self, job: Job, floor: Region, phases: [Int]) -> Sections {
+  var so_far = Blocked {}
+  for phase in phases {
+    // A gap that no seam could open stops every phase at which a strip can't span it.
+    if count_gaps(job, phase, so_far.spans) > 0 { continue }
+
+    found = @open_gaps(
+      job,
+      floor,
+      (left, right) => job.can_span(phase, left, right),
+    ) catch blocked {
+      for name in blocked.names { so_far.names.push_unique(name) }
+      so_far.spans.extend(blocked.spans)
+      continue
+    }
+
+    return found
+  }
+
+  fail so_far
 }
 
 // Divides a connected floor until a strip can span from each allowed line to the next.
-fn divide_until(
-  job: Job,
-  whole: Region,
-  parting: Parting,
-  can_span: fn(Int, Int) -> Bool,
-) -> Sections {
-  var floors = List<Region>(), seam_weight = 0, waiting: List<Region> = [whole]
-  var has_cross_seam = false
-  while waiting.pop() is some(floor) {
+fn Attempt.open_gaps(self, job: Job, whole: Region, can_span: fn(Int, Int) -> Bool) -> Sections {
+  cut_repeatedly(whole, floor => {
     areas = weight.areas_near(floor.bounds(), job.areas)
-    gap = first_gap(floor, areas, can_span) else {
-      floors.push(floor)
-      continue
+    gap = try first_gap(floor, areas, can_span)
+    if gap.own_seam(floor, areas) is some(seam) { return seam }
+    if @may_part_any_areas and gap.any_seam(floor, areas) is some(seam) { return seam }
+
+    fail Blocked {
+      names: gap.areas_in_the_way(floor, areas).map(area => area.name),
+      spans: [(gap.rect.left, gap.rect.right)],
     }
-
-    division = gap.own_seam(floor, areas)
-      else (if parting == :anywhere { gap.any_seam(floor, areas) } else { none }) else {
-        in_the_way = gap.areas_in_the_way(floor, areas)
-        fail Stuck { gap: gap.rect, names: in_the_way.map(area => area.name) }
-      }
-
-    seam_weight += division.weight
-    if division.is_across() { has_cross_seam = true }
-    waiting.append(division.parts_of(floor))
-  }
-
-  Sections { floors, weight: seam_weight, phases: phases_that_suit(job, floors), has_cross_seam }
+  })
 }
 
-// Divides a connected floor by a cross seam at each of its holes, if the areas allow that.
-pub fn divide_at_holes(job: Job, whole: Region) -> Sections? {
-  var floors = List<Region>(), seam_weight = 0, waiting: List<Region> = [whole]
-  while waiting.pop() is some(floor) {
-    hole = floor.holes().first()?.bounds() else {
-      floors.push(floor)
-      continue
-    }
+// Divides a connected floor by a cross seam at each of its holes.
+pub fn cut_at_holes(job: Job, whole: Region) -> Sections {
+  cut_repeatedly(whole, floor => {
+    hole = (try floor.holes().first()).bounds()
+    areas = weight.areas_near(floor.bounds(), job.areas)
 
     // Even lengths take the least roll if they lie side by side.
-    lines = lines_across(floor, weight.areas_near(floor.bounds(), job.areas), hole.top, hole.bottom)
-    division = try lines.min_by(line => {
+    best = lines_across(floor, areas, hole.top, hole.bottom).min_by(line => {
       (line.weight, (line.sides[0].height() - line.sides[1].height()).abs())
     })
 
-    seam_weight += division.weight
-    waiting.append(division.parts_of(floor))
+    if best is some(seam) { return seam }
+
+    level = Rect { ..floor.bounds(), top: hole.top, bottom: hole.bottom }
+    fail Blocked { names: areas.filter(area => area.rect.touches(level)).map(area => area.name) }
+  })
+}
+
+// Cuts the floor along its next seam, and then each part along its own, until none has one.
+fn cut_repeatedly(whole: Region, next_seam: fn(Region) -> Division? fails Blocked) -> Sections {
+  var done = Sections {}, waiting: List<Region> = [whole]
+  while waiting.pop() is some(floor) {
+    if next_seam(floor) is some(seam) {
+      done.weight += seam.weight
+      if seam.is_across() { done.has_cross_seam = true }
+      waiting.append(seam.parts_of(floor))
+    } else {
+      done.floors.push(floor)
+    }
   }
 
-  phases = phases_that_suit(job, floors)
-  Sections { floors, weight: seam_weight, phases, has_cross_seam: floors.size > 1 }
+  done
 }
 
 // Returns the phases at which a strip can span from each allowed line to the next. In plain carpet,

@@ -3,7 +3,7 @@ import ./testing/jobs { job_from }
 
 fn sections_of(lines: [Str], pattern: Pattern? = none) -> List<Rect> {
   job = job_from(lines)
-  floors = divide(Job { ..job, pattern }).flat_map(divided => divided.floors)
+  floors = for_job(Job { ..job, pattern }).flat_map(divided => divided.floors)
   floors.map(floor => floor.bounds()).sorted_by(rect => (rect.left, rect.top))
 }
 
@@ -37,7 +37,7 @@ test "names just the areas that are in the way" {
     "forbid sofa 0,50 350,200",
     "forbid table 300,150 650,550",
     "forbid cabinet 800,100 900,500",
-  ]) fails Blocked { names: ["sofa", "table"] }
+  ]) fails Blocked { names: ["sofa", "table"], .. }
 }
 
 test "the seam may be level with the edge of an area that it doesn't touch" {
@@ -66,6 +66,20 @@ test "a seam across the floor meets a pillar that's in line with a doorway" {
   ]) == [Rect(0, -10, 380, 200), Rect(0, 200, 380, 500)]
 }
 
+test "no cross seam meets a pillar that's level with a forbidden area" {
+  room = job_from([
+    "room north 0,0 380,200",
+    "room south 0,230 380,500",
+    "room west 0,0 170,500",
+    "room east 200,0 380,500",
+    "forbid rug 250,190 300,240",
+    "forbid sofa 0,0 100,100",
+  ])
+  expect cut_at_holes(room, room.floor) fails Blocked { names: ["rug"], .. }
+  expect cut_at_holes(Job { ..room, areas: [] }, room.floor)
+    is Sections { floors: [_, _], weight: 350, has_cross_seam: true }
+}
+
 const wide_repeat = Pattern { across: 100, along: 64 }
 
 test "a patterned floor stays whole if some phase suits all its areas" {
@@ -87,5 +101,5 @@ test "areas that no one phase suits are parted, though plain carpet could span t
 
 test "names the areas that need different phases" {
   lines = ["room hall 0,0 900,700", "forbid sofa 1,50 389,200", "forbid table 402,500 790,650"]
-  expect sections_of(lines, wide_repeat) fails Blocked { names: ["table", "sofa"] }
+  expect sections_of(lines, wide_repeat) fails Blocked { names: ["table", "sofa"], .. }
 }
