@@ -1,7 +1,6 @@
 // Chooses where the pattern lies across a connected floor, and the seam lines to go with that. The
 // pile runs down.
 import ./job { Job, SeamCost }
-import ./rect { Rect }
 import ./region { Region }
 import ./sections { Sections }
 import ./strips { Estimate, Score, Strips, Survey }
@@ -20,7 +19,7 @@ pub type SurveyedFloor {
 }
 
 pub fn SurveyedFloor.new(job: Job, take divided: Sections) -> SurveyedFloor {
-  surveys = divided.floors.map(floor => Survey(job, floor))
+  surveys = divided.floors.map(floor => Survey(job, floor, :lines_only))
   phases = sections.phases_that_suit(job, divided.floors)
   SurveyedFloor { divided, surveys, phases }
 }
@@ -36,7 +35,7 @@ pub fn SurveyedFloor.with_cross_seams(job: Job, usual: Sections) -> SurveyedFloo
     usual
   }
 
-  surveys = divided.floors.map(floor => Survey(job, floor, may_cross: true))
+  surveys = divided.floors.map(floor => Survey(job, floor, :lines_or_cross_seams))
   phases = sections.phases_that_suit(job, divided.floors)
   SurveyedFloor { divided, surveys, phases }
 }
@@ -95,17 +94,11 @@ fn SurveyedFloor.covering(self, job: Job, estimate: Estimate, choice: Choice) ->
 
   // Keeping every phase that's as good lets the floor's first piece go wherever there's room.
   bounds = pieces.map(piece => piece.bounds())
-  chosen = charged_area(job, choice.phase, estimate, bounds)
+  chosen = bounds.sum(piece => estimate.charged_area(job, choice.phase, piece))
   phases = @phases.filter(phase => {
     bounds.all(piece => job.can_span(phase, piece.left, piece.right))
-      and charged_area(job, phase, estimate, bounds) <= chosen
+      and bounds.sum(piece => estimate.charged_area(job, phase, piece)) <= chosen
   })
 
   Covering { pieces, phases, weight: seam_weight }
-}
-
-fn charged_area(job: Job, phase: Int, estimate: Estimate, pieces: [Rect]) -> Int {
-  pieces.sum(piece => {
-    estimate.charged_width(job, phase, piece.left, piece.right) * (piece.height() + 2 * job.trim)
-  })
 }

@@ -1,8 +1,8 @@
 // Chooses the seam lines across a floor whose pile runs down, by dynamic programming. A line may be
-// at any centimeter, and runs from one end of the floor to the other. A piece that went all the way
-// round a hole in the floor couldn't be laid. So some line meets each hole, unless the search may
-// leave it to a cross seam, and then the strip is charged for that.
+// at any centimeter, and runs from one end of the floor to the other. Every place here is an x on
+// the floor.
 import graph { UnionFind }
+import ./hole { Hole, HoleSeams }
 import ./job { Job, SeamCost }
 import ./rect { Rect }
 import ./region { Region, x_edges }
@@ -29,6 +29,11 @@ pub fn Estimate.charged_width(self, job: Job, phase: Int, left: Int, right: Int)
   }
 }
 
+// Returns the area of roll that a piece is charged for, if its floor has these bounds.
+pub fn Estimate.charged_area(self, job: Job, phase: Int, piece: Rect) -> Int {
+  @charged_width(job, phase, piece.left, piece.right) * (piece.height() + 2 * job.trim)
+}
+
 pub data Score {
   cost: Int = 0,
   weight: Int = 0,
@@ -52,23 +57,23 @@ pub fn Score.is_better_than(self, other: Score) -> Bool {
 // `lines` has the x of the floor's left edge, of each seam line and of its right edge.
 pub data Strips { lines: List<Int>, score: Score }
 
-// `clear_spans` are the stretches in which a cross seam may meet the hole, by the x of their ends.
-type Hole { bounds: Rect, clear_spans: List<(Int, Int)> }
-
-// What the search needs to know about a floor. Positions are counted from its left edge.
+// What the search needs to know about a floor. Three of its lists have an entry for each x, which
+// `slot` finds.
 pub type Survey {
   left: Int,
-  holes: List<Hole>,  // on the floor plan
-  line_weights: List<Int?>,  // for each position, or none if no line is allowed there
-  sliver_weights: List<List<Int>>,  // for each position, by the width of a strip that ends there
-  landmarks: List<Int>,  // the allowed positions at which a column ends or the weight dips
-  column_of: List<Int>,  // for each centimeter. The floor's shape is the same all across a column.
+  holes: List<Hole>,
+  landmarks: List<Int>,  // the allowed lines at which a column ends or the weight dips
+  line_weights: List<Int?>,  // for each x, or none if no line is allowed there
+  sliver_weights: List<List<Int>>,  // for each x, by the width of a strip that ends there
+  column_of: List<Int>,  // for each x. The floor's shape is the same all across a column.
   // `piece_bounds[first][more]` is for a strip that begins in column `first`, and reaches into
   // `more` further columns. The bounds may reach past the strip's sides.
   piece_bounds: List<List<List<Rect>>>,
 }
 
-pub fn Survey.new(job: Job, floor: Region, may_cross: Bool = false) -> Survey {
+fn Survey.slot(self, x: Int) -> Int { x - @left }
+
+pub fn Survey.new(job: Job, floor: Region, hole_seams: HoleSeams) -> Survey {
   bounds = floor.bounds()
   edges = x_edges(floor.rects)
   var column_of = List<Int>()
@@ -77,9 +82,9 @@ pub fn Survey.new(job: Job, floor: Region, may_cross: Bool = false) -> Survey {
   piece_bounds = piece_bounds_for(floor, edges, job.strip_width())
   line_weights =
     List.filled_by(bounds.width() + 1, at => { weight.of_line(floor, job.areas, bounds.left + at) })
-  var landmarks = edges.map(x => x - bounds.left).filter(at => line_weights[at] is not none)
+  var landmarks = edges.filter(x => line_weights[x - bounds.left] is not none)
   for at in 0..line_weights.size {
-    if is_dip(line_weights, at) { landmarks.push(at) }
+    if is_dip(line_weights, at) { landmarks.push(bounds.left + at) }
   }
 
   sliver_weights = List.filled_by(bounds.width() + 1, at => {
@@ -88,17 +93,12 @@ pub fn Survey.new(job: Job, floor: Region, may_cross: Bool = false) -> Survey {
     List.filled_by(weight.sliver_width, width => weight.between_lines(crossed, x - width, x))
   })
 
-  holes = floor.holes().map(hole => Hole {
-    bounds: hole.bounds(),
-    clear_spans: if may_cross { clear_spans(job, bounds, hole.bounds()) } else { [] },
-  })
-
   Survey {
     left: bounds.left,
-    holes,
+    holes: floor.holes().map(hole => Hole(hole.bounds(), bounds, job.areas, hole_seams)),
+    landmarks,
     line_weights,
     sliver_weights,
-    landmarks,
     column_of,
     piece_bounds,
   }
@@ -147,20 +147,6 @@ fn GrowingPieces.add(edit self, number: Int, rect: Rect, neighbors: [Int]) {
   @bounds[@sets.find(number)] = joined
 }
 
-// A horizontal line only gets clearer where it has just passed an area, so those are all to try.
-fn clear_spans(job: Job, floor: Rect, hole: Rect) -> List<(Int, Int)> {
-  level = job.areas
-    .map(area => area.rect)
-    .filter(area => area.top <= hole.bottom and hole.top <= area.bottom)
-  ys = level.map(area => area.bottom + 1).filter(y => y <= hole.bottom) + [hole.top]
-  ys.map(y => {
-    met = level.filter(area => area.top <= y <= area.bottom)
-    left = met.filter(area => area.left <= hole.right).map(area => area.right + 1).max()
-    right = met.filter(area => area.left > hole.right).map(area => area.left - 1).min()
-    (left else floor.left, right else floor.right)
-  })
-}
-
 // Returns whether the weight is lowest here among its neighbors, and this ends a level stretch.
 fn is_dip(line_weights: [Int?], at: Int) -> Bool {
   here = line_weights[at] else return false
@@ -168,31 +154,31 @@ fn is_dip(line_weights: [Int?], at: Int) -> Bool {
   beside.any(other => other != here) and not beside.any(other => other is some(w) and w < here)
 }
 
-// Returns the positions that are worth trying at this phase, in order. A strip can reach from the
+// Returns the lines that are worth trying at this phase, in order. A strip can reach from the
 // roll's left edge to its right, once in each repeat. Between two such ends, a line suits the same
-// strips wherever it is, so it only has to be tried at the landmarks. In plain carpet, every
-// position is an end.
-fn Survey.positions(self, job: Job, phase: Int) -> List<Int> {
+// strips wherever it is, so it only has to be tried at the landmarks. In plain carpet, every line
+// is an end.
+fn Survey.lines_to_try(self, job: Job, phase: Int) -> List<Int> {
   repeat = job.pattern_or_plain().across
-  left_end = -job.indent(phase, @left)
-  var positions = copy @landmarks
+  left_end = @left - job.indent(phase, @left)
+  var lines = copy @landmarks
   for end in [left_end, left_end + job.strip_width()] {
-    for at in end.floor_mod(repeat)..@line_weights.size by repeat {
-      if @line_weights[at] is not none { positions.push(at) }
+    for at in @slot(end).floor_mod(repeat)..@line_weights.size by repeat {
+      if @line_weights[at] is not none { lines.push(@left + at) }
     }
   }
 
-  positions.sort()
-  positions.dedup()
-  positions
+  lines.sort()
+  lines.dedup()
+  lines
 }
 
 // The best way to cover the floor as far as some line. `previous` is the route to the line before.
 type Route { score: Score, previous: Int }
 
-// A strip that may end at some line, the route that it extends, and what it adds to that. Its cross
-// seams are only estimated, so they count toward a score's cost, and not its weight.
-type Step { route: Int, area: Int, weight: Int, cross_weight: Int, unevenness: Int }
+// What one more strip adds to a route. Its cross seams are only estimated, so they count toward a
+// score's cost, and not its weight.
+type Step { area: Int, weight: Int, cross_weight: Int = 0, unevenness: Int }
 
 // Returns the strips with the lowest estimated cost at each of the seam costs, or none if the
 // allowed lines are too far apart for this phase. Most of the work is in the steps, which they all
@@ -204,61 +190,102 @@ pub fn Survey.best_strips(
   estimate: Estimate,
   seam_costs: [SeamCost],
 ) -> List<Strips?> {
-  // A cross seam takes two more allowances, and then the pattern has to match.
-  extra_length = (2 * job.trim).round_up(job.pattern_or_plain().along)
-  positions = @positions(job, phase)
-  var start: List<Route?> = List.filled(positions.size, none)
+  lines = @lines_to_try(job, phase)
+  var start: List<Route?> = List.filled(lines.size, none)
   start[0] = Route { score: Score {}, previous: 0 }
 
-  var routes_by_cost = List.filled(seam_costs.size, start), steps = List<Step>(), first = 0
-  for last in 1..positions.size {
-    to = positions[last]
-    line_weight = @line_weights[to] else panic("only allowed lines are tried")
-    earliest = @earliest_start(to)
-    while first < last
-        and not (positions[first] >= earliest
-          and job.can_span(phase, @left + positions[first], @left + to)) {
-      first += 1
-    }
+  var routes_by_cost = List.filled(seam_costs.size, start), first = 0
+  for last in 1..lines.size {
+    right = lines[last]
+    first += @count_out_of_reach(job, phase, lines[first..last], right)
 
     // If no strip can end at this line, none can pass it.
     if first == last { break }
 
-    holes = @holes_between(positions[first], to)
-    steps.clear()
-    for route in first..last {
-      from = positions[route]
-      slivers = if to - from < weight.sliver_width { @sliver_weights[to][to - from] } else { 0 }
-      var step = Step {
-        route,
-        area: @charged_area(job, phase, estimate, from, to),
-        weight: line_weight + slivers,
-        cross_weight: 0,
-        unevenness: (to - from) * (to - from),
-      }
-
-      for hole in holes {
-        if hole.left <= @left + from { continue }
-
-        step.area += estimate.charged_width(job, phase, @left + from, @left + to) * extra_length
-        step.cross_weight += to - from - hole.width()
-      }
-
-      steps.push(step)
-    }
-
+    var steps = @steps_from(job, phase, estimate, lines[first..last], right)
+    @add_cross_seams(edit steps, job, phase, estimate, lines[first..last], right)
     for i, edit routes in routes_by_cost {
-      routes[last] = best_route(routes, steps, seam_costs[i], job.roll_width)
+      routes[last] = best_route(routes, first, steps, seam_costs[i], job.roll_width)
     }
   }
 
-  routes_by_cost.map(routes => @trace_back(positions, routes))
+  routes_by_cost.map(routes => trace_back(lines, routes))
 }
 
-fn best_route(routes: [Route?], steps: [Step], seam_cost: SeamCost, roll_width: Int) -> Route? {
+// Returns how many of `lefts` are too far from `right` for a strip, because it would be too wide,
+// or go round a hole that no cross seam may meet.
+fn Survey.count_out_of_reach(self, job: Job, phase: Int, lefts: [Int], right: Int) -> Int {
+  var earliest = @left
+  for hole in @holes {
+    if hole.bounds.right < right { earliest = max(earliest, hole.earliest_start(right)) }
+  }
+
+  lefts.find_where(left => left >= earliest and job.can_span(phase, left, right)) else lefts.size
+}
+
+// Returns a step for the strip from each of `lefts` to `right`, as if it had no cross seam.
+fn Survey.steps_from(
+  self,
+  job: Job,
+  phase: Int,
+  estimate: Estimate,
+  lefts: [Int],
+  right: Int,
+) -> List<Step> {
+  line_weight = @line_weights[@slot(right)] else panic("only allowed lines are tried")
+  slivers = @sliver_weights[@slot(right)]
+  last_column = @column_of[@slot(right - 1)]
+  lefts.map(left => {
+    column = @column_of[@slot(left)]
+    area = @piece_bounds[column][last_column - column].sum(bounds => {
+      piece = Rect { ..bounds, left: max(bounds.left, left), right: min(bounds.right, right) }
+      estimate.charged_area(job, phase, piece)
+    })
+
+    width = right - left
+    Step {
+      area,
+      weight: line_weight + if width < weight.sliver_width { slivers[width] } else { 0 },
+      unevenness: width * width,
+    }
+  })
+}
+
+// Charges each of those steps for a cross seam at every hole that its strip goes round.
+fn Survey.add_cross_seams(
+  self,
+  edit steps: [Step],
+  job: Job,
+  phase: Int,
+  estimate: Estimate,
+  lefts: [Int],
+  right: Int,
+) {
+  for hole in @holes {
+    if not hole.lies_between(lefts[0], right) { continue }
+
+    // A cross seam takes two more allowances, and then the pattern has to match.
+    extra_length = (2 * job.trim).round_up(job.pattern_or_plain().along)
+    for i, left in lefts {
+      if not hole.lies_between(left, right) { break }
+
+      steps[i].area += estimate.charged_width(job, phase, left, right) * extra_length
+      steps[i].cross_weight += right - left - hole.bounds.width()
+    }
+  }
+}
+
+// The first step extends `routes[first]`, and so on.
+fn best_route(
+  routes: [Route?],
+  first: Int,
+  steps: [Step],
+  seam_cost: SeamCost,
+  roll_width: Int,
+) -> Route? {
   var best: Route? = none
-  for step in steps {
-    so_far = routes[step.route] else continue
+  for i, step in steps {
+    so_far = routes[first + i] else continue
 
     // Both terms are scaled by the roll's width, which spares dividing the area by it.
     score = so_far.score.plus(Score {
@@ -269,60 +296,23 @@ fn best_route(routes: [Route?], steps: [Step], seam_cost: SeamCost, roll_width: 
 
     if best is some(other) and not score.is_better_than(other.score) { continue }
 
-    best = Route { score, previous: step.route }
+    best = Route { score, previous: first + i }
   }
 
   best
 }
 
-fn Survey.trace_back(self, positions: [Int], routes: [Route?]) -> Strips? {
+// There's a route for each of the lines that were tried.
+fn trace_back(tried: [Int], routes: [Route?]) -> Strips? {
   var at = routes.size - 1
   whole = try routes[at]
-  var lines: List<Int> = [@left + positions[at]]
+  var lines: List<Int> = [tried[at]]
   while at > 0 {
     at = (routes[at] else panic("a route extends one that was found")).previous
-    lines.push(@left + positions[at])
+    lines.push(tried[at])
   }
 
   Strips { lines: lines.reversed(), score: whole.score }
-}
-
-// Returns the first position at which a strip that ends at `to` may begin, and go round no hole
-// that a cross seam can't meet.
-fn Survey.earliest_start(self, to: Int) -> Int {
-  var start = 0
-  for hole in @holes {
-    if hole.bounds.right >= @left + to { continue }
-
-    var earliest = hole.bounds.left
-    for (left, right) in hole.clear_spans {
-      if @left + to <= right { earliest = min(earliest, left) }
-    }
-
-    start = max(start, earliest - @left)
-  }
-
-  start
-}
-
-// Returns the bounds of the holes that a strip between two positions would go round.
-fn Survey.holes_between(self, from: Int, to: Int) -> List<Rect> {
-  @holes.filter_map(hole => {
-    if @left + from < hole.bounds.left and hole.bounds.right < @left + to {
-      some(hole.bounds)
-    } else {
-      none
-    }
-  })
-}
-
-// Returns the area of roll that the pieces between two positions are charged for.
-fn Survey.charged_area(self, job: Job, phase: Int, estimate: Estimate, from: Int, to: Int) -> Int {
-  first = @column_of[from]
-  @piece_bounds[first][@column_of[to - 1] - first].sum(piece => {
-    (left, right) = (max(piece.left, @left + from), min(piece.right, @left + to))
-    estimate.charged_width(job, phase, left, right) * (piece.height() + 2 * job.trim)
-  })
 }
 
 // Cuts the floor along the lines. A strip that passes through separate rooms gives a piece for

@@ -8,7 +8,7 @@ import ./testing/repeats { Repeats }
 
 // The searches at other seam costs are there to show that they don't disturb the job's own.
 fn strips_for(job: Job, estimate: Estimate, phase: Int = 0) -> Strips? {
-  Survey(job, job.floor).best_strips(job, phase, estimate, [0, job.seam_cost, 1000])[1]
+  Survey(job, job.floor, :lines_only).best_strips(job, phase, estimate, [0, job.seam_cost, 1000])[1]
 }
 
 fn lines_for(width: Int, areas: [Area], estimate: Estimate = :alone) -> List<Int>? {
