@@ -1,5 +1,6 @@
 // Chooses where the pattern lies across a connected floor, and the seam lines to go with that. The
 // pile runs down.
+import ./hole { HoleSeams }
 import ./job { Job, SeamCost }
 import ./region { Region }
 import ./sections { Sections }
@@ -18,24 +19,8 @@ pub type SurveyedFloor {
   phases: List<Int>,  // those at which strips can cover all the sections
 }
 
-pub fn SurveyedFloor.new(job: Job, take divided: Sections) -> SurveyedFloor {
-  surveys = divided.floors.map(floor => Survey(job, floor, :lines_only))
-  phases = sections.phases_that_suit(job, divided.floors)
-  SurveyedFloor { divided, surveys, phases }
-}
-
-// Lets a cross seam meet a hole, even where a seam line could.
-pub fn SurveyedFloor.with_cross_seams(job: Job, usual: Sections) -> SurveyedFloor {
-  // Two pieces are tried wherever they'd do, since an estimate could wrongly pass them over.
-  whole = Region(usual.floors.flat_map(floor => floor.rects))
-  takes_two_pieces = whole.bounds().width() <= job.strip_width() and whole.holes().size == 1
-  divided = if takes_two_pieces {
-    sections.cut_at_holes(job, whole) catch _ { usual }
-  } else {
-    usual
-  }
-
-  surveys = divided.floors.map(floor => Survey(job, floor, :lines_or_cross_seams))
+pub fn SurveyedFloor.new(job: Job, take divided: Sections, hole_seams: HoleSeams) -> SurveyedFloor {
+  surveys = divided.floors.map(floor => Survey(job, floor, hole_seams))
   phases = sections.phases_that_suit(job, divided.floors)
   SurveyedFloor { divided, surveys, phases }
 }

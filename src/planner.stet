@@ -5,6 +5,7 @@ import ./along_pile
 import ./check
 import ./covering { Covering, SurveyedFloor }
 import ./cutting { Layout }
+import ./hole { HoleSeams }
 import ./job { Job, SeamCost }
 import ./pile { Pile }
 import ./plan { Piece, Plan }
@@ -22,8 +23,11 @@ pub data NoPlan { names: List<Text> }
 // job's own too would let one setting find a plan that the others lack.
 const trial_costs: List<SeamCost> = [0, 10, 25, 100, 1000]
 
-// A pile direction, and the sections of each connected floor once it's turned for that.
-type Way { pile: Pile, floors: List<Sections> }
+// The sections of each connected floor, once it's turned for the pile, and how to meet their holes.
+type Search { floors: List<Sections>, hole_seams: HoleSeams = :lines_only }
+
+// A pile direction that's in the running. The plans from all its searches compete.
+type Direction { pile: Pile, searches: List<Search> }
 
 type Candidate { plan: Plan, weight: Int, trial_cost: SeamCost }
 
@@ -90,51 +94,91 @@ fn all_candidates(job: Job) -> List<Candidate> {
     every found in result { found.plan.pile == wanted }
   }
 
-  ways_to_lay(job).flat_map(way => candidates_for(job, way))
+  directions_for(job).flat_map(direction => candidates_for(job, direction))
 }
 
-// Returns a way for each pile direction that's in the running.
-fn ways_to_lay(job: Job) -> List<Way> {
+// This alone decides what `joins 0` rules out, apart from the joins in fill pieces.
+fn directions_for(job: Job) -> List<Direction> {
   claim if succeeds and job.pile is some(wanted) {
-    every way in result { way.pile == wanted }
+    every direction in result { direction.pile == wanted }
   }
 
-  piles = Pile.all.filter(pile => job.pile is none or job.pile == pile)
-  var ways = List<Way>(), in_the_way = Set<Text>()
-  for pile in piles {
+  // This comes first, so that `joins` never decides whether a job is refused.
+  usual = usual_directions(job)
+  if job.joins == 0 {
+    seamed_along = without_cross_seams(job)
+    if seamed_along.is_empty() { usual } else { seamed_along }
+  } else if job.floor.holes().is_empty() {
+    usual
+  } else {
+    usual.map(direction => direction.with_cross_seams_at_holes(job))
+  }
+}
+
+fn allowed_piles(job: Job) -> List<Pile> {
+  claim if job.pile is some(wanted) {
+    every pile in result { pile == wanted }
+  }
+
+  Pile.all.filter(pile => job.pile is none or job.pile == pile)
+}
+
+// Returns the directions that have a plan, with a cross seam only where seam lines are blocked.
+fn usual_directions(job: Job) -> List<Direction> {
+  claim if succeeds and job.pile is some(wanted) {
+    every direction in result { direction.pile == wanted }
+  }
+
+  var directions = List<Direction>(), in_the_way = Set<Text>()
+  for pile in allowed_piles(job) {
     floors = sections.for_job(job.turned_to_roll(pile)) catch Blocked(blocked) {
       in_the_way.extend(blocked.names)
       continue
     }
 
-    ways.push(Way { pile, floors })
+    directions.push(Direction { pile, searches: [Search { floors }] })
   }
 
-  if ways.is_empty() { fail NoPlan { names: in_the_way.keys() } }
-  if job.joins > 0 { return ways }
+  if directions.is_empty() { fail NoPlan { names: in_the_way.keys() } }
 
-  without_cross_seams =
-    piles.filter_map(pile => Way { pile, floors: try along_pile.divide(job.turned_to_roll(pile)) })
-  if without_cross_seams.is_empty() { ways } else { without_cross_seams }
+  directions
 }
 
-fn candidates_for(job: Job, way: Way) -> List<Candidate> {
-  claim every found in result { found.plan.pile == way.pile }
-
-  turned = job.turned_to_roll(way.pile)
-  var searches: List<List<SurveyedFloor>> = [
-    way.floors.map(divided => SurveyedFloor(turned, divided)),
-  ]
-
-  // This search is a second one, since the plans without such seams may still be the cheapest.
-  if job.joins > 0 and not turned.floor.holes().is_empty() {
-    searches.push(way.floors.map(divided => SurveyedFloor.with_cross_seams(turned, divided)))
+// Returns the directions in which seams along the pile will do.
+fn without_cross_seams(job: Job) -> List<Direction> {
+  claim if job.pile is some(wanted) {
+    every direction in result { direction.pile == wanted }
   }
+
+  allowed_piles(job).filter_map(pile => {
+    floors = try along_pile.divide(job.turned_to_roll(pile))
+    Direction { pile, searches: [Search { floors }] }
+  })
+}
+
+// Adds a search that lets a cross seam meet a hole, even where a seam line could. The usual one
+// stays, since the plans without such seams may still be the cheapest.
+fn Direction.with_cross_seams_at_holes(self, job: Job) -> Direction {
+  claim result.pile == @pile
+
+  // Two pieces are tried wherever they'd do, since an estimate could wrongly pass them over.
+  turned = job.turned_to_roll(@pile)
+  floors = @searches[0].floors.map(usual => usual.in_two_pieces(turned) else usual)
+  Direction { ..self, searches: @searches + [Search { floors, hole_seams: :lines_or_cross_seams }] }
+}
+
+fn candidates_for(job: Job, direction: Direction) -> List<Candidate> {
+  claim every found in result { found.plan.pile == direction.pile }
+
+  turned = job.turned_to_roll(direction.pile)
+  searches = direction.searches.map(search => {
+    search.floors.map(divided => SurveyedFloor(turned, divided, search.hole_seams))
+  })
 
   by_estimate = parallel.map(Estimate.all, estimate => {
     trials = distinct_trials(turned, searches, estimate)
     parallel.map(trials, ((seam_cost, coverings)) => {
-      candidate_from(Job { ..turned, seam_cost }, way.pile, coverings)
+      candidate_from(Job { ..turned, seam_cost }, direction.pile, coverings)
     })
   })
 

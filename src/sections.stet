@@ -128,6 +128,14 @@ pub fn cut_at_holes(job: Job, whole: Region) -> Sections {
   })
 }
 
+// Returns the floor as two pieces that meet across it at its only hole, or none if that won't do.
+pub fn Sections.in_two_pieces(self, job: Job) -> Sections? {
+  whole = Region(@floors.flat_map(floor => floor.rects))
+  if whole.bounds().width() > job.strip_width() or whole.holes().size != 1 { return none }
+
+  cut_at_holes(job, whole) catch _ { return none }
+}
+
 // Cuts the floor along its next seam, and then each part along its own, until none has one.
 fn cut_repeatedly(whole: Region, next_seam: fn(Region) -> Division? fails Blocked) -> Sections {
   var done = Sections {}, waiting: List<Region> = [whole]
