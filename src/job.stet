@@ -43,7 +43,8 @@ pub data Job {
 // Returns the most floor that one strip can cover from side to side.
 pub fn Job.strip_width(self) -> Int { @roll_width - 2 * @trim }
 
-// The search treats plain carpet as a pattern that repeats every centimeter.
+// The search sees the pattern only through this, so to it, plain carpet is just a pattern that
+// repeats every centimeter.
 pub fn Job.pattern_or_plain(self) -> Pattern { @pattern else plain }
 
 // Returns every phase that a floor might have. pattern.stet says what that is.
@@ -51,8 +52,7 @@ pub fn Job.phases(self) -> List<Int> { List.filled_by(@pattern_or_plain().across
 
 // Returns how near the roll's left edge a piece can be cut at this phase, if its floor begins at x.
 pub fn Job.indent(self, phase: Int, x: Int) -> Int {
-  pattern = @pattern else return 0
-  (x - @trim + phase).floor_mod(pattern.across)
+  @pattern_or_plain().past_repeat(x - @trim + phase)
 }
 
 // Returns whether one strip can cover the floor between two lines, at this phase.

@@ -16,6 +16,23 @@ pub data Pattern { across: Repeat, along: Repeat, is_half_drop: Bool = false }
 // Any two points of plain carpet look alike.
 pub const plain = Pattern { across: 1, along: 1 }
 
+// Returns how far x is past the start of a repeat, across the roll.
+//
+// This and `whole_repeats` run for every strip that's tried. Each spares plain carpet a division,
+// only for speed, and its claim says that the answer is the same.
+pub fn Pattern.past_repeat(self, x: Int) -> Int {
+  claim result == x.floor_mod(@across)
+
+  if @across == 1 { 0 } else { x.floor_mod(@across) }
+}
+
+// Rounds a width up to whole repeats.
+pub fn Pattern.whole_repeats(self, width: Int) -> Int {
+  claim result == width.round_up(@across)
+
+  if @across == 1 { width } else { width.round_up(@across) }
+}
+
 pub fn Pattern.looks_alike(self, a: Point, b: Point) -> Bool {
   claim result == rules.look_alike(self, a.x - b.x, a.y - b.y)
 

@@ -152,11 +152,8 @@ fn cut_repeatedly(whole: Region, next_seam: fn(Region) -> Division? fails Blocke
   done
 }
 
-// Returns the phases at which a strip can span from each allowed line to the next. In plain carpet,
-// that's taken for granted.
+// Returns the phases at which a strip can span from each allowed line to the next.
 pub fn phases_that_suit(job: Job, floors: [Region]) -> List<Int> {
-  if job.pattern is none { return job.phases() }
-
   spans = spans_of_all(job, floors)
   job.phases().filter(phase => count_gaps(job, phase, spans) == 0)
 }

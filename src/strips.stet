@@ -16,14 +16,13 @@ pub type Estimate =
   | no_waste      // every offcut is used
 
 // Returns how much of the roll's width a piece is charged for, if its floor has these sides.
-pub fn Estimate.charged_width(self, job: Job, phase: Int, left: Int, right: Int) -> Int {
+pub inline fn Estimate.charged_width(self, job: Job, phase: Int, left: Int, right: Int) -> Int {
   width = right - left + 2 * job.trim
   match self {
     :alone => job.roll_width
     :side_by_side => {
-      pattern = job.pattern else return job.roll_width / (job.roll_width / width)
       spare = job.roll_width - job.indent(phase, left) - width
-      job.roll_width / (1 + spare / width.round_up(pattern.across))
+      job.roll_width / (1 + spare / job.pattern_or_plain().whole_repeats(width))
     }
     :no_waste => width
   }
