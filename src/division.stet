@@ -1,6 +1,5 @@
 // One straight seam that divides a floor, along the pile or across it. The pile runs down.
 import ./job { Area }
-import ./pile { Pile }
 import ./rect { Rect }
 import ./region { Region }
 import ./weight
@@ -26,8 +25,8 @@ pub fn line_along(floor: Region, areas: [Area], x: Int) -> Division? {
 // Returns the allowed horizontal lines in `highest..=lowest` that have floor on both sides.
 pub fn lines_across(floor: Region, areas: [Area], highest: Int, lowest: Int) -> List<Division> {
   // After this quarter turn, the horizontal line at y is the vertical line at x = y.
-  turned_floor = Region(floor.rects.map(rect => Pile.left.to_roll(rect)))
-  turned_areas = areas.map(area => Area { ..area, rect: Pile.left.to_roll(area.rect) })
+  turned_floor = floor.turned_counterclockwise()
+  turned_areas = areas.map(area => Area { ..area, rect: area.rect.turned_counterclockwise() })
   bounds = floor.bounds()
   var divisions = List<Division>()
   for y in max(highest, bounds.top + 1)..=min(lowest, bounds.bottom - 1) {

@@ -15,9 +15,9 @@ pub table Pile | arrow: Char {
 pub fn Pile.to_roll(self, rect: Rect) -> Rect {
   match self {
     :down => rect
-    :right => Rect(-rect.bottom, rect.left, -rect.top, rect.right)
+    :right => rect.turned_clockwise()
     :up => Rect(-rect.right, -rect.bottom, -rect.left, -rect.top)
-    :left => Rect(rect.top, -rect.right, rect.bottom, -rect.left)
+    :left => rect.turned_counterclockwise()
   }
 }
 
@@ -27,8 +27,8 @@ pub fn Pile.to_floor(self, rect: Rect) -> Rect {
 
   match self {
     :down | :up => @to_roll(rect)
-    :right => Pile.left.to_roll(rect)
-    :left => Pile.right.to_roll(rect)
+    :right => rect.turned_counterclockwise()
+    :left => rect.turned_clockwise()
   }
 }
 

@@ -70,6 +70,12 @@ pub fn Rect.moved(self, shift: Point) -> Rect {
   Rect(@left + shift.x, @top + shift.y, @right + shift.x, @bottom + shift.y)
 }
 
+// Returns it after a quarter turn round 0,0, as that's seen on the page.
+pub fn Rect.turned_clockwise(self) -> Rect { Rect(-@bottom, @left, -@top, @right) }
+
+// Undoes `turned_clockwise`. The horizontal line at y becomes the vertical line at x = y.
+pub fn Rect.turned_counterclockwise(self) -> Rect { Rect(@top, -@right, @bottom, -@left) }
+
 // Returns the gap between the two, sideways or up and down, whichever is larger.
 pub fn Rect.distance(self, other: Rect) -> Int {
   sideways = max(@left - other.right, other.left - @right)
@@ -101,4 +107,9 @@ pub fn bounds_of(rects: [Rect]) -> Rect {
   var bounds = rects[0]
   for rect in rects { bounds = bounds.hull(rect) }
   bounds
+}
+
+test "a quarter turn clockwise takes the right of the page to its bottom" {
+  expect Rect(1, 0, 5, 2).turned_clockwise() == Rect(-2, 1, 0, 5)
+  expect Rect(-2, 1, 0, 5).turned_counterclockwise() == Rect(1, 0, 5, 2)
 }

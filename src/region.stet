@@ -1,5 +1,4 @@
 // Right-angled shapes of any kind: a floor, a strip of it or a piece of carpet.
-import ./pile { Pile }
 import ./rect { Rect, bounds_of }
 import ./rules { covers, has_cell }
 
@@ -161,9 +160,13 @@ pub fn Region.area(self) -> Int { @rects.sum(rect => rect.area()) }
 
 pub fn Region.bounds(self) -> Rect { bounds_of(@rects) }
 
+pub fn Region.turned_counterclockwise(self) -> Region {
+  Region(@rects.map(rect => rect.turned_counterclockwise()))
+}
+
 // Returns the shape as rects that each reach up and down as far as it does.
 pub fn Region.uprights(self) -> List<Rect> {
-  Region(@rects.map(rect => Pile.left.to_roll(rect))).rects.map(rect => Pile.left.to_floor(rect))
+  @turned_counterclockwise().rects.map(rect => rect.turned_clockwise())
 }
 
 // Returns what lies inside the window.
