@@ -84,37 +84,13 @@ fn Draft.finish(self) -> Job {
 
   claim if succeeds { result.areas == @areas.map(((_, area)) => area) }
 
-  roll_width = @roll_width else fail invalid_file("there's no roll width, such as 'roll 400'")
-  trim = @trim else fail invalid_file("there's no trimming allowance, such as 'trim 5'")
-  if 2 * trim >= roll_width {
-    fail invalid_file("the trim takes up the roll's whole width")
-  }
-
-  widest = roll_width - 2 * trim
-  if @pattern is some((line, pattern)) and pattern.across > widest {
-    fail InvalidJob {
-      line,
-      message: "with this roll and trim, a pattern can be at most {widest} cm across",
-    }
-  }
-
+  (roll_width, trim) = @checked_roll_and_trim()
   if @room_floor.is_empty() { fail invalid_file("there are no rooms") }
 
   areas = @areas.map(((_, area)) => area)
   doorways = areas.filter(area => area.kind == :doorway).map(area => area.rect)
   floor = Region(@room_floor + doorways)
-
-  for (line, area) in @areas {
-    if area.kind == :doorway and @shortfall(line, area.rect) is some(gap) {
-      fail InvalidJob { line, message: "{area.name} stops short of a room, by {gap} cm" }
-    }
-
-    // A stray area is most likely a slip, which would leave the intended place open to seams.
-    nearby = if area.kind == :doorway { @room_floor[..] } else { floor.rects[..] }
-    if not nearby.any(rect => rect.contact(area.rect) is not none) {
-      fail InvalidJob { line, message: "{area.name} isn't in or next to any room" }
-    }
-  }
+  @check_areas(floor, doorways)
 
   Job {
     floor,
@@ -130,25 +106,65 @@ fn Draft.finish(self) -> Job {
   }
 }
 
-// Returns the gap to a room that's just beyond a side of the doorway on this line, if that side
-// touches no other floor.
-fn Draft.shortfall(self, line: Int, doorway: Rect) -> Int? {
-  for turn in Pile.all {
-    turned = turn.to_roll(doorway)
-    bottom_side = Rect { ..turned, top: turned.bottom }
-    side = turn.to_floor(bottom_side)
-    is_touched = @room_floor.any(room => room.touches(side))
-      or @areas.any(
-        ((at, area)) => at != line and area.kind == :doorway and area.rect.touches(side)
-      )
+// Both have to be given, and leave room for some floor, or for one repeat of the pattern.
+fn Draft.checked_roll_and_trim(self) -> (Int, Int) {
+  roll_width = @roll_width else fail invalid_file("there's no roll width, such as 'roll 400'")
+  trim = @trim else fail invalid_file("there's no trimming allowance, such as 'trim 5'")
+  if 2 * trim >= roll_width {
+    fail invalid_file("the trim takes up the roll's whole width")
+  }
+
+  widest = roll_width - 2 * trim
+  if @pattern is some((line, pattern)) and pattern.across > widest {
+    fail InvalidJob {
+      line,
+      message: "with this roll and trim, a pattern can be at most {widest} cm across",
+    }
+  }
+
+  (roll_width, trim)
+}
+
+// A stray area is most likely a slip, which would leave the intended place open to seams.
+fn Draft.check_areas(self, floor: Region, doorways: [Rect]) {
+  for (line, area) in @areas {
+    if area.kind == :doorway and shortfall(area.rect, @room_floor, doorways) is some(gap) {
+      fail InvalidJob { line, message: "{area.name} stops short of a room, by {gap} cm" }
+    }
+
+    nearby = if area.kind == :doorway { @room_floor[..] } else { floor.rects[..] }
+    if not nearby.any(rect => rect.contact(area.rect) is not none) {
+      fail InvalidJob { line, message: "{area.name} isn't in or next to any room" }
+    }
+  }
+}
+
+// Returns the gap to a room that's just beyond a side of the doorway, if that side touches no other
+// floor. The doorway is one of `all_doorways`.
+fn shortfall(doorway: Rect, rooms: [Rect], all_doorways: [Rect]) -> Int? {
+  for beyond in bands_around(doorway, max_shortfall + 1) {
+    side = doorway.contact(beyond) else panic("a band lies along a whole side")
+
+    // The doorway touches its own side, so any other makes two.
+    is_touched =
+      rooms.any(room => room.touches(side)) or all_doorways.count(other => other.touches(side)) > 1
     if is_touched { continue }
 
-    beyond = turn.to_floor(Rect { ..bottom_side, bottom: turned.bottom + max_shortfall + 1 })
-    faced = @room_floor.filter(room => room.overlaps(beyond))
+    faced = rooms.filter(room => room.overlaps(beyond))
     if faced.map(room => room.distance(side)).min() is some(gap) { return gap }
   }
 
   none
+}
+
+// Returns what lies below the rect, to its right, above it and to its left, as far as this depth.
+fn bands_around(rect: Rect, depth: Int) -> [Rect; 4] {
+  [
+    Rect { ..rect, top: rect.bottom, bottom: rect.bottom + depth },
+    Rect { ..rect, left: rect.right, right: rect.right + depth },
+    Rect { ..rect, top: rect.top - depth, bottom: rect.top },
+    Rect { ..rect, left: rect.left - depth, right: rect.left },
+  ]
 }
 
 fn invalid_file(message: Str) -> InvalidJob { InvalidJob { line: none, message } }

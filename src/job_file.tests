@@ -163,23 +163,33 @@ test "says what's wrong with precut" {
 
 type Wall = Int where 7 <= it <= 20
 type Slip = Int where -3 <= it <= 3
+type QuarterTurns = Int where 0 <= it <= 3
 
 test "a doorway in a wall either joins its two rooms, or is refused" (
   wall: Wall,
   slips: (Slip, Slip),
-  turn: Pile,
+  turns: QuarterTurns,
 ) {
-  text = job_text(
-    [Rect(0, -300, 300, 0), Rect(0, wall, 300, 300)].map(room => turn.to_floor(room)),
-    [turn.to_floor(Rect(100, slips.0, 180, wall + slips.1))],
-  )
+  var rooms = [Rect(0, -300, 300, 0), Rect(0, wall, 300, 300)]
+  var doorway = Rect(100, slips.0, 180, wall + slips.1)
+  for _ in 0..turns {
+    for edit room in rooms { room = room.turned_clockwise() }
+    doorway = doorway.turned_clockwise()
+  }
 
-  job = parse(text) catch _ {
+  job = parse(job_text(rooms, [doorway])) catch _ {
     expect slips.0 > 0 or slips.1 < 0
     return
   }
 
   expect job.floor.parts().size == 1
+}
+
+test "two doorways that touch each other are accepted, though both stop short of a room" {
+  rooms = [Rect(0, 0, 300, 300), Rect(0, 310, 300, 600)]
+  doorways = [Rect(100, 300, 180, 309), Rect(180, 300, 260, 309)]
+  expect parse(job_text(rooms, doorways)).floor.parts().size == 2
+  expect parse(job_text(rooms, doorways[..1])) fails InvalidJob { line: 1, .. }
 }
 
 fn job_text(rooms: [Rect], doorways: [Rect], scale: Int = 1) -> Text {
