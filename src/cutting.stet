@@ -18,17 +18,18 @@ pub data Layout {
   needed_limit: Int,  // any limit on joins from this to the one that was set gives this layout
 }
 
-fn Layout.cost(self, job: Job) -> (Int, Int) {
-  (weight.cost(job.seam_cost, @length, @join_weight), @join_weight)
+// Of two layouts that cost the same, the one with the lighter joins is better.
+fn cost_of(job: Job, roll_length: Int, join_weight: Int) -> (Int, Int) {
+  (weight.cost(job.seam_cost, roll_length, join_weight), join_weight)
 }
 
 // A piece that's waiting for its place on the roll, with the position of its covering.
 type Wanted { floor: Region, joins: List<Join>, covering: Int }
 
-// The order in which pieces are placed. None is always best, so each is tried.
-type Order = widest_first | longest_first | largest_first
+// Which pieces are placed first. None is always best, so each is tried.
+type Sorting = widest_first | longest_first | largest_first
 
-fn Order.key(self, piece: Region) -> (Int, Int) {
+fn Sorting.key(self, piece: Region) -> (Int, Int) {
   bounds = piece.bounds()
   match self {
     :widest_first => (-bounds.width(), -bounds.height())
@@ -47,9 +48,9 @@ pub fn best_layout(job: Job, coverings: [Covering]) -> Layout {
 
   alignments = coverings.map(covering => Alignment.open(Frozen.of(covering.phases)))
   var layouts = List<Layout>()
-  for order in Order.all {
+  for sorting in Sorting.all {
     // The fill pieces go last, when the offcuts are known.
-    wanted.sort_by(piece => (fill.is_fill(job, piece.floor), order.key(piece.floor)))
+    wanted.sort_by(piece => (fill.is_fill(job, piece.floor), sorting.key(piece.floor)))
 
     // A join that pays when it's made may be needless once later pieces have lengthened the order,
     // so lower limits are tried too.
@@ -63,11 +64,12 @@ pub fn best_layout(job: Job, coverings: [Covering]) -> Layout {
     layouts.append(by_limit)
   }
 
-  layouts.min_by(layout => layout.cost(job)) else panic("there's a layout for each order")
+  best = layouts.min_by(layout => cost_of(job, layout.length, layout.join_weight))
+  best else panic("there's a layout for each sorting")
 }
 
 fn lay_out(job: Job, wanted: [Wanted], take alignments: List<Alignment>, max_joins: Int) -> Layout {
-  ways = ways_to_join(job)
+  techniques = techniques_for(job)
   var roll = Roll(job.roll_width, job.pattern_or_plain())
   var pieces = List<Placed>(), join_weight = 0, needed_limit = 0
   smallest = smallest_cuts(job, wanted)
@@ -77,9 +79,8 @@ fn lay_out(job: Job, wanted: [Wanted], take alignments: List<Alignment>, max_joi
     var best = copy start
     best.place(piece.floor, job.trim, :soonest)
     for joins in 1..=min(max_joins, piece.joins.size) {
-      for (method, column) in ways {
-        best =
-          try_cutting(job, copy start, piece, method, column, joins, best.cost(job)) else continue
+      for technique in techniques {
+        best = try_cutting(job, copy start, piece, technique, joins, best.cost(job)) else continue
         needed_limit = max(needed_limit, joins)
       }
     }
@@ -113,20 +114,21 @@ fn smallest_cuts(job: Job, wanted: [Wanted]) -> List<(Int, Int)> {
 // How to choose the lengths that make up a fill piece.
 type Method = evenly | to_suit_offcuts | in_whole_repeats
 
-// Leaves out the ways that can make no difference with this carpet.
-fn ways_to_join(job: Job) -> List<(Method, Column)> {
+// How to join a fill piece: how to choose its lengths, and where on the roll to look for each.
+type Technique { method: Method, column: Column }
+
+// Leaves out those that can make no difference with this carpet.
+fn techniques_for(job: Job) -> List<Technique> {
   pattern = job.pattern_or_plain()
   methods = Method.all.filter(method => method != :in_whole_repeats or pattern.along > 1)
   columns = Column.all.filter(column => column != :leftmost or pattern.is_half_drop)
-  columns.flat_map(column => methods.map(method => (method, column)))
+  columns.flat_map(column => methods.map(method => Technique { method, column }))
 }
 
-// One way to cut one piece, and the roll that it leaves.
+// One try at cutting one piece, and the roll that it leaves.
 type Trial { roll: Roll, alignment: Alignment, lengths: List<Placed> = [], join_weight: Int = 0 }
 
-fn Trial.cost(self, job: Job) -> (Int, Int) {
-  (weight.cost(job.seam_cost, @roll.length, @join_weight), @join_weight)
-}
+fn Trial.cost(self, job: Job) -> (Int, Int) { cost_of(job, @roll.length, @join_weight) }
 
 fn Trial.place(edit self, take floor: Region, trim: Int, column: Column) {
   shift = @roll.cut_out(floor.grown(trim), @alignment, column)
@@ -140,11 +142,11 @@ fn try_cutting(
   job: Job,
   take trial: Trial,
   piece: Wanted,
-  method: Method,
-  column: Column,
+  technique: Technique,
   joins: Int,
   to_beat: (Int, Int),
 ) -> Trial? {
+  Technique { method, column } = technique
   roll_end = trial.roll.length
   var rest = piece.floor
   for lengths_left in reverse 2..joins + 2 {

@@ -38,7 +38,7 @@ pub fn join_near(job: Job, joins: [Join], target: Int, lowest: Int, highest: Int
   // No join can win if its distance alone costs more than one that's next to the target.
   nearest =
     try in_reach.get(min(in_reach.partition_point(join => join.y < target), in_reach.size - 1))
-  farthest = nearest.cost(job, target) / weight.cost(job.seam_cost, 1, 0)
+  farthest = nearest.cost(job, target) / weight.cost_per_cm_of_roll
   between(in_reach, target - farthest, target + farthest).min_by(join => join.cost(job, target))
 }
 

@@ -8,9 +8,12 @@ pub const doorway_clearance = 60
 const weight_per_cm_nearer = 5
 pub const sliver_width = 20
 
-// Returns the cost of some roll and some seams together, in hundredths of a centimeter of roll.
+// Costs are in hundredths of a centimeter of roll, since a seam cost is for 100 cm of seam.
+pub const cost_per_cm_of_roll = 100
+
+// Returns the cost of some roll and some seams together.
 pub fn cost(seam_cost: SeamCost, roll_length: Int, weight: Int) -> Int {
-  100 * roll_length + seam_cost * weight
+  cost_per_cm_of_roll * roll_length + seam_cost * weight
 }
 
 // Returns the weight of the seams along one line, or none if they aren't allowed.
