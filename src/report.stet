@@ -21,7 +21,7 @@ pub fn write(job: Job, plan: Plan) -> Text {
   var parts: List<Text> = [seam_plan(job, plan, seams), cutting_diagram(job, plan, cuts)]
   if not walls.is_empty() { parts.push(wall_warning(job, walls)) }
   parts.push(order(job, plan, cuts, walls))
-  parts.join("\n") + if job.pattern is some(pattern) { pattern_line(pattern) } else { "" }
+  parts.join("\n")
 }
 
 // Names the pieces A to Z, and then AA, AB and so on.
@@ -114,15 +114,11 @@ fn wall_warning(job: Job, walls: [ThinWall]) -> Text {
 fn corners(rect: Rect) -> Text { "{rect.left},{rect.top} to {rect.right},{rect.bottom}" }
 
 fn order(job: Job, plan: Plan, cuts: [Cut], walls: [ThinWall]) -> Text {
-  ordered = job.roll_width * plan.length
-  exception = if walls.is_empty() { "" } else { ", except at the thin walls" }
-  shop_line = if job.is_precut { precut_line(job, plan, cuts) } else { "" }
-  """
-    ORDER
-    Order {plan.length} cm of the {job.roll_width} cm roll.
-    {shop_line}That's {square_meters(ordered)} of carpet for {square_meters(job.floor.area())} of floor, with {job.trim} cm to trim round each piece{exception}.
-
-    """
+  var text = "ORDER\nOrder {plan.length} cm of the {job.roll_width} cm roll.\n"
+  if job.is_precut { text.add(precut_line(job, plan, cuts)) }
+  text.add(area_line(job, plan, walls))
+  if job.pattern is some(pattern) { text.add(pattern_line(pattern)) }
+  text
 }
 
 fn precut_line(job: Job, plan: Plan, cuts: [Cut]) -> Text {
@@ -131,6 +127,13 @@ fn precut_line(job: Job, plan: Plan, cuts: [Cut]) -> Text {
 
   listed = lengths.map(length => "{length}").join(", ")
   "Have the shop cut it into {lengths.size} lengths: {listed} cm.\n"
+}
+
+fn area_line(job: Job, plan: Plan, walls: [ThinWall]) -> Text {
+  carpet = square_meters(job.roll_width * plan.length)
+  floor = square_meters(job.floor.area())
+  exception = if walls.is_empty() { "" } else { ", except at the thin walls" }
+  "That's {carpet} of carpet for {floor} of floor, with {job.trim} cm to trim round each piece{exception}.\n"
 }
 
 fn pattern_line(pattern: Pattern) -> Text {
