@@ -8,10 +8,8 @@ import ./rect { Rect }
 // Which seams a search may lead to a hole.
 pub type HoleSeams = lines_only | lines_or_cross_seams
 
-type Crossing =
-  | not_allowed
-  // the stretches that are clear for a cross seam, by the x of their ends
-  | within(List<(Int, Int)>)
+// Where a cross seam may meet a hole. Each span is a clear stretch, given by the x of its two ends.
+type Crossing = not_allowed | within(spans: List<(Int, Int)>)
 
 pub type Hole { pub readonly bounds: Rect, crossing: Crossing }
 

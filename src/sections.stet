@@ -65,11 +65,8 @@ fn Attempt.make(self, job: Job, floor: Region) -> Sections {
   if not phases_that_suit(job, as_plain.floors).is_empty() { return as_plain }
 
   spans = spans_of_all(job, as_plain.floors)
-  @for_first_phase(
-    job,
-    floor,
-    job.phases().reversed().sorted_by(phase => count_gaps(job, phase, spans)),
-  )
+  phases = job.phases().reversed().sorted_by(phase => count_gaps(job, phase, spans))
+  @for_first_phase(job, floor, phases)
 }
 
 // Divides the floor to suit the first of these phases for which that can be done.
@@ -79,11 +76,7 @@ fn Attempt.for_first_phase(self, job: Job, floor: Region, phases: [Int]) -> Sect
     // A gap that no seam could open stops every phase at which a strip can't span it.
     if count_gaps(job, phase, so_far.spans) > 0 { continue }
 
-    found = @open_gaps(
-      job,
-      floor,
-      (left, right) => job.can_span(phase, left, right),
-    ) catch blocked {
+    found = @open_gaps(job, floor, (from, to) => job.can_span(phase, from, to)) catch blocked {
       for name in blocked.names { so_far.names.push_unique(name) }
       so_far.spans.extend(blocked.spans)
       continue

@@ -16,6 +16,7 @@ pub type Estimate =
   | no_waste      // every offcut is used
 
 // Returns how much of the roll's width a piece is charged for, if its floor has these sides.
+// It's inlined because the search asks for every strip that it tries.
 pub inline fn Estimate.charged_width(self, job: Job, phase: Int, left: Int, right: Int) -> Int {
   width = right - left + 2 * job.trim
   match self {
