@@ -16,7 +16,7 @@ pub type Estimate =
   | no_waste      // every offcut is used
 
 // Returns how much of the roll's width a piece is charged for, if its floor has these sides.
-// It's inlined because the search asks for every strip that it tries.
+// This and `charged_area` are inlined, because they run for every strip that's tried.
 pub inline fn Estimate.charged_width(self, job: Job, phase: Int, left: Int, right: Int) -> Int {
   width = right - left + 2 * job.trim
   match self {
@@ -30,7 +30,7 @@ pub inline fn Estimate.charged_width(self, job: Job, phase: Int, left: Int, righ
 }
 
 // Returns the area of roll that a piece is charged for, if its floor has these bounds.
-pub fn Estimate.charged_area(self, job: Job, phase: Int, piece: Rect) -> Int {
+pub inline fn Estimate.charged_area(self, job: Job, phase: Int, piece: Rect) -> Int {
   @charged_width(job, phase, piece.left, piece.right) * (piece.height() + 2 * job.trim)
 }
 
