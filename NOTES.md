@@ -45,23 +45,13 @@
   the same length.
 - The areas that SPEC.md calls unwelcome and forbidden are the same. No seam may enter one, run along
   its edge or touch it.
-- A seam has the trimming allowance on both sides. So a 400 cm roll with 5 cm of trim covers at most
-  390 cm.
-- Seams are straight, and parallel to the walls. A seam line runs from one end of a connected floor
-  to the other. Seams don't step sideways, so a crowded job that only such a seam could cover is
-  refused.
-- No piece is slit. Two seams lead to each pillar, and to each wall between two doorways. A job is
-  refused if no straight line can reach one, as when a forbidden area surrounds it.
 
-### Floors and patterns
+### Floors
 
 - Floors that aren't connected get their own seam lines, but share the roll and the pile direction.
   Two that meet only at a corner aren't connected, so their patterns needn't match.
-- A pattern isn't centered, or lined up with a wall. It lies wherever suits the cuts.
-- The order isn't rounded up to a shop's step, or to a whole repeat.
 
 ### Reading a job
 
-- An outline that crosses or touches itself is refused. To go round a pillar, use several rooms.
 - A doorway that meets no room, or a forbidden area that meets no floor, is refused as a likely slip.
 - A setting may be given only once. Names needn't be unique, and appear only in error messages.
